@@ -12,3 +12,8 @@ pub table Strand | sign: Str {
   forward        | "+"
   reverse        | "-"
 }
+
+// A base's place in the assembly. Both numbers count from 0.
+pub data Place { contig: Size, offset: Size }
+
+pub Place is Ordered

@@ -1,0 +1,121 @@
+// A run is an unbroken line of dots: two stretches that match base for base, as far as they can.
+import ./contigs { Base, Contig, Place, Strand, unknown }
+
+// x and y are the lowest places of the two stretches, and the length is in bases. On the reverse
+// strand, x's first base pairs with y's last.
+pub data Run { x: Place, y: Place, length: Size, strand: Strand }
+
+pub fn Run.diagonal(self) -> Int { @x.offset - @y.offset }
+
+pub spec fn Run.is_inside(self, contigs: [Contig]) -> Bool {
+  @x.contig < contigs.size
+    and @y.contig < contigs.size
+    and @x.offset + @length <= contigs[@x.contig].bases.size
+    and @y.offset + @length <= contigs[@y.contig].bases.size
+}
+
+// The offset in y's contig that's opposite this offset in x's.
+pub spec fn Run.opposite(self, x_offset: Int) -> Int {
+  match @strand {
+    :forward => @y.offset + (x_offset - @x.offset)
+    :reverse => @y.offset + @length - 1 - (x_offset - @x.offset)
+  }
+}
+
+spec fn is_pair(x: Int, y: Int, strand: Strand) -> Bool {
+  0 <= x <= 3 and y == if strand == :forward { x } else { 3 - x }
+}
+
+// Whether both contigs have a known base on the run's line at this offset, and the two match.
+pub spec fn Run.matches_at(self, contigs: [Contig], x_offset: Int) -> Bool {
+  if not @is_inside(contigs) { return false }
+  xs = contigs[@x.contig].bases
+  ys = contigs[@y.contig].bases
+  y_offset = @opposite(x_offset)
+  0 <= x_offset < xs.size
+    and 0 <= y_offset < ys.size
+    and is_pair(xs[x_offset], ys[y_offset], @strand)
+}
+
+// Every base matches, and neither end could go any further.
+pub spec fn Run.is_whole_match(self, contigs: [Contig]) -> Bool {
+  @is_inside(contigs)
+    and (every at in @x.offset..@x.offset + @length { @matches_at(contigs, at) })
+    and not @matches_at(contigs, @x.offset - 1)
+    and not @matches_at(contigs, @x.offset + @length)
+}
+
+// The run whose first pair of bases is x and y, or none if those are partway along one. It has no
+// length if they don't match.
+pub fn starting_at(contigs: [Contig], x: Place, y: Place, strand: Strand) -> Run? {
+  require x.contig < contigs.size, x.offset < contigs[x.contig].bases.size
+  require y.contig < contigs.size, y.offset < contigs[y.contig].bases.size
+
+  claim if result is some(run) { run.is_whole_match(contigs) }
+  claim if result is some(run) { run.x == x and run.opposite(x.offset) == y.offset }
+
+  xs = contigs[x.contig].bases
+  ys = contigs[y.contig].bases
+  match strand {
+    :forward => {
+      if x.offset > 0 and y.offset > 0 and is_same(xs[x.offset - 1], ys[y.offset - 1]) {
+        return none
+      }
+
+      Run { x, y, length: repeated_length(xs[x.offset..], ys[y.offset..]), strand }
+    }
+    :reverse => {
+      y_end = y.offset + 1
+      if x.offset > 0 and y_end < ys.size and is_complement(xs[x.offset - 1], ys[y_end]) {
+        return none
+      }
+
+      length = inverted_length(xs[x.offset..], ys[..y_end])
+      Run { x, y: Place { contig: y.contig, offset: y_end - length }, length, strand }
+    }
+  }
+}
+
+fn is_same(x: Base, y: Base) -> Bool { (x == y) & (x != unknown) }
+
+fn is_complement(x: Base, y: Base) -> Bool { x + y == 3 }
+
+// How far the two agree, from their starts.
+fn repeated_length(xs: [Base], ys: [Base]) -> Size {
+  claim result <= min(xs.size, ys.size)
+  claim every i in 0..result { is_same(xs[i], ys[i]) }
+  claim result == min(xs.size, ys.size) or not is_same(xs[result], ys[result])
+
+  limit = min(xs.size, ys.size)
+  var length = 0
+  while length < limit and is_same(xs[length], ys[length]) { length += 1 }
+  length
+}
+
+// How far xs, from its start, is the complement of ys, from its end.
+fn inverted_length(xs: [Base], ys: [Base]) -> Size {
+  claim result <= min(xs.size, ys.size)
+  claim every i in 0..result { is_complement(xs[i], ys[ys.size - 1 - i]) }
+  claim result == min(xs.size, ys.size) or not is_complement(xs[result], ys[ys.size - 1 - result])
+
+  limit = min(xs.size, ys.size)
+  var length = 0
+  while length < limit and is_complement(xs[length], ys[ys.size - 1 - length]) { length += 1 }
+  length
+}
+
+// Only one whole match passes through a pair of bases. So however the minimum changes the search,
+// it can't trim a run or shift its diagonal.
+pub proof fn a_run_never_shifts(contigs: [Contig], a: Run, b: Run, x_offset: Int) {
+  require a.is_whole_match(contigs), b.is_whole_match(contigs)
+  require a.strand == b.strand, a.x.contig == b.x.contig, a.y.contig == b.y.contig
+  require a.x.offset <= x_offset < a.x.offset + a.length
+  require b.x.offset <= x_offset < b.x.offset + b.length
+  require a.opposite(x_offset) == b.opposite(x_offset)
+
+  claim a == b and a.diagonal() == b.diagonal()
+
+  prove every at: Int { a.matches_at(contigs, at) == b.matches_at(contigs, at) }
+  prove a.x.offset == b.x.offset
+  prove a.length == b.length
+}

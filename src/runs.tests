@@ -1,0 +1,30 @@
+import ./samples { assembly, at }
+
+test "a repeat goes on until the bases differ" {
+  contigs = assembly(["CGATTACAC", "TTGATTACAG"])
+  run = starting_at(contigs, at(0, 1), at(1, 2), :forward)
+  expect run == Run { x: at(0, 1), y: at(1, 2), length: 7, strand: :forward }
+  expect run?.diagonal() == -1
+  expect starting_at(contigs, at(0, 2), at(1, 3), :forward) is none
+}
+
+test "an inversion is followed backward along y, and is placed by its lowest base" {
+  contigs = assembly(["CGATTACAC", "AAATGTAATCC"])
+  expect starting_at(contigs, at(0, 1), at(1, 9), :reverse)
+    == Run { x: at(0, 1), y: at(1, 3), length: 7, strand: :reverse }
+  expect starting_at(contigs, at(0, 2), at(1, 8), :reverse) is none
+}
+
+test "a run ends with its contig, though the next one would continue it" {
+  contigs = assembly(["ACG", "TT", "ACGTT", "AACGT"])
+  expect starting_at(contigs, at(0, 0), at(2, 0), :forward)?.length == 3
+  expect starting_at(contigs, at(0, 0), at(3, 4), :reverse)?.length == 3
+  expect starting_at(contigs, at(2, 1), at(0, 2), :reverse)?.length == 3
+}
+
+test "an unknown base doesn't match another" {
+  contigs = assembly(["ACNGT", "ACNGT"])
+  expect starting_at(contigs, at(0, 0), at(1, 0), :forward)?.length == 2
+  expect starting_at(contigs, at(0, 0), at(1, 4), :reverse)?.length == 2
+  expect starting_at(contigs, at(0, 3), at(1, 3), :forward)?.length == 2
+}
