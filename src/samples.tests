@@ -2,7 +2,7 @@
 import ./contigs { Base, Contig, Place }
 
 // Names the contigs c1, c2 and so on.
-pub fn assembly(sequences: [Str]) -> List<Contig> {
+pub fn assembly(sequences: [Text]) -> List<Contig> {
   var contigs = List<Contig>()
   for index, letters in sequences {
     bases = letters.bytes.map(letter => Base("ACGTN".find(letter) else panic("not a base")))

@@ -1,6 +1,6 @@
 import ./samples { assembly, at }
 
-fn shared(sequences: [Str], length: kmer.Length) -> List<List<(Place, Orientation)>> {
+fn shared(sequences: [Text], length: kmer.Length) -> List<List<(Place, Orientation)>> {
   var groups = List<List<(Place, Orientation)>>()
   each_shared_kmer(assembly(sequences), length, group => {
     groups.push(group.map(seed => (seed.place, seed.orientation)))

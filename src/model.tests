@@ -1,0 +1,117 @@
+// The dotplot as SPEC.md words it, worked out slowly on letters, and input to compare it on.
+import random
+import ./contigs { Place, Strand }
+import ./runs { Run }
+
+pub fn reverse_complement(letters: Str) -> Text {
+  var other = ""
+  for letter in reverse letters.bytes {
+    other.push(match letter {
+      'A' => 'T'
+      'C' => 'G'
+      'G' => 'C'
+      'T' => 'A'
+      else => 'N'
+    })
+  }
+
+  other
+}
+
+pub data Dot { x: Place, y: Place, strand: Strand }
+
+// A dot for every two places that share a k-mer.
+fn all_dots(sequences: [Text], k: Size) -> Set<Dot> {
+  var places = Map<Text, List<Place>>(), dots = Set<Dot>()
+  for contig, letters in sequences {
+    for offset in 0..letters.size - k + 1 {
+      word = letters[offset..offset + k]
+      if not word.has('N') {
+        places.get_or_insert(word, []).push(Place { contig, offset })
+      }
+    }
+  }
+
+  for word, xs in places {
+    for x in xs {
+      for y in xs { dots.add(Dot { x, y, strand: :forward }) }
+      if places.get(reverse_complement(word)) is some(ys) {
+        for y in ys { dots.add(Dot { x, y, strand: :reverse }) }
+      }
+    }
+  }
+
+  dots
+}
+
+fn Dot.moved(self, steps: Int) -> Dot? {
+  x = try Size.of(@x.offset + steps)
+  y = try Size.of(if @strand == :forward { @y.offset + steps } else { @y.offset - steps })
+  Dot { x: Place { ..@x, offset: x }, y: Place { ..@y, offset: y }, strand: @strand }
+}
+
+// The unbroken lines of dots that span at least `minimum` bases, on both halves of the plot.
+pub fn lines_of_dots(sequences: [Text], k: Size, minimum: Size) -> List<List<Dot>> {
+  dots = all_dots(sequences, k)
+  var lines = List<List<Dot>>()
+  for first in dots {
+    if first.moved(-1) is some(previous) and dots.has(previous) { continue }
+    var line: List<Dot> = [first]
+    while first.moved(line.size) is some(next) and dots.has(next) { line.push(next) }
+    if line.size + k - 1 >= minimum { lines.push(line) }
+  }
+
+  lines
+}
+
+// Those lines as runs, without their mirror images.
+pub fn expected_runs(sequences: [Text], k: Size, minimum: Size) -> List<Run> {
+  lines_of_dots(sequences, k, minimum).filter_map(line => {
+    first = line[0]
+    y = min(first.y, line[line.size - 1].y)
+    if y < first.x { return none }
+    Run { x: first.x, y, length: line.size + k - 1, strand: first.strand }
+  })
+}
+
+pub type Span = Int where 1 <= it <= 90
+
+// Each step adds to the last contig, or starts another.
+pub type Step =
+  | fresh(Span)
+  | repeat(Span)
+  | invert(Span)
+  | hairpin(Span)
+  | tandem(Span)
+  | gap
+  | new_contig
+
+// An assembly with many repeats, some of which are longer than any k-mer.
+pub fn grown(steps: [Step; 6], seed: u8) -> List<Text> {
+  var rng = random.new(seed), so_far = random_letters(edit rng, 12)
+  var sequences: List<Text> = [so_far]
+  for step in steps {
+    from = rng.below(so_far.size)
+    added: Text = match step {
+      :fresh(span) => random_letters(edit rng, span)
+      :repeat(span) => so_far[from..].first_bytes(span)
+      :invert(span) => reverse_complement(so_far[from..].first_bytes(span))
+      :hairpin(span) => reverse_complement(so_far.last_bytes(span))
+      :tandem(span) => random_letters(edit rng, 1 + rng.below(3)).repeat(span).first_bytes(span)
+      :gap => "N"
+      :new_contig => ""
+    }
+
+    if step == :new_contig { sequences.push("") }
+    sequences[sequences.size - 1].add(added)
+    so_far.add(added)
+  }
+
+  sequences
+}
+
+pub fn random_letters(edit rng: random.Rng, count: Size) -> Text {
+  var letters = ""
+  for _ in 0..count { letters.push("ACGT"[rng.below(4)]) }
+  letters
+}
