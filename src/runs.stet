@@ -7,6 +7,9 @@ pub data Run { x: Place, y: Place, length: Size, strand: Strand }
 
 pub fn Run.diagonal(self) -> Int { @x.offset - @y.offset }
 
+// Whether this is just a stretch matching itself, on the plot's main diagonal.
+pub fn Run.is_trivial(self) -> Bool { @strand == :forward and @x == @y }
+
 pub spec fn Run.is_inside(self, contigs: [Contig]) -> Bool {
   @x.contig < contigs.size
     and @y.contig < contigs.size
