@@ -2,6 +2,7 @@
 import cli
 import io
 import system
+import ./axis { Side }
 import ./contigs { Contig }
 import ./fasta
 import ./kmer
@@ -15,6 +16,7 @@ data Options {
   k: kmer.Length = 21,  // the k-mer length
   min_run: Size = 0,    // suppress runs of fewer bases than this
   top: Size = 10,       // how many runs to print
+  size: Side = 1000,    // the plot's width and height, without its margins
 }
 
 Options is cli.Cli {
@@ -42,7 +44,7 @@ fn read_contigs(file: cli.File) -> List<Contig> {
 fn run(options: Options) {
   contigs = read_contigs(options.contigs)
   criteria = Criteria { k: options.k, minimum: options.min_run }
-  found = survey.of(contigs, criteria, options.top)
+  found = survey.of(contigs, criteria, options.top, options.size)
   io.with_stdout(add => add(report.text(contigs, found))) catch e {
     fail Failure.write_failed("the list of runs is incomplete: {e.unquoted()}")
   }

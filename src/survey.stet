@@ -1,22 +1,27 @@
 // Gathers what's reported about an assembly's runs. There may be too many to keep, so each is
-// counted as it's found.
+// plotted and counted as it's found.
+import ./axis { Axis, Side }
 import ./contigs { Contig }
+import ./dots { Dots }
 import ./runs { Run }
 import ./search { Criteria }
 
-pub data Survey { longest: List<Run>, forward_runs: Size, reverse_runs: Size }
+pub data Survey { dots: Dots, longest: List<Run>, forward_runs: Size, reverse_runs: Size }
 
-// Lists the `top` longest runs, and counts them all, apart from the main diagonal's.
-pub fn of(contigs: [Contig], criteria: Criteria, top: Size) -> Survey {
+// Plots every run. Those that are off the main diagonal are counted too, and the `top` longest of
+// them are listed.
+pub fn of(contigs: [Contig], criteria: Criteria, top: Size, side: Side) -> Survey {
   claim every run in result.longest { run.length >= criteria.minimum and run.length >= criteria.k }
   claim every run in result.longest { run.is_inside(contigs) and run.is_whole_match(contigs) }
 
+  var dots = Dots(Axis(contigs, side))
   var longest = List<Run>(), forward_runs = 0, reverse_runs = 0
   search.each_run(contigs, criteria, run => {
     invariant every kept in longest {
       kept.length >= criteria.minimum and kept.length >= criteria.k and kept.is_whole_match(contigs)
     }
 
+    dots.add_run(run, criteria.k)
     if run.is_trivial() { return }
     match run.strand {
       :forward => forward_runs += 1
@@ -29,7 +34,7 @@ pub fn of(contigs: [Contig], criteria: Criteria, top: Size) -> Survey {
   })
 
   keep_longest(edit longest, top)
-  Survey { longest, forward_runs, reverse_runs }
+  Survey { dots, longest, forward_runs, reverse_runs }
 }
 
 fn keep_longest(edit candidates: List<Run>, top: Size) {

@@ -1,0 +1,34 @@
+// Both axes of the plot are the contigs laid end to end.
+import ./contigs { Contig, Place }
+
+// The number of pixels along one side of the plot.
+pub type Side = Int where 16 <= it <= 4096
+
+// A position counts bases from the start of the first contig. The positions are divided among
+// cells, and the cells among pixels. A long assembly has one cell for each pixel, and a short one
+// has one cell for each base.
+pub type Axis {
+  contig_starts: List<Size>,
+  pub readonly bases: Size,
+  pub readonly cells: Size,
+  pub readonly pixels: Side,
+}
+
+pub fn Axis.new(contigs: [Contig], pixels: Side) -> Axis {
+  var contig_starts = List<Size>(), bases = 0
+  for contig in contigs {
+    contig_starts.push(bases)
+    bases += contig.bases.size
+  }
+
+  Axis { contig_starts, bases, cells: min(bases, pixels), pixels }
+}
+
+pub fn Axis.position(self, place: Place) -> Size { @contig_starts[place.contig] + place.offset }
+
+pub fn Axis.cell_of(self, position: Size) -> Size { position * @cells / @bases }
+
+// The first position that's in this cell.
+pub fn Axis.cell_start(self, cell: Size) -> Size { (cell * @bases).ceil_div(@cells) }
+
+pub fn Axis.cell_at_pixel(self, pixel: Size) -> Size { pixel * @cells / @pixels }

@@ -1,0 +1,19 @@
+import ./samples { assembly, at }
+
+test "each contig starts where the last one ends" {
+  axis = Axis(assembly(["ACG", "", "TTNA"]), 100)
+  expect axis.position(at(2, 1)) == 4
+  expect axis.bases == 7
+}
+
+type Bases = Int where 1 <= it <= 5000
+
+test "every base is in a cell, and every cell has a pixel" (bases: Bases, pixels: Side) {
+  axis = Axis(assembly(["A".repeat(bases)]), pixels)
+  shown = Set.of(List.filled_by(pixels, pixel => axis.cell_at_pixel(pixel)))
+  for position in 0..bases {
+    cell = axis.cell_of(position)
+    expect axis.cell_start(cell) <= position < axis.cell_start(cell + 1)
+    expect shown.has(cell)
+  }
+}

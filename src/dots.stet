@@ -1,0 +1,45 @@
+// Counts the dots in each cell of the plot. A dot lies at the lowest base of each of its k-mers.
+import ./axis { Axis }
+import ./contigs { Strand }
+import ./kmer
+import ./runs { Run }
+
+pub data Counts { forward: Size = 0, reverse: Size = 0 }
+
+pub type Dots { pub readonly axis: Axis, cells: List<Counts> }
+
+pub fn Dots.new(take axis: Axis) -> Dots {
+  cells = List.filled(axis.cells * axis.cells, Counts {})
+  Dots { axis, cells }
+}
+
+pub fn Dots.in_cell(self, column: Size, row: Size) -> Counts { @cells[row * @axis.cells + column] }
+
+// Adds the run and its mirror image, a cell at a time.
+pub fn Dots.add_run(edit self, run: Run, k: kmer.Length) {
+  require run.length >= k
+
+  is_forward = run.strand == :forward
+  var left = run.length - k + 1
+  var x = @axis.position(run.x), y = @axis.position(run.y) + if is_forward { 0 } else { left - 1 }
+  while left > 0 {
+    column = @axis.cell_of(x)
+    row = @axis.cell_of(y)
+    x_room = @axis.cell_start(column + 1) - x
+    y_room = if is_forward { @axis.cell_start(row + 1) - y } else { y - @axis.cell_start(row) + 1 }
+    count = min(left, min(x_room, y_room))
+    @add(column, row, run.strand, count)
+    if run.x != run.y { @add(row, column, run.strand, count) }  // Else it's its own mirror image.
+    left -= count
+    x += count
+    y += if is_forward { count } else { -count }
+  }
+}
+
+fn Dots.add(edit self, column: Size, row: Size, strand: Strand, count: Size) {
+  edit counts = @cells[row * @axis.cells + column]
+  match strand {
+    :forward => counts.forward += count
+    :reverse => counts.reverse += count
+  }
+}
