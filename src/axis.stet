@@ -32,3 +32,8 @@ pub fn Axis.cell_of(self, position: Size) -> Size { position * @cells / @bases }
 pub fn Axis.cell_start(self, cell: Size) -> Size { (cell * @bases).ceil_div(@cells) }
 
 pub fn Axis.cell_at_pixel(self, pixel: Size) -> Size { pixel * @cells / @pixels }
+
+// The first pixel that shows this position. The end of the last contig is just past the last pixel.
+pub fn Axis.pixel_of(self, position: Size) -> Size {
+  (@cell_of(position) * @pixels).ceil_div(@cells)
+}

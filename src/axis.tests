@@ -15,5 +15,6 @@ test "every base is in a cell, and every cell has a pixel" (bases: Bases, pixels
     cell = axis.cell_of(position)
     expect axis.cell_start(cell) <= position < axis.cell_start(cell + 1)
     expect shown.has(cell)
+    expect axis.cell_at_pixel(axis.pixel_of(position)) == cell
   }
 }

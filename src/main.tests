@@ -1,5 +1,8 @@
 // These tests run the real main on a simulated machine.
-import server/scenarios { CommandResult, run_command, start_command, write_file }
+import server/scenarios {
+  CommandResult, check_all_or_nothing, read_file, read_file_bytes, run_command, start_command,
+  write_file,
+}
 
 // The plasmid has the chromosome's GATTACAGG, and the reverse complement of its CCTGAGTC.
 const assembly =
@@ -9,13 +12,16 @@ fn with_tool(scene: fn()) {
   scenarios.run(main, autostart: false, files: [("in.fa", assembly)], scene)
 }
 
+// A small picture keeps the tests quick.
+fn dotplot(arguments: Str) -> CommandResult { run_command("{arguments} -o out.ppm --size 48") }
+
 fn refusal(exit_code: u8, message: Str) -> CommandResult {
   CommandResult { exit_code, stderr: "dotplot: {message}\n" }
 }
 
 test "prints the longest runs with their positions" with scenarios {
   with_tool(() => {
-    expect run_command("in.fa -k 6") == CommandResult {
+    expect dotplot("in.fa -k 6") == CommandResult {
       stdout: """
         # 2 runs: 1 forward, 1 reverse complement
         length  strand  x_contig  x_start  x_end  y_contig  y_start  y_end  diagonal
@@ -29,36 +35,67 @@ test "prints the longest runs with their positions" with scenarios {
 
 test "the minimum suppresses a run, and --top only leaves it unprinted" with scenarios {
   with_tool(() => {
-    whole = run_command("in.fa -k 6")
+    whole = dotplot("in.fa -k 6")
     all = whole.stdout.lines()
-    expect run_command("in.fa -k 6 --top 1").stdout.lines() == all[..3]
-    expect run_command("in.fa -k 6 --min-run 9").stdout.lines()
+    expect dotplot("in.fa -k 6 --top 1").stdout.lines() == all[..3]
+    expect dotplot("in.fa -k 6 --min-run 9").stdout.lines()
       == ["# 1 run: 1 forward, 0 reverse complement", all[1], all[2]]
-    expect run_command(each("in.fa -k 6 --min-run 10", "in.fa -k 64"))
+    expect dotplot(each("in.fa -k 6 --min-run 10", "in.fa -k 64"))
       == CommandResult { stdout: "# 0 runs: 0 forward, 0 reverse complement\n" }
   })
 }
 
 test "refuses a number that's out of range" with scenarios {
   with_tool(() => {
-    result = run_command("in.fa {each("-k 0", "-k 65", "--min-run -1", "--top -1")}")
-    expect result.exit_code == 2 and result.stdout == ""
+    expect dotplot("in.fa -k {each(0, 65)}") == refusal(2, "--kmer must be 1 to 64 (see --help)")
+    option = each("--min-run", "--top")
+    expect dotplot("in.fa {option} -1")
+      == refusal(2, "{option} must be at least 0, and not too large (see --help)")
   })
 }
 
 test "says what's wrong with the contigs, and where" with scenarios {
   with_tool(() => {
-    expect run_command("x.fa") == refusal(2, "x.fa: no such file or folder")
+    expect dotplot("x.fa") == refusal(2, "x.fa: no such file or folder")
     write_file("x.fa", ">a\nACGT\nAC?T\n")
-    expect run_command("x.fa") == refusal(1, "x.fa:3: ? isn't a base")
+    expect dotplot("x.fa") == refusal(1, "x.fa:3: ? isn't a base")
     write_file("x.fa", "")
-    expect run_command("x.fa") == refusal(1, "x.fa: the file has no bases")
+    expect dotplot("x.fa") == refusal(1, "x.fa: the file has no bases")
   })
+}
+
+test "saves the plot as a PPM" with scenarios {
+  with_tool(() => {
+    expect dotplot("in.fa -k 6").exit_code == 0
+    ppm = read_file_bytes("out.ppm") else panic("nothing was saved")
+    pixels = ppm.strip_prefix("P6\n160 160\n255\n") else panic("the header is wrong")
+    expect pixels.size == 160 * 160 * 3
+    expect pixels.chunks(3).any(pixel => pixel == [0x10, 0x50, 0xc8])
+    expect pixels.chunks(3).any(pixel => pixel == [0xe8, 0x42, 0x0c])
+  })
+}
+
+test "never replaces its input" with scenarios {
+  with_tool(() => {
+    expect run_command("in.fa -o ./in.fa") == refusal(2, "the picture would replace in.fa")
+    expect read_file("in.fa") == assembly
+  })
+}
+
+test "says so if the picture can't be saved" with scenarios {
+  with_tool(() => {
+    expect run_command("in.fa -s 16 -o no/out.ppm")
+      == refusal(3, "no/out.ppm: no such file or folder")
+  })
+}
+
+test "whatever fails, no half-written picture is left" with scenarios {
+  with_tool(() => check_all_or_nothing("in.fa -s 16 -o out.ppm"))
 }
 
 test "a reader that goes away ends the tool with 141" with scenarios {
   with_tool(() => {
-    process = start_command("in.fa")
+    process = start_command("in.fa -o out.ppm -s 16")
     process.close_output()
     expect process.wait_for_exit(1m) == 141
   })

@@ -19,10 +19,11 @@ expect_text() {
 }
 
 printf '>a\nTGATTACAGG\n>b\nCCTGTAATCC\n' > in.fa
-expect_exit 0 "$PROGRAM" in.fa -k 6
+expect_exit 0 "$PROGRAM" in.fa -k 6 -o plot.ppm
 expect_text out '9  -       a               2     10  b               1      9         1'
+expect_text plot.ppm P6
 
-expect_exit 2 "$PROGRAM" missing.fa
+expect_exit 2 "$PROGRAM" missing.fa -o plot.ppm
 expect_text err 'no such file or folder'
 
 expect_exit 0 "$PROGRAM" --help

@@ -1,0 +1,8 @@
+// The picture's colors. The two hues of the dots stay distinct with red-green color blindness.
+import shading { Rgb, srgb }
+
+pub const paper: Rgb = shading.white
+pub const ink: Rgb = srgb(0x30343b)
+pub const rule: Rgb = srgb(0xd3d7de)
+pub const forward_match: Rgb = srgb(0x1050c8)
+pub const reverse_match: Rgb = srgb(0xe8420c)

@@ -1,0 +1,68 @@
+import random
+import ./axis { Side }
+import ./kmer
+import ./model
+import ./samples { assembly }
+import ./search { Criteria }
+import ./survey
+
+fn plotted(sequences: [Text], k: kmer.Length, minimum: Size, side: Side) -> Canvas {
+  contigs = assembly(sequences)
+  draw(contigs, survey.of(contigs, Criteria { k, minimum }, 0, side).dots)
+}
+
+fn Canvas.in_plot(self, x: Int, y: Int) -> Rgb { @pixel(margin + x, margin + y) }
+
+fn looks_like(a: Rgb, b: Rgb) -> Bool { a.opaque().to_packed() == b.opaque().to_packed() }
+
+// The plot as text, with a sample from the middle of each base's square of pixels.
+fn sketch(sequences: [Text], k: kmer.Length, minimum: Size) -> Text {
+  bases = sequences.join("").size
+  canvas = plotted(sequences, k, minimum, 5 * bases)
+  marks = [
+    (palette.paper, '.'),
+    (palette.forward_match, 'F'),
+    (palette.reverse_match, 'R'),
+    (palette.forward_match.mix(palette.reverse_match, 0.5), 'X'),
+  ]
+
+  var rows = List<Text>.filled(bases, "")
+  for y in 0..bases {
+    for x in 0..bases {
+      color = canvas.in_plot(5 * x + 2, 5 * y + 2)
+      rows[y].push_char(marks.first_where(mark => looks_like(mark.0, color))?.1 else '?')
+    }
+  }
+
+  rows.join(" ")
+}
+
+test "repeats and inversions have their own hues, and a dot that's both has their blend" {
+  expect sketch(["AAC", "AAC"], 2, 0) == "F..F.. .F..F. ...... F..F.. .F..F. ......"
+  expect sketch(["AAC", "GTT"], 2, 0) == "F...R. .F.R.. ...... .R.F.. R...F. ......"
+  expect sketch(["CATG"], 2, 0) == "F.R. .X.. R.F. ...."
+}
+
+test "a suppressed run leaves the picture, and the others stay where they were" {
+  expect sketch(["AACG", "GTT"], 3, 0) == "F...R.. .F..... ....... ....... R...F.. ....... ......."
+  expect sketch(["AACG", "GTT"], 3, 4) == "F...... .F..... ....... ....... ....... ....... ......."
+}
+
+test "one shared k-mer in a long contig is still visible" {
+  var rng = random.new(2)
+  letters = model.random_letters(edit rng, 20_000)
+  canvas = plotted([letters + model.reverse_complement(letters[5000..5032])], 32, 0, 100)
+  for (x, y) in [(24, 99), (99, 24)] {
+    color = canvas.in_plot(x, y)
+    expect color.r > 0.7 and color.g < 0.4 and color.b < 0.4
+  }
+
+  expect canvas.in_plot(60, 20) == palette.paper
+}
+
+test "a line marks where each contig starts" {
+  canvas = plotted(["NNN", "N", ""], 2, 0, 40)
+  expect looks_like(canvas.in_plot(30, 5), palette.rule)
+    and looks_like(canvas.in_plot(5, 30), palette.rule)
+  expect looks_like(canvas.in_plot(40, 5), palette.ink)
+}
