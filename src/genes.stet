@@ -1,0 +1,159 @@
+// Reads genes from a GFF3, GTF or BED file, a line at a time.
+import ./contigs { Contig, Place, Strand }
+
+// The name may be empty.
+pub data Gene { name: Text, start: Place, length: Size, strand: Strand? }
+
+// `unplaced` counts the genes whose contigs aren't in the assembly, by contig.
+pub data Annotation { genes: List<Gene> = [], unplaced: Map<Text, Int> = Map() }
+
+pub type Problem = not_a_feature | bad_range | bad_strand | past_the_end(contig: Text, size: Size)
+
+pub fn Problem.message(self) -> Text {
+  match self {
+    :not_a_feature => "expected a line of GFF3, GTF or BED"
+    :bad_range => "the start and the end aren't a range of bases"
+    :bad_strand => "the strand isn't +, -, . or ?"
+    :past_the_end(contig, size) =>
+      "the gene goes past the end of {contig}, which has {size.with_noun("base", "bases")}"
+  }
+}
+
+// Some annotators, such as Prokka, write no gene features. So coding sequences and RNAs are kept
+// in `products`, to stand in for the genes of a file that turns out to have none.
+pub type Reader {
+  contigs: [Contig],
+  contig_by_name: Map<Text, Size>,
+  circular: Set<Text> = Set(),
+  genes: Annotation = Annotation {},
+  products: Annotation = Annotation {},
+  has_reached_sequences: Bool = false,
+}
+
+pub fn Reader.new(contigs: [Contig]) -> Reader {
+  var contig_by_name = Map<Text, Size>()
+  for index, contig in contigs { contig_by_name[contig.name] = index }
+  Reader { contigs, contig_by_name }
+}
+
+pub fn Reader.add_line(edit self, bytes: [u8]) {
+  if bytes.starts_with("##FASTA") or bytes.starts_with(">") { @has_reached_sequences = true }
+  if @has_reached_sequences { return }
+  line = bytes.utf8_lossy()
+  first_word = line.words().first() else return
+  if first_word.starts_with("#") { return }
+  if first_word is "track" | "browser" and not @contig_by_name.has(first_word) { return }
+  fields: List<Str> = if line.has('\t') {
+    line.split('\t').map(field => field.trim())
+  } else {
+    line.words().list()
+  }
+
+  // The third field is a type in GFF, and a position in BED.
+  is_gff = fields.size >= 8 and fields[2].to_int() is none
+  feature = if is_gff { gff_feature(fields) } else { bed_feature(fields) }
+  if is_gff and attribute(fields, "Is_circular") == "true" { @circular.add(feature.contig) }
+  if feature.kind == :other { return }
+  placed = @place(feature)
+  edit annotation = if feature.kind == :gene { @genes } else { @products }
+  if placed is some(pieces) {
+    annotation.genes.append(pieces)
+  } else {
+    annotation.unplaced.increment(feature.contig)
+  }
+}
+
+pub fn Reader.finish(take self) -> Annotation {
+  if @genes == Annotation {} { take @products } else { take @genes }
+}
+
+// None if the assembly doesn't have the contig. A gene that crosses the origin of a circular contig
+// has two pieces.
+fn Reader.place(self, feature: Feature) -> List<Gene>? {
+  contig = try @contig_by_name.get(feature.contig)
+  size = @contigs[contig].bases.size
+  length = feature.end - feature.start
+  gene = Gene {
+    name: feature.name,
+    start: Place { contig, offset: feature.start },
+    length,
+    strand: feature.strand,
+  }
+
+  if feature.end <= size { return [gene] }
+  if not (@circular.has(feature.contig) and feature.start < size and length <= size) {
+    fail Problem.past_the_end(feature.contig, size)
+  }
+
+  [
+    Gene { ..gene, length: size - feature.start },
+    Gene { ..gene, start: Place { contig, offset: 0 }, length: feature.end - size },
+  ]
+}
+
+type Kind = gene | product | other
+
+// The start counts from 0, and the end is just past the last base.
+data Feature { kind: Kind, contig: Text, name: Text, start: Size, end: Size, strand: Strand? }
+
+fn gff_feature(fields: [Str]) -> Feature {
+  kind = kind_of(fields[2])
+  first = fields[3].to_int() else fail Problem.not_a_feature
+  last = fields[4].to_int() else fail Problem.not_a_feature
+  if first < 1 { fail Problem.bad_range }
+  (start, end) = checked_range(first - 1, last)
+  names = ["Name", "gene", "gene_name", "locus_tag", "gene_id", "ID"].filter_map(
+    key => attribute(fields, key)
+  )
+  Feature {
+    kind,
+    contig: unescaped(fields[0]),
+    name: names.first() else "",
+    start,
+    end,
+    strand: parse_strand(fields[6]),
+  }
+}
+
+fn kind_of(gff_type: Str) -> Kind {
+  if gff_type is "gene" | "pseudogene" or gff_type.ends_with("_gene") { return :gene }
+  if gff_type is "CDS" | "transcript" or gff_type.ends_with("RNA") { :product } else { :other }
+}
+
+// GFF3 writes an attribute as key=value, and GTF as key "value".
+fn attribute(fields: [Str], key: Str) -> Text? {
+  for entry in (try fields.get(8)).split(';') {
+    rest = entry.trim().strip_prefix(key) else continue
+    if rest.strip_prefix("=") is some(value) { return unescaped(value) }
+    if rest.strip_prefix(" ") is some(value) { return value.trim_chars("\"") }
+  }
+
+  none
+}
+
+// Many files have a % that isn't an escape, which is left as it is.
+fn unescaped(text: Str) -> Text { text.percent_decode() else text }
+
+fn bed_feature(fields: [Str]) -> Feature {
+  [contig, from, to, ..] = fields else fail Problem.not_a_feature
+  (start, end) = checked_range(
+    from.to_int() else fail Problem.not_a_feature,
+    to.to_int() else fail Problem.not_a_feature,
+  )
+  name = if fields.get(3) is some(given) and given != "." { given } else { "" }
+  Feature { kind: :gene, contig, name, start, end, strand: parse_strand(fields.get(5) else ".") }
+}
+
+fn checked_range(start: Int, end: Int) -> (Size, Size) {
+  if start >= end { fail Problem.bad_range }
+  (Size.of(start) else fail Problem.bad_range, Size.of(end) else fail Problem.bad_range)
+}
+
+fn parse_strand(field: Str) -> Strand? {
+  match field {
+    "+" => :forward
+    "-" => :reverse
+    "." | "?" => none
+    else => fail Problem.bad_strand
+  }
+}

@@ -1,0 +1,73 @@
+import ./samples { assembly, at }
+
+// c1 has 100 bases and c2 has 50. A | stands for a tab.
+fn parse(lines: [Str]) -> Annotation {
+  contigs = assembly(["A".repeat(100), "A".repeat(50)])
+  var reader = Reader(contigs)
+  for line in lines { reader.add_line(line.replace("|", "\t")) }
+  reader.finish()
+}
+
+test "each format's way of counting gives the same gene" {
+  line = each(
+    "c2|RefSeq|gene|11|50|.|-|.|ID=g1;gene_biotype=x;Name=dna%41",
+    "c2|ensembl|gene|11|50|.|-|.|gene_id \"g1\"; gene_name \"dnaA\";",
+    "c2|10|50|dnaA|0|-",
+    "c2|10|50|dnaA|0|-|10|50|0|1|40|0",
+    "c2 10 50 dnaA 0 -",
+  )
+
+  expect parse([line]).genes
+    == [Gene { name: "dnaA", start: at(1, 10), length: 40, strand: :reverse }]
+}
+
+test "a gene needs no name or strand" {
+  expect parse([each("c1|0|1", "c1|0|1|.|0|.", "c1|.|gene|1|1|.|?|.")]).genes
+    == [Gene { name: "", start: at(0, 0), length: 1, strand: none }]
+}
+
+test "skips comments, headers and the sequences at the end" {
+  found = parse(["##gff-version 3", "", "track name=x", "c1|0|9|a", "##FASTA", ">c1", "ACGT"])
+  expect found.genes.map(gene => gene.name) == ["a"]
+}
+
+test "products stand in for genes only if there are none" {
+  lines = [
+    "c1|.|region|1|100|.|+|.|ID=all",
+    "c1|.|CDS|1|30|.|+|0|gene=lacZ",
+    "c1|.|tRNA|41|50|.|+|.|locus_tag=t1",
+    "c1|.|pseudogene|1|36|.|+|.|ID=g1",
+  ]
+
+  expect parse(lines[..3]).genes.map(gene => gene.name) == ["lacZ", "t1"]
+  expect parse(lines).genes.map(gene => gene.name) == ["g1"]
+}
+
+test "genes on other contigs are counted" {
+  found = parse(["c9|0|9", "c1|0|9", "c9|500|600"])
+  expect found.genes.size == 1 and found.unplaced == Map.of_pairs([("c9", 2)])
+}
+
+test "a gene may cross the origin, if its contig is circular" {
+  circular = "c1|.|region|1|100|.|+|.|ID=c1;Is_circular=true"
+  expect parse([circular, "c1|.|gene|91|105|.|+|.|Name=rep"]).genes == [
+    Gene { name: "rep", start: at(0, 90), length: 10, strand: :forward },
+    Gene { name: "rep", start: at(0, 0), length: 5, strand: :forward },
+  ]
+
+  expect parse([circular, "c2|.|gene|41|51|.|+|.|"]) fails :past_the_end("c2", 50)
+  expect parse([circular, "c1|.|gene|{each("101|105", "91|191")}|.|+|.|"]) fails :past_the_end(
+    "c1",
+    100,
+  )
+}
+
+test "refuses a line that makes no sense" {
+  expect parse([each("LOCUS c1 100 bp", "c1|5", "c1|.|gene|a|9|.|+|.|")]) fails :not_a_feature
+  expect parse([
+    each("c1|5|5", "c1|-1|5", "c1|.|gene|0|9|.|+|.|", "c1|.|gene|9|8|.|+|.|"),
+  ]) fails :bad_range
+  expect parse(["c1|0|9223372036854775807"]) fails :bad_range
+  expect parse(["c1|0|9|a|0|up"]) fails :bad_strand
+  expect parse(["c1|0|101"]) fails :past_the_end("c1", 100)
+}
