@@ -5,6 +5,7 @@ import system
 import ./axis { Side }
 import ./contigs { Contig }
 import ./fasta
+import ./genes { Gene }
 import ./kmer
 import ./picture
 import ./report
@@ -14,6 +15,7 @@ import ./survey
 // Plots where contigs repeat themselves or each other, and prints the longest runs.
 data Options {
   contigs: cli.File,    // the assembly, in FASTA
+  genes: cli.File?,     // its genes, in GFF3, GTF or BED
   out: cli.File,        // where to save the picture, as a PPM
   k: kmer.Length = 21,  // the k-mer length
   min_run: Size = 0,    // suppress runs of fewer bases than this
@@ -23,6 +25,7 @@ data Options {
 
 Options is cli.Cli {
   contigs as "CONTIGS",
+  genes as "GENES",
   out as "-o --out FILE",
   k as "-k --kmer K",
   min_run as "-m --min-run BASES",
@@ -33,19 +36,44 @@ Options is cli.Cli {
 // Each case holds the message for the user.
 type Failure = bad_input(Text) | cannot_start(Text) | write_failed(Text)
 
-fn read_contigs(file: cli.File) -> List<Contig> {
-  var reader = fasta.Reader(), line_number = 0
+// `add_line` fails with a message, and this says where the line is.
+fn read_lines(file: cli.File, add_line: fn([u8]) fails BadLine) {
+  var line_number = 0
   io.reader(file.path()).each_line(line => {
     line_number += 1
-    reader.add_line(line)
+    add_line(line)
   }) catch e {
     fail match e {
-      fasta.Problem(problem) => Failure.bad_input("{file}:{line_number}: {problem.message()}")
+      BadLine(bad) => Failure.bad_input("{file}:{line_number}: {bad.message}")
       io.Error(error) => Failure.cannot_start(error.unquoted())
     }
   }
+}
 
-  reader.finish() catch problem { fail Failure.bad_input("{file}: {problem.message()}") }
+type BadLine { message: Text }
+
+fn read_contigs(file: cli.File) -> List<Contig> {
+  var reader = fasta.Reader()
+  read_lines(file, line => reader.add_line(line) catch e { fail BadLine { message: e.message() } })
+  reader.finish() catch e { fail Failure.bad_input("{file}: {e.message()}") }
+}
+
+fn read_genes(file: cli.File, contigs: [Contig]) -> List<Gene> {
+  var reader = genes.Reader(contigs)
+  read_lines(file, line => reader.add_line(line) catch e { fail BadLine { message: e.message() } })
+  annotation = reader.finish()
+  if annotation.unplaced.keys().first() is some(contig) {
+    count = annotation.unplaced.values().sum().with_noun("gene", "genes")
+    warn("{file}: left out {count} on contigs that the assembly doesn't have, such as {contig}")
+  } else if annotation.genes.is_empty() {
+    warn("{file}: the file has no genes")
+  }
+
+  take annotation.genes
+}
+
+fn warn(message: Str) {
+  Log.line("dotplot: warning: {system.unquoted_line(message)}")
 }
 
 fn refuse_to_replace(input: cli.File, out: cli.File) {
@@ -60,10 +88,12 @@ fn refuse_to_replace(input: cli.File, out: cli.File) {
 
 fn run(options: Options) {
   refuse_to_replace(options.contigs, options.out)
+  if options.genes is some(file) { refuse_to_replace(file, options.out) }
   contigs = read_contigs(options.contigs)
+  annotated: List<Gene> = if options.genes is some(file) { read_genes(file, contigs) } else { [] }
   criteria = Criteria { k: options.k, minimum: options.min_run }
   found = survey.of(contigs, criteria, options.top, options.size)
-  ppm = picture.draw(contigs, found.dots).to_ppm()
+  ppm = picture.draw(contigs, annotated, found.dots).to_ppm()
   io.save(options.out.path(), ppm) catch e { fail Failure.write_failed(e.unquoted()) }
   io.with_stdout(add => add(report.text(contigs, found))) catch e {
     fail Failure.write_failed("the list of runs is incomplete: {e.unquoted()}")

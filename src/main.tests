@@ -3,13 +3,21 @@ import server/scenarios {
   CommandResult, check_all_or_nothing, read_file, read_file_bytes, run_command, start_command,
   write_file,
 }
+import ./palette
 
 // The plasmid has the chromosome's GATTACAGG, and the reverse complement of its CCTGAGTC.
 const assembly =
   ">chr a chromosome\r\nTGATTACAGGNN\r\nacctgagtca\r\n>plasmid\nCCCGATTACAGGCAGACTCAGGC\n"
 
+const annotation = """
+  ##gff-version 3
+  chr\t.\tgene\t2\t10\t.\t+\t.\tID=g1;Name=ab
+  plasmid\t.\tregion\t1\t23\t.\t+\t.\tIs_circular=true
+  plasmid\t.\tgene\t15\t25\t.\t-\t.\tID=g2
+  """
+
 fn with_tool(scene: fn()) {
-  scenarios.run(main, autostart: false, files: [("in.fa", assembly)], scene)
+  scenarios.run(main, autostart: false, files: [("in.fa", assembly), ("in.gff", annotation)], scene)
 }
 
 // A small picture keeps the tests quick.
@@ -64,21 +72,52 @@ test "says what's wrong with the contigs, and where" with scenarios {
   })
 }
 
+test "refuses a gene that's outside its contig, and saves nothing" with scenarios {
+  with_tool(() => {
+    write_file("x.bed", "chr\t0\t22\nchr\t0\t23\n")
+    expect dotplot("in.fa x.bed")
+      == refusal(1, "x.bed:2: the gene goes past the end of chr, which has 22 bases")
+    expect read_file("out.ppm") is none
+  })
+}
+
+test "warns of genes that it can't show, and goes on" with scenarios {
+  with_tool(() => {
+    stdout = dotplot("in.fa").stdout
+    write_file("x.bed", "chr\t0\t5\nchrM\t0\t5\nchrY\t0\t5\n")
+    expect dotplot("in.fa x.bed") == CommandResult {
+      stdout,
+      stderr: "dotplot: warning: x.bed: left out 2 genes on contigs that the assembly doesn't have, such as chrM\n",
+    }
+
+    write_file("x.bed", "")
+    expect dotplot("in.fa x.bed")
+      == CommandResult { stdout, stderr: "dotplot: warning: x.bed: the file has no genes\n" }
+  })
+}
+
 test "saves the plot as a PPM" with scenarios {
   with_tool(() => {
-    expect dotplot("in.fa -k 6").exit_code == 0
+    expect dotplot("in.fa in.gff -k 6").exit_code == 0
     ppm = read_file_bytes("out.ppm") else panic("nothing was saved")
     pixels = ppm.strip_prefix("P6\n160 160\n255\n") else panic("the header is wrong")
     expect pixels.size == 160 * 160 * 3
-    expect pixels.chunks(3).any(pixel => pixel == [0x10, 0x50, 0xc8])
-    expect pixels.chunks(3).any(pixel => pixel == [0xe8, 0x42, 0x0c])
+    for color in [
+      palette.forward_match,
+      palette.reverse_match,
+      palette.forward_gene,
+      palette.reverse_gene,
+    ] {
+      expect pixels.chunks(3).any(pixel => pixel == color.opaque().to_packed().le_bytes()[..3])
+    }
   })
 }
 
 test "never replaces its input" with scenarios {
   with_tool(() => {
     expect run_command("in.fa -o ./in.fa") == refusal(2, "the picture would replace in.fa")
-    expect read_file("in.fa") == assembly
+    expect run_command("in.fa in.gff -o in.gff") == refusal(2, "the picture would replace in.gff")
+    expect read_file("in.fa") == assembly and read_file("in.gff") == annotation
   })
 }
 

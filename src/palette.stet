@@ -6,3 +6,6 @@ pub const ink: Rgb = srgb(0x30343b)
 pub const rule: Rgb = srgb(0xd3d7de)
 pub const forward_match: Rgb = srgb(0x1050c8)
 pub const reverse_match: Rgb = srgb(0xe8420c)
+pub const forward_gene: Rgb = srgb(0x12805c)
+pub const reverse_gene: Rgb = srgb(0x8a48b0)
+pub const unstranded_gene: Rgb = srgb(0x6b7280)

@@ -1,20 +1,22 @@
 // Draws the plot. Its x axis runs to the right and its y axis runs down.
 import shading { Rgb }
+import ./bands
 import ./canvas { Canvas, Rect }
 import ./contigs { Contig, Place }
 import ./dots { Dots }
+import ./genes { Gene }
+import ./margins
 import ./palette
 
-// The room above the plot and to its left.
-pub const margin = 88
-
+const margin = margins.size
 const padding = 24
 
-pub fn draw(contigs: [Contig], dots: Dots) -> Canvas {
+pub fn draw(contigs: [Contig], genes: [Gene], dots: Dots) -> Canvas {
   side = margin + dots.axis.pixels + padding
   var canvas = Canvas(side, side, palette.paper)
   draw_grid(edit canvas, contigs, dots)
   draw_dots(edit canvas, dots)
+  bands.draw(edit canvas, dots.axis, genes)
   canvas
 }
 

@@ -8,7 +8,7 @@ import ./survey
 
 fn plotted(sequences: [Text], k: kmer.Length, minimum: Size, side: Side) -> Canvas {
   contigs = assembly(sequences)
-  draw(contigs, survey.of(contigs, Criteria { k, minimum }, 0, side).dots)
+  draw(contigs, [], survey.of(contigs, Criteria { k, minimum }, 0, side).dots)
 }
 
 fn Canvas.in_plot(self, x: Int, y: Int) -> Rgb { @pixel(margin + x, margin + y) }

@@ -1,0 +1,65 @@
+// Draws the genes as bands along both axes, in a lane for each strand.
+import shading { Rgb }
+import ./axis { Axis }
+import ./canvas { Canvas }
+import ./contigs { Strand }
+import ./genes { Gene }
+import ./margins { Edge, Lane }
+import ./palette
+
+data Track { strand: Strand?, lane: Lane, color: Rgb }
+
+// A gene with no strand lies across both lanes, under the others.
+const tracks = [
+  Track { strand: none, lane: Lane { gap: 4, thickness: 28 }, color: palette.unstranded_gene },
+  Track { strand: :forward, lane: Lane { gap: 19, thickness: 13 }, color: palette.forward_gene },
+  Track { strand: :reverse, lane: Lane { gap: 4, thickness: 13 }, color: palette.reverse_gene },
+]
+
+// The opacity of a cell that genes only just touch.
+const faintest: F32 = 0.4
+
+// A gene that's at least this many pixels long has its ends marked, to set it off from the next.
+const outlined_pixels = 6
+
+pub fn draw(edit canvas: Canvas, axis: Axis, genes: [Gene]) {
+  for track in tracks {
+    on_track = genes.filter(gene => gene.strand == track.strand)
+    covered = covered_bases(axis, on_track)
+    for edge in Edge.all {
+      for pixel in 0..axis.pixels {
+        cell = axis.cell_at_pixel(pixel)
+        if covered[cell] == 0 { continue }
+        share = F32(covered[cell]) / F32(axis.cell_start(cell + 1) - axis.cell_start(cell))
+        opacity = shading.mix(faintest, 1, shading.saturate(share))
+        canvas.fill(edge.area(track.lane, pixel, pixel + 1), track.color, opacity)
+      }
+
+      for gene in on_track { outline(edit canvas, axis, edge, track.lane, gene) }
+    }
+  }
+}
+
+// The genes' bases in each cell. A base counts once for each gene that it's in.
+fn covered_bases(axis: Axis, genes: [Gene]) -> List<Int> {
+  var covered = List.filled(axis.cells, 0)
+  for gene in genes {
+    start = axis.position(gene.start)
+    end = start + gene.length
+    for cell in axis.cell_of(start)..=axis.cell_of(end - 1) {
+      covered[cell] += min(end, axis.cell_start(cell + 1)) - max(start, axis.cell_start(cell))
+    }
+  }
+
+  covered
+}
+
+fn outline(edit canvas: Canvas, axis: Axis, edge: Edge, lane: Lane, gene: Gene) {
+  position = axis.position(gene.start)
+  start = axis.pixel_of(position)
+  end = axis.pixel_of(position + gene.length)
+  if end - start < outlined_pixels { return }
+  for pixel in [start, end - 1] {
+    canvas.fill(edge.area(lane, pixel, pixel + 1), palette.ink, 0.6)
+  }
+}
