@@ -3,6 +3,7 @@ import shading { Rgb }
 import ./axis { Axis }
 import ./canvas { Canvas }
 import ./contigs { Strand }
+import ./font
 import ./genes { Gene }
 import ./margins { Edge, Lane }
 import ./palette
@@ -22,6 +23,8 @@ const faintest: F32 = 0.4
 // A gene that's at least this many pixels long has its ends marked, to set it off from the next.
 const outlined_pixels = 6
 
+const name_style = font.Style { color: palette.paper, scale: 1 }
+
 pub fn draw(edit canvas: Canvas, axis: Axis, genes: [Gene]) {
   for track in tracks {
     on_track = genes.filter(gene => gene.strand == track.strand)
@@ -35,7 +38,7 @@ pub fn draw(edit canvas: Canvas, axis: Axis, genes: [Gene]) {
         canvas.fill(edge.area(track.lane, pixel, pixel + 1), track.color, opacity)
       }
 
-      for gene in on_track { outline(edit canvas, axis, edge, track.lane, gene) }
+      for gene in on_track { label(edit canvas, axis, edge, track.lane, gene) }
     }
   }
 }
@@ -54,7 +57,8 @@ fn covered_bases(axis: Axis, genes: [Gene]) -> List<Int> {
   covered
 }
 
-fn outline(edit canvas: Canvas, axis: Axis, edge: Edge, lane: Lane, gene: Gene) {
+// Marks the gene's ends and writes its name, if there's room.
+fn label(edit canvas: Canvas, axis: Axis, edge: Edge, lane: Lane, gene: Gene) {
   position = axis.position(gene.start)
   start = axis.pixel_of(position)
   end = axis.pixel_of(position + gene.length)
@@ -62,4 +66,7 @@ fn outline(edit canvas: Canvas, axis: Axis, edge: Edge, lane: Lane, gene: Gene) 
   for pixel in [start, end - 1] {
     canvas.fill(edge.area(lane, pixel, pixel + 1), palette.ink, 0.6)
   }
+
+  if name_style.width_of(gene.name) > end - start - 4 { return }
+  font.write(edit canvas, gene.name, name_style, edge.area(lane, start, end), edge.direction())
 }

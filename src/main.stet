@@ -93,7 +93,7 @@ fn run(options: Options) {
   annotated: List<Gene> = if options.genes is some(file) { read_genes(file, contigs) } else { [] }
   criteria = Criteria { k: options.k, minimum: options.min_run }
   found = survey.of(contigs, criteria, options.top, options.size)
-  ppm = picture.draw(contigs, annotated, found.dots).to_ppm()
+  ppm = picture.draw(contigs, annotated, criteria, found.dots).to_ppm()
   io.save(options.out.path(), ppm) catch e { fail Failure.write_failed(e.unquoted()) }
   io.with_stdout(add => add(report.text(contigs, found))) catch e {
     fail Failure.write_failed("the list of runs is incomplete: {e.unquoted()}")

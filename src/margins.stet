@@ -1,10 +1,15 @@
 // The margins above the plot and to its left, which show the same things.
 import ./canvas { Rect }
+import ./font
 
 // The room that each margin has, in pixels.
 pub const size = 88
 
 pub type Edge = top | left
+
+pub fn Edge.direction(self) -> font.Direction {
+  if self == :top { :right } else { :up }
+}
 
 // A strip that runs beside the plot. `gap` is its distance from the plot.
 pub data Lane { gap: Size, thickness: Size }

@@ -5,18 +5,29 @@ import ./canvas { Canvas, Rect }
 import ./contigs { Contig, Place }
 import ./dots { Dots }
 import ./genes { Gene }
+import ./labels
+import ./legend { Legend }
 import ./margins
 import ./palette
+import ./search { Criteria }
 
 const margin = margins.size
-const padding = 24
 
-pub fn draw(contigs: [Contig], genes: [Gene], dots: Dots) -> Canvas {
-  side = margin + dots.axis.pixels + padding
-  var canvas = Canvas(side, side, palette.paper)
+// The room to the right of the plot, which the last position's label may reach into.
+const padding = 32
+const legend_gap = 14
+
+pub fn draw(contigs: [Contig], genes: [Gene], criteria: Criteria, dots: Dots) -> Canvas {
+  axis = dots.axis
+  legend = Legend(criteria, axis.bases, not genes.is_empty(), axis.pixels)
+  legend_top = margin + axis.pixels + legend_gap
+  width = margin + max(axis.pixels, legend.width()) + padding
+  var canvas = Canvas(width, legend_top + legend.height() + legend_gap, palette.paper)
   draw_grid(edit canvas, contigs, dots)
   draw_dots(edit canvas, dots)
-  bands.draw(edit canvas, dots.axis, genes)
+  bands.draw(edit canvas, axis, genes)
+  labels.draw(edit canvas, axis, contigs)
+  legend.draw(edit canvas, margin, legend_top)
   canvas
 }
 

@@ -1,14 +1,15 @@
 import random
 import ./axis { Side }
+import ./contigs { Strand }
 import ./kmer
 import ./model
 import ./samples { assembly }
-import ./search { Criteria }
 import ./survey
 
 fn plotted(sequences: [Text], k: kmer.Length, minimum: Size, side: Side) -> Canvas {
   contigs = assembly(sequences)
-  draw(contigs, [], survey.of(contigs, Criteria { k, minimum }, 0, side).dots)
+  criteria = Criteria { k, minimum }
+  draw(contigs, [], criteria, survey.of(contigs, criteria, 0, side).dots)
 }
 
 fn Canvas.in_plot(self, x: Int, y: Int) -> Rgb { @pixel(margin + x, margin + y) }
@@ -65,4 +66,26 @@ test "a line marks where each contig starts" {
   expect looks_like(canvas.in_plot(30, 5), palette.rule)
     and looks_like(canvas.in_plot(5, 30), palette.rule)
   expect looks_like(canvas.in_plot(40, 5), palette.ink)
+}
+
+type SmallSide = Int where 16 <= it <= 150
+
+// Painting outside the canvas panics.
+test "any names and genes fit in the picture" (
+  parts: [(Text, u8, u8, Strand?); 3],
+  side: SmallSide,
+) {
+  var contigs = assembly(["A"]), genes = List<Gene>()
+  for (name, size, offset, strand) in parts {
+    if offset < size {
+      start = Place { contig: contigs.size, offset }
+      genes.push(Gene { name, start, length: size - offset, strand })
+    }
+
+    contigs.push(Contig { name, bases: List.filled(size, 0) })
+  }
+
+  criteria = Criteria { k: 64, minimum: 0 }
+  canvas = draw(contigs, genes, criteria, survey.of(contigs, criteria, 0, side).dots)
+  expect canvas.width > margin + side and canvas.height > margin + side
 }

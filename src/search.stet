@@ -7,7 +7,7 @@ import ./seeds { Orientation, Seed }
 pub data Criteria { k: kmer.Length, minimum: Size }
 
 // The fewest bases in a run that has a dot and isn't suppressed.
-fn Criteria.shortest(self) -> Size { max(@k, @minimum) }
+pub fn Criteria.shortest(self) -> Size { max(@k, @minimum) }
 
 // Calls `visit` with each run, including those where a contig just matches itself. A plot is
 // symmetric, so of a run and its mirror image, it only passes the one whose x isn't after its y.
