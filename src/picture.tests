@@ -68,6 +68,11 @@ test "a line marks where each contig starts" {
   expect looks_like(canvas.in_plot(40, 5), palette.ink)
 }
 
+test "a crowd of tiny contigs has a line only at its edge" {
+  canvas = plotted(["N".repeat(20)] + List<Text>.filled(20, "N"), 2, 0, 40)
+  expect List.filled_by(40, x => x).filter(x => canvas.in_plot(x, 5) != palette.paper) == [20]
+}
+
 type SmallSide = Int where 16 <= it <= 150
 
 // Painting outside the canvas panics.
