@@ -2,6 +2,7 @@
 import u128 { U128 }
 import ./contigs { Base, Contig, Place, unknown }
 import ./kmer { Kmer }
+import ./sieve { Sieve }
 
 // One occurrence of a k-mer.
 pub data Seed { canonical: U128, place: Place, orientation: Orientation }
@@ -50,17 +51,29 @@ spec fn packs(packed: Kmer, bases: [Base], offset: Int) -> Bool {
 // Calls `visit` with all the occurrences of each k-mer that matches something. A palindrome always
 // does, since it matches itself on the other strand.
 pub fn each_shared_kmer(contigs: [Contig], length: kmer.Length, visit: fn([Seed])) {
-  var seeds = List<Seed>()
-  for index, contig in contigs {
-    for (offset, packed) in Kmers(contig.bases, length) {
-      seeds.push(Seed(packed, Place { contig: index, offset }))
-    }
-  }
-
+  var seeds = candidates(contigs, length)
   seeds.sort_by(seed => seed.canonical)
   for group in seeds.chunks_by(seed => seed.canonical) {
     if group.size > 1 or group[0].orientation == :palindrome { visit(group) }
   }
+}
+
+// Most of a genome's k-mers occur just once, and sifting those out saves most of the memory.
+fn candidates(contigs: [Contig], length: kmer.Length) -> List<Seed> {
+  var sieve = Sieve(contigs.sum(contig => contig.bases.size))
+  for contig in contigs {
+    for (_, packed) in Kmers(contig.bases, length) { sieve.add(packed.canonical()) }
+  }
+
+  var seeds = List<Seed>()
+  for index, contig in contigs {
+    for (offset, packed) in Kmers(contig.bases, length) {
+      seed = Seed(packed, Place { contig: index, offset })
+      if sieve.may_repeat(seed.canonical) or seed.orientation == :palindrome { seeds.push(seed) }
+    }
+  }
+
+  seeds
 }
 
 fn Seed.new(packed: Kmer, place: Place) -> Seed {
