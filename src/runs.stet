@@ -83,26 +83,50 @@ fn is_same(x: Base, y: Base) -> Bool { (x == y) & (x != unknown) }
 
 fn is_complement(x: Base, y: Base) -> Bool { x + y == 3 }
 
+// A tandem repeat has thousands of long runs, so bases are compared this many at a time.
+const block = 64
+
 // How far the two agree, from their starts.
-fn repeated_length(xs: [Base], ys: [Base]) -> Size {
+simd fn repeated_length(xs: [Base], ys: [Base]) -> Size {
   claim result <= min(xs.size, ys.size)
   claim every i in 0..result { is_same(xs[i], ys[i]) }
   claim result == min(xs.size, ys.size) or not is_same(xs[result], ys[result])
 
   limit = min(xs.size, ys.size)
   var length = 0
+  while length + block <= limit {
+    these = xs[length..length + block]
+    those = ys[length..length + block]
+    var differences: u8 = 0
+    for i in 0..block { differences |= u8(not is_same(these[i], those[i])) }
+    if differences != 0 { break }
+    length += block
+  }
+
   while length < limit and is_same(xs[length], ys[length]) { length += 1 }
   length
 }
 
 // How far xs, from its start, is the complement of ys, from its end.
-fn inverted_length(xs: [Base], ys: [Base]) -> Size {
+simd fn inverted_length(xs: [Base], ys: [Base]) -> Size {
   claim result <= min(xs.size, ys.size)
   claim every i in 0..result { is_complement(xs[i], ys[ys.size - 1 - i]) }
   claim result == min(xs.size, ys.size) or not is_complement(xs[result], ys[ys.size - 1 - result])
 
   limit = min(xs.size, ys.size)
   var length = 0
+  while length + block <= limit {
+    these = xs[length..length + block]
+    those = ys[ys.size - length - block..ys.size - length]
+    var differences: u8 = 0
+    for i in 0..block {
+      differences |= u8(not is_complement(these[i], those[block - 1 - i]))
+    }
+
+    if differences != 0 { break }
+    length += block
+  }
+
   while length < limit and is_complement(xs[length], ys[ys.size - 1 - length]) { length += 1 }
   length
 }

@@ -28,3 +28,14 @@ test "an unknown base doesn't match another" {
   expect starting_at(contigs, at(0, 0), at(1, 4), :reverse)?.length == 2
   expect starting_at(contigs, at(0, 3), at(1, 3), :forward)?.length == 2
 }
+
+test "a long run stops at a difference anywhere in a block" {
+  for length in 0..3 * block {
+    for other in ["C", "N"] {
+      broken = "A".repeat(length) + other + "A".repeat(2 * block)
+      contigs = assembly([broken, "A".repeat(400), "T".repeat(400)])
+      expect starting_at(contigs, at(0, 0), at(1, 0), :forward)?.length == length
+      expect starting_at(contigs, at(0, 0), at(2, 399), :reverse)?.length == length
+    }
+  }
+}
