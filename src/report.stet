@@ -18,7 +18,9 @@ const columns: List<(Text, Align)> = [
 
 pub fn text(contigs: [Contig], found: Survey) -> Text {
   total = (found.forward_runs + found.reverse_runs).with_noun("run", "runs")
-  summary = "# {total}: {found.forward_runs} forward, {found.reverse_runs} reverse complement\n"
+  forward = found.forward_runs.with_commas()
+  inverted = found.reverse_runs.with_commas()
+  summary = "# {total}: {forward} forward, {inverted} reverse complement\n"
   if found.longest.is_empty() { return summary }
   var rows: List<List<Text>> = [columns.map(column => column.0)]
   for run in found.longest { rows.push(row(contigs, run)) }

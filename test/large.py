@@ -1,0 +1,66 @@
+#!/usr/bin/env python3
+# Runs the built program, $PROGRAM, on inputs of a real size, whose answers are known.
+import os
+import random
+import subprocess
+
+rng = random.Random(1)
+
+
+def letters(count):
+    return "".join(rng.choices("ACGT", k=count))
+
+
+def reverse_complement(bases):
+    return bases[::-1].translate(str.maketrans("ACGT", "TGCA"))
+
+
+def dotplot(contigs, *arguments):
+    with open("in.fa", "w") as file:
+        for name, bases in contigs.items():
+            file.write(f">{name}\n{bases}\n")
+    command = [os.environ["PROGRAM"], "in.fa", "-o", "out.ppm", *arguments]
+    output = subprocess.run(command, check=True, stdout=subprocess.PIPE, text=True).stdout
+    summary, _, *rows = output.splitlines()
+    return [summary] + [" ".join(row.split()) for row in rows]
+
+
+def expect(found, expected):
+    assert found == expected, f"expected {expected}, but got {found}"
+
+
+# A bacterial genome with an inversion and a repeat, at the largest k and the largest picture.
+chromosome = letters(5_000_000)
+plasmid = reverse_complement(chromosome[1_000_000:1_400_000]) + "N" + chromosome[-70_000:]
+with open("in.bed", "w") as file:
+    for start in range(0, len(chromosome), 1000):
+        file.write(f"chr\t{start}\t{start + 900}\tg{start}\t0\t{rng.choice('+-')}\n")
+
+planted = [
+    "# 2 runs: 1 forward, 1 reverse complement",
+    "400000 - chr 1000001 1400000 plasmid 1 400000 1000000",
+    "70000 + chr 4930001 5000000 plasmid 400002 470001 4529999",
+]
+genome = {"chr": chromosome, "plasmid": plasmid}
+expect(dotplot(genome, "in.bed", "-k", "64", "--size", "4096"), planted)
+
+with open("out.ppm", "rb") as file:
+    magic, size, depth, pixels = file.read().split(b"\n", 3)
+expect((magic, size, depth, len(pixels)), (b"P6", b"4216 4264", b"255", 4216 * 4264 * 3))
+
+# Trillions of dots are suppressed here, so the search mustn't visit them.
+expect(dotplot(genome, "-k", "1", "--min-run", "50"), planted)
+
+# A telomere has a run for each shift by a whole unit, and billions of dots.
+expect(
+    dotplot({"tel": "TTAGGG" * 50_000}, "-k", "24", "--top", "1"),
+    ["# 49,996 runs: 49,996 forward, 0 reverse complement", "299994 + tel 1 299994 tel 7 300000 -6"],
+)
+
+# A draft assembly in many pieces, two of which are the same.
+draft = {f"n{number}": letters(100) for number in range(20_000)}
+draft["again"] = draft["n7"]
+expect(
+    dotplot(draft, "-k", "31"),
+    ["# 1 run: 1 forward, 0 reverse complement", "100 + n7 1 100 again 1 100 0"],
+)
