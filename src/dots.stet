@@ -15,6 +15,11 @@ pub fn Dots.new(take axis: Axis) -> Dots {
 
 pub fn Dots.in_cell(self, column: Size, row: Size) -> Counts { @cells[row * @axis.cells + column] }
 
+// The share of the cells that have a dot, from 0 to 1.
+pub fn Dots.crowding(self) -> F32 {
+  F32(@cells.count(counts => counts != Counts {})) / F32(@cells.size)
+}
+
 // Adds the run and its mirror image, a cell at a time.
 pub fn Dots.add_run(edit self, run: Run, k: kmer.Length) {
   require run.length >= k

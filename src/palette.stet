@@ -9,3 +9,6 @@ pub const reverse_match: Rgb = srgb(0xe8420c)
 pub const forward_gene: Rgb = srgb(0x12805c)
 pub const reverse_gene: Rgb = srgb(0x8a48b0)
 pub const unstranded_gene: Rgb = srgb(0x6b7280)
+
+// The hue of a mixture of dots, given the share of them that are reverse-complement matches.
+pub fn match_hue(reverse_share: F32) -> Rgb { forward_match.mix(reverse_match, reverse_share) }

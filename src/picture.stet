@@ -1,5 +1,5 @@
 // Draws the plot. Its x axis runs to the right and its y axis runs down.
-import shading { Rgb }
+import shading
 import ./bands
 import ./canvas { Canvas, Rect }
 import ./contigs { Contig, Place }
@@ -51,56 +51,55 @@ fn draw_grid(edit canvas: Canvas, contigs: [Contig], dots: Dots) {
   }
 }
 
-// How strongly a pixel shows each strand's hue, from 0 to 1.
-data Shade { forward: F32 = 0, reverse: F32 = 0 }
+// `reverse_share` is the part of a cell's dots that are reverse-complement matches.
+data Shade { opacity: F32 = 0, reverse_share: F32 = 0 }
 
-// Even one dot in a cell of millions of pairs has to be visible.
-const faintest: F32 = 0.7
+// The opacity of a cell that has one dot. In a clear plot that has to stand out, but in one that's
+// crowded with chance matches, it has to fade so that the real repeats do.
+fn faintest_opacity(crowding: F32) -> F32 {
+  shading.mix(0.7, 0.15, shading.smoothstep(0.005, 0.1, crowding))
+}
 
-// Each pixel lends this much of its shade to its neighbors, so that a short repeat is more than a
+// Each pixel lends this much of its opacity to its neighbors, so that a short repeat is more than a
 // speck.
 const halo: F32 = 0.65
 
 fn draw_dots(edit canvas: Canvas, dots: Dots) {
   side = dots.axis.pixels
-  shades = List.filled_by(side * side, at => shade_at(dots, at % side, at / side))
+  faintest = faintest_opacity(dots.crowding())
+  shades = List.filled_by(side * side, at => shade_at(dots, faintest, at % side, at / side))
   for y in 0..side {
     for x in 0..side {
-      var shade = shades[y * side + x]
-      if shade == Shade {} { shade = halo_at(shades, side, x, y) }
-      if shade == Shade {} { continue }
-      canvas.paint(margin + x, margin + y, shade.hue(), max(shade.forward, shade.reverse))
+      shade = strongest_near(shades, side, x, y)
+      hue = palette.match_hue(shade.reverse_share)
+      if shade.opacity > 0 { canvas.paint(margin + x, margin + y, hue, shade.opacity) }
     }
   }
 }
 
-fn shade_at(dots: Dots, x: Size, y: Size) -> Shade {
+// A cell is opaque once it has as many dots as a run leaves when it crosses the whole of it.
+fn shade_at(dots: Dots, faintest: F32, x: Size, y: Size) -> Shade {
   axis = dots.axis
   counts = dots.in_cell(axis.cell_at_pixel(x), axis.cell_at_pixel(y))
-  full = F32(axis.bases) / F32(axis.cells)
-  Shade { forward: strength(counts.forward, full), reverse: strength(counts.reverse, full) }
+  if counts.forward + counts.reverse == 0 { return Shade {} }
+  total = F32(counts.forward + counts.reverse)
+  fullness = shading.ln(total + 1) / shading.ln(F32(axis.bases) / F32(axis.cells) + 1)
+  Shade {
+    opacity: shading.mix(faintest, 1, shading.saturate(fullness)),
+    reverse_share: F32(counts.reverse) / total,
+  }
 }
 
-// Reaches 1 at `full` dots, which is as many as a run leaves when it crosses a whole cell.
-fn strength(count: Size, full: F32) -> F32 {
-  if count == 0 { return 0 }
-  shading.mix(faintest, 1, shading.saturate(shading.ln(F32(count) + 1) / shading.ln(full + 1)))
-}
-
-fn halo_at(shades: [Shade], side: Size, x: Size, y: Size) -> Shade {
-  var shade = Shade {}
+// The pixel's own shade, or a neighbor's halo if that's stronger.
+fn strongest_near(shades: [Shade], side: Size, x: Size, y: Size) -> Shade {
+  var strongest = shades[y * side + x]
   for near_y in max(y - 1, 0)..min(y + 2, side) {
     for near_x in max(x - 1, 0)..min(x + 2, side) {
       near = shades[near_y * side + near_x]
-      weight = if near_x == x or near_y == y { halo } else { halo * halo }
-      shade.forward = max(shade.forward, near.forward * weight)
-      shade.reverse = max(shade.reverse, near.reverse * weight)
+      opacity = near.opacity * if near_x == x or near_y == y { halo } else { halo * halo }
+      if opacity > strongest.opacity { strongest = Shade { ..near, opacity } }
     }
   }
 
-  shade
-}
-
-fn Shade.hue(self) -> Rgb {
-  palette.forward_match.mix(palette.reverse_match, @reverse / (@forward + @reverse))
+  strongest
 }

@@ -1,4 +1,5 @@
 import random
+import shading { Rgb }
 import ./axis { Side }
 import ./contigs { Strand }
 import ./kmer
@@ -59,6 +60,17 @@ test "one shared k-mer in a long contig is still visible" {
   }
 
   expect canvas.in_plot(60, 20) == palette.paper
+}
+
+test "chance matches fade, so that an inversion stands out among them" {
+  var rng = random.new(3)
+  letters = model.random_letters(edit rng, 18_000)
+  canvas = plotted([letters + model.reverse_complement(letters[4000..6000])], 9, 0, 100)
+  inversion = canvas.in_plot(25, 94)
+  expect inversion.r > 0.75 and inversion.g < 0.1 and inversion.b < 0.05
+  background = List.filled_by(400, at => canvas.in_plot(60 + at % 20, 10 + at / 20))
+  expect background.any(color => color != palette.paper)
+  expect background.all(color => color.g > 0.5)
 }
 
 test "a line marks where each contig starts" {
