@@ -20,6 +20,7 @@ pub fn Legend.new(criteria: Criteria, bases: Size, has_genes: Bool, room: Size) 
   var keys: List<Key> = [
     Key { color: palette.forward_match, meaning: "forward" },
     Key { color: palette.reverse_match, meaning: "reverse complement" },
+    Key { color: palette.match_hue(0.5), meaning: "both" },
   ]
 
   if has_genes {

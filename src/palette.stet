@@ -7,7 +7,7 @@ pub const rule: Rgb = srgb(0xd3d7de)
 pub const forward_match: Rgb = srgb(0x1050c8)
 pub const reverse_match: Rgb = srgb(0xe8420c)
 pub const forward_gene: Rgb = srgb(0x12805c)
-pub const reverse_gene: Rgb = srgb(0x8a48b0)
+pub const reverse_gene: Rgb = srgb(0x8f6a00)
 pub const unstranded_gene: Rgb = srgb(0x6b7280)
 
 // The hue of a mixture of dots, given the share of them that are reverse-complement matches.
