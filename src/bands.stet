@@ -38,7 +38,7 @@ pub fn draw(edit canvas: Canvas, axis: Axis, genes: [Gene]) {
         canvas.fill(edge.area(track.lane, pixel, pixel + 1), track.color, opacity)
       }
 
-      for gene in on_track { label(edit canvas, axis, edge, track.lane, gene) }
+      label(edit canvas, axis, edge, track.lane, on_track)
     }
   }
 }
@@ -57,16 +57,21 @@ fn covered_bases(axis: Axis, genes: [Gene]) -> List<Int> {
   covered
 }
 
-// Marks the gene's ends and writes its name, if there's room.
-fn label(edit canvas: Canvas, axis: Axis, edge: Edge, lane: Lane, gene: Gene) {
-  position = axis.position(gene.start)
-  start = axis.pixel_of(position)
-  end = axis.pixel_of(position + gene.length)
-  if end - start < outlined_pixels { return }
-  for pixel in [start, end - 1] {
-    canvas.fill(edge.area(lane, pixel, pixel + 1), palette.ink, 0.6)
-  }
+// Marks the ends of each gene that's long enough, and writes its name if there's room. A gene
+// that overlaps an earlier one only gets the room that's left, so nothing is drawn over a name.
+fn label(edit canvas: Canvas, axis: Axis, edge: Edge, lane: Lane, genes: [Gene]) {
+  var free_from = 0
+  for gene in genes.sorted_by(gene => (gene.start, -gene.length)) {
+    position = axis.position(gene.start)
+    start = max(axis.pixel_of(position), free_from)
+    end = axis.pixel_of(position + gene.length)
+    if end - start < outlined_pixels { continue }
+    free_from = end
+    for pixel in [start, end - 1] {
+      canvas.fill(edge.area(lane, pixel, pixel + 1), palette.ink, 0.6)
+    }
 
-  if name_style.width_of(gene.name) > end - start - 4 { return }
-  font.write(edit canvas, gene.name, name_style, edge.area(lane, start, end), edge.direction())
+    if name_style.width_of(gene.name) > end - start - 4 { continue }
+    font.write(edit canvas, gene.name, name_style, edge.area(lane, start, end), edge.direction())
+  }
 }

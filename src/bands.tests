@@ -35,3 +35,16 @@ test "a gene's bases are shared among the cells that it crosses" {
   genes = [Gene { name: "", start: at(0, 7), length: 15, strand: none }]
   expect covered_bases(Axis(assembly(["A".repeat(200)]), 20), genes)[..4] == [3, 10, 2, 0]
 }
+
+fn painted(genes: [Gene]) -> List<u8> {
+  var canvas = Canvas(margins.size + 100, margins.size + 100, palette.paper)
+  draw(edit canvas, Axis(assembly(["A".repeat(100)]), 100), genes)
+  canvas.to_ppm()
+}
+
+test "a gene's name is written, and one that's inside it doesn't garble that" {
+  outer = Gene { name: "outer", start: at(0, 10), length: 80, strand: :forward }
+  inner = Gene { name: "inner", start: at(0, 30), length: 40, strand: :forward }
+  expect painted([outer]) != painted([Gene { ..outer, name: "" }])
+  expect painted([inner, outer]) == painted([outer])
+}
