@@ -18,3 +18,22 @@
 6. A reported run is a real repeat or inversion, base for base, and is reported at its full length.
 7. No repeat that's long enough is missing from the picture, and each is drawn where it lies, in
    its strand's hue.
+
+## Other rules
+- Lower case is the same as upper case, and U is T. X and the IUPAC ambiguity letters count as N.
+  Any other letter is an error, and so is an alignment's `-`.
+- A contig's name is the first word of its header, and no two may be the same. A contig may be
+  empty, but not all of them. Compressed files aren't read.
+- No k-mer or run crosses from one contig to the next, or across a circular contig's origin.
+- Runs of equal length are listed by x, then by y, and then forward first.
+- A stretch that's its own reverse complement is listed as a reverse run with itself.
+- A dot lies at the lowest base of each of its two k-mers.
+- A pixel with more dots is darker, and tints its neighbors. Lone dots fade as the plot gets crowded.
+- In GFF3 and GTF, the genes are the features of type `gene`, `pseudogene` or `*_gene`. A file that
+  has none, as Prokka's don't, has its `CDS`, `transcript` and `*RNA` features drawn instead.
+- Genes on contigs that the assembly doesn't have are left out with a warning. A gene that goes past
+  the end of its contig is an error, unless an earlier line marks the contig `Is_circular=true`, and
+  then it wraps around.
+- A name that doesn't fit in the picture is shortened or left out, and a character that isn't ASCII
+  is drawn as `?`. No line is drawn between two contigs that are both under four pixels wide.
+- The picture replaces any file of that name, unless that's one of the inputs.
