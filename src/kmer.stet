@@ -72,9 +72,8 @@ pub proof fn same_bases_pack_alike(a: Kmer, b: Kmer) {
   claim a == b
 
   prove every i in 0..64 { code_from_end(a.bits, i) == code_from_end(b.bits, i) } by {
-    prove a.code_at(a.length - 1 - i) == b.code_at(a.length - 1 - i)
     unused_places_are_zero(a, i)
-    unused_places_are_zero(b, i)
+    unused_places_are_zero(b, i)  // So they also agree on the places above their first bases.
   }
 
   same_codes_are_same_bits(a.bits, b.bits)
@@ -110,5 +109,4 @@ pub proof fn nothing_else_shares_a_canonical_value(a: Kmer, b: Kmer) {
   claim a == b or a == b.reverse_complement()
 
   reverse_complement_undoes_itself(a)
-  reverse_complement_undoes_itself(b)
 }

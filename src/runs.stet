@@ -141,8 +141,4 @@ pub proof fn a_run_never_shifts(contigs: [Contig], a: Run, b: Run, x_offset: Int
   require a.opposite(x_offset) == b.opposite(x_offset)
 
   claim a == b and a.diagonal() == b.diagonal()
-
-  prove every at: Int { a.matches_at(contigs, at) == b.matches_at(contigs, at) }
-  prove a.x.offset == b.x.offset
-  prove a.length == b.length
 }
