@@ -17,3 +17,7 @@ pub table Strand | sign: Str {
 pub data Place { contig: Size, offset: Size }
 
 pub Place is Ordered
+
+pub spec fn Place.is_before(self, other: Place) -> Bool {
+  @contig < other.contig or (@contig == other.contig and @offset < other.offset)
+}

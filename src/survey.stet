@@ -8,11 +8,26 @@ import ./search { Criteria }
 
 pub data Survey { dots: Dots, longest: List<Run>, forward_runs: Size, reverse_runs: Size }
 
+// The order of the list: the longer first, then by x, then by y, and then forward before reverse.
+spec fn outranks(a: Run, b: Run) -> Bool {
+  if a.length != b.length { return a.length > b.length }
+  if a.x != b.x { return a.x.is_before(b.x) }
+  if a.y != b.y { return a.y.is_before(b.y) }
+  a.strand == :forward and b.strand == :reverse
+}
+
+spec fn is_ranked(runs: [Run]) -> Bool {
+  every later in 0..runs.size {
+    every earlier in 0..later { not outranks(runs[later], runs[earlier]) }
+  }
+}
+
 // Plots every run. Those that are off the main diagonal are counted too, and the `top` longest of
 // them are listed.
 pub fn of(contigs: [Contig], criteria: Criteria, top: Size, side: Side) -> Survey {
   claim every run in result.longest { run.length >= criteria.minimum and run.length >= criteria.k }
   claim every run in result.longest { run.is_inside(contigs) and run.is_whole_match(contigs) }
+  claim result.longest.size <= top and is_ranked(result.longest)
 
   var dots = Dots(Axis(contigs, side))
   var longest = List<Run>(), forward_runs = 0, reverse_runs = 0
@@ -39,6 +54,7 @@ pub fn of(contigs: [Contig], criteria: Criteria, top: Size, side: Side) -> Surve
 
 fn keep_longest(edit candidates: List<Run>, top: Size) {
   claim every run in candidates { (old candidates).has(run) }
+  claim candidates.size == min(top, old candidates.size) and is_ranked(candidates)
 
   candidates.sort_by(run => (-run.length, run.x, run.y, Int(run.strand)))
   candidates.truncate(top)

@@ -16,22 +16,34 @@ test "lists the longest first, and ties in order of position" {
   expect (found.forward_runs, found.reverse_runs) == (3, 1)
 }
 
+test "runs that start at the same x are listed by y, and then forward first" {
+  // Each copy of this palindrome matches the others, and itself, on both strands.
+  found = of(assembly(["GAATTCNGAATTC", "GAATTC"]), Criteria { k: 6, minimum: 0 }, 5, 16)
+  expect found.longest.map(run => (run.x, run.y, run.strand)) == [
+    (at(0, 0), at(0, 0), :reverse),
+    (at(0, 0), at(0, 7), :forward),
+    (at(0, 0), at(0, 7), :reverse),
+    (at(0, 0), at(1, 0), :forward),
+    (at(0, 0), at(1, 0), :reverse),
+  ]
+}
+
+// Each sort keeps the order of its ties, so the last one counts most.
+fn ranked(runs: [Run]) -> List<Run> {
+  (runs.filter(run => run.strand == :forward) + runs.filter(run => run.strand == :reverse))
+    .sorted_by(run => (run.y.contig, run.y.offset))
+    .sorted_by(run => (run.x.contig, run.x.offset))
+    .sorted_by(run => -run.length)
+}
+
 type Top = Int where 0 <= it <= 12
 
-test "no run that's left out is longer than one that's listed" (
-  steps: [model.Step; 6],
-  seed: u8,
-  top: Top,
-) {
+test "the list is the top of the model's ranking" (steps: [model.Step; 6], seed: u8, top: Top) {
   sequences = model.grown(steps, seed)
   found = of(assembly(sequences), Criteria { k: 4, minimum: 5 }, top, 16)
   expected =
     model.expected_runs(sequences, 4, 5).filter(run => run.x != run.y or run.strand == :reverse)
-  expect found.longest.map(run => run.length)
-    == expected.map(run => run.length).sorted().reversed().first_items(top)
-  expect found.longest.all(
-    run => expected.has(run) and found.longest.count(other => other == run) == 1
-  )
+  expect found.longest == ranked(expected).first_items(top)
   expect found.forward_runs == expected.count(run => run.strand == :forward)
   expect found.reverse_runs == expected.count(run => run.strand == :reverse)
 }
