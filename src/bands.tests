@@ -1,13 +1,12 @@
 import ./samples { assembly, at }
+import ./viewer
 
-// One lane as text, with # for a pixel that's painted. The plot is 20 pixels wide.
+// One lane of the picture as text, with # for a pixel that's painted. The plot is 20 pixels wide.
 fn sketch(sequences: [Text], genes: [Gene], edge: Edge, strand: Strand) -> Text {
-  var canvas = Canvas(margins.size + 20, margins.size + 20, palette.paper), text = ""
-  draw(edit canvas, Axis(assembly(sequences), 20), genes)
-  track = tracks.first_where(track => track.strand == strand) else panic("a strand has no track")
-  for pixel in 0..20 {
-    area = edge.area(track.lane, pixel, pixel + 1)
-    text.push(if canvas.pixel(area.left, area.top) == palette.paper { '.' } else { '#' })
+  canvas = viewer.picture_of(assembly(sequences), genes, 20)
+  var text = ""
+  for mark in viewer.beside(canvas, edge, if strand == :forward { 25 } else { 10 }, 0, 20).bytes {
+    text.push(if mark == '.' { '.' } else { '#' })
   }
 
   text
@@ -24,6 +23,37 @@ test "a band is beside its gene's bases on both axes, in its strand's lane" {
   edge = each(Edge.all)
   expect sketch(sequences, genes, edge, :forward) == "..####..##.........."
   expect sketch(sequences, genes, edge, :reverse) == "........##..########"
+}
+
+test "genes are green on +, ochre on - and gray with no strand, all the way across their lanes" {
+  genes = [
+    Gene { name: "", start: at(0, 0), length: 2, strand: :forward },
+    Gene { name: "", start: at(0, 3), length: 2, strand: :reverse },
+    Gene { name: "", start: at(0, 6), length: 3, strand: none },
+    Gene { name: "", start: at(0, 8), length: 2, strand: :forward },
+  ]
+
+  canvas = viewer.picture_of(assembly(["N".repeat(16)]), genes, 16)
+  edge = each(Edge.all)
+  for gap in 1..35 {
+    expect viewer.beside(canvas, edge, gap, -2, 12) == match gap {
+      4..=16 => ".....YY.UUU..."
+      17..=18 => "........UUU..."
+      19..=31 => "..GG....UUGG.."
+      else => ".............."
+    }
+  }
+}
+
+test "the ends of a gene are marked if it's six pixels long, to set it off from the next" {
+  genes = [
+    Gene { name: "", start: at(0, 0), length: 6, strand: :forward },
+    Gene { name: "", start: at(0, 6), length: 7, strand: :forward },
+    Gene { name: "", start: at(0, 14), length: 5, strand: :forward },
+  ]
+
+  canvas = viewer.picture_of(assembly(["N".repeat(20)]), genes, 20)
+  expect viewer.beside(canvas, each(Edge.all), 25, 0, 20) == "?GGGG??GGGGG?.GGGGG."
 }
 
 test "a gene that's much smaller than a pixel still shows" {
