@@ -66,6 +66,21 @@ test "a gene's bases are shared among the cells that it crosses" {
   expect covered_bases(Axis(assembly(["A".repeat(200)]), 20), genes)[..4] == [3, 10, 2, 0]
 }
 
+test "each gene has its own name on its band, if there's room" {
+  genes = [
+    Gene { name: "repA", start: at(1, 20), length: 30, strand: :forward },
+    Gene { name: "dnaA", start: at(0, 0), length: 40, strand: :forward },
+    Gene { name: "gyrB", start: at(0, 20), length: 30, strand: :reverse },
+    Gene { name: "tnpA", start: at(1, 10), length: 26, strand: :reverse },
+  ]
+
+  canvas = viewer.picture_of(assembly(["N".repeat(50), "N".repeat(50)]), genes, 100)
+  edge = each(Edge.all)
+  white = viewer.Print { ink: '.', scale: 1 }
+  viewer.expect_labels(viewer.labels_beside(canvas, edge, 21, white), [("dnaA", 20), ("repA", 85)])
+  viewer.expect_labels(viewer.labels_beside(canvas, edge, 6, white), [("gyrB", 35)])
+}
+
 fn painted(genes: [Gene]) -> List<u8> {
   var canvas = Canvas(margins.size + 100, margins.size + 100, palette.paper)
   draw(edit canvas, Axis(assembly(["A".repeat(100)]), 100), genes)

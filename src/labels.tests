@@ -1,4 +1,5 @@
 import ./samples { assembly }
+import ./viewer { expect_labels, labels_beside }
 
 test "ticks are at round positions" {
   expect tick_step(Axis(assembly(["A".repeat(10)]), 1000)) == 1
@@ -9,15 +10,37 @@ test "ticks are at round positions" {
   expect position_text(4_000_000, 2_000_000) == "4 Mb"
 }
 
-test "positions start again with each contig" {
-  contigs = assembly(["A".repeat(150), "A".repeat(250)])
-  var canvas = Canvas(margins.size + 450, margins.size + 450, palette.paper)
-  draw(edit canvas, Axis(contigs, 400), contigs)
-  edge = each(Edge.all)
-  ticks = List.filled_by(400, at => at).filter(at => {
-    area = edge.area(tick_lane, at, at + 1)
-    canvas.pixel(area.left, area.top) != palette.paper
-  })
+// One pixel for each base.
+fn picture_of(contigs: [(Str, Int)]) -> Canvas {
+  named = contigs.map(((name, size)) => Contig { name, bases: List.filled(size, 4) })
+  viewer.picture_of(named, [], contigs.sum(contig => contig.1))
+}
 
-  expect ticks == [99, 249, 349]
+test "positions start again with each contig" {
+  canvas = picture_of([("a", 150), ("b", 250)])
+  edge = each(Edge.all)
+  marks = viewer.beside(canvas, edge, 37, 0, 400)
+  expect List.filled_by(400, at => at).filter(at => marks[at] != '.') == [99, 249, 349]
+  expect_labels(labels_beside(canvas, edge, 41, viewer.small), [
+    ("100", 99),
+    ("100", 249),
+    ("200", 349),
+  ])
+}
+
+test "each contig has its own name, at the middle of a bar along it" {
+  canvas = picture_of([("chr", 60), ("empty", 0), ("pX", 40), ("scaffold_17", 100)])
+  edge = each(Edge.all)
+  expect viewer.beside(canvas, edge, 56, 0, 200)
+    == [58, 38, 98].map(size => ".{"#".repeat(size)}.").join("")
+  expect_labels(labels_beside(canvas, edge, 61, viewer.large), [("chr", 30), ("pX", 80)])
+  expect_labels(labels_beside(canvas, edge, 66, viewer.small), [("scaffold_17", 150)])
+}
+
+test "a name that's too long for its contig is shortened, or left out" {
+  canvas = picture_of([("scaffold_17", 50), ("scaffold_18", 20), ("é1", 20)])
+  expect_labels(labels_beside(canvas, each(Edge.all), 66, viewer.small), [
+    ("scaffo..", 25),
+    ("?1", 80),
+  ])
 }

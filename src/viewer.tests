@@ -1,8 +1,10 @@
 // Looks at a finished picture as a person would. It has its own numbers for the layout and the
 // colors, so that a slip in the code that draws can't also move the place where a test looks.
+import shading
 import ./axis { Side }
-import ./canvas { Canvas }
+import ./canvas { Canvas, Rect }
 import ./contigs { Contig }
+import ./font
 import ./genes { Gene }
 import ./margins { Edge }
 import ./picture
@@ -44,4 +46,94 @@ pub fn beside(canvas: Canvas, edge: Edge, gap: Size, start: Int, end: Int) -> Te
   }
 
   marks
+}
+
+// Some words, and the pixel that's at their middle.
+pub data Label { text: Text, middle: Int }
+
+// Text can only be centered to the nearest pixel.
+pub fn expect_labels(found: [Label], expected: [(Str, Int)]) {
+  expect found.map(label => label.text) == expected.map(label => Text(label.0))
+  for index, label in found { expect (label.middle - expected[index].1).abs() <= 1 }
+}
+
+// How a line of text looks. `ink` is the mark of its color.
+pub data Print { ink: u8, scale: Size }
+
+pub const small = Print { ink: '#', scale: 1 }
+pub const large = Print { ink: '#', scale: 2 }
+
+// Reads the line of a margin that's `gap` pixels from the plot. The labels are in the order of the
+// axis, and are placed by the plot's pixels.
+pub fn labels_beside(canvas: Canvas, edge: Edge, gap: Size, print: Print) -> List<Label> {
+  top = corner - gap - 9 * print.scale
+  match edge {
+    :top => labels_across(canvas, top, print)
+      .map(label => Label { ..label, middle: label.middle - corner })
+    :left => {
+      last = canvas.height - 1
+      read_line(canvas.height, print, (along, down) => mark_at(canvas, top + down, last - along))
+        .map(label => Label { ..label, middle: last - label.middle - corner })
+        .reversed()
+    }
+  }
+}
+
+// Reads a line from left to right.
+pub fn labels_across(canvas: Canvas, top: Int, print: Print) -> List<Label> {
+  read_line(canvas.width, print, (along, down) => mark_at(canvas, along, top + down))
+}
+
+// A glyph is five squares wide and nine high, and one more square sets it off from the next.
+fn read_line(length: Size, print: Print, mark: fn(Int, Int) -> u8) -> List<Label> {
+  scale = print.scale
+  columns =
+    List.filled_by(length, along => { column_bits(down => mark(along, down * scale) == print.ink) })
+
+  var labels = List<Label>(), start = 0
+  while start < length {
+    var text = ""
+    while glyph_at(columns, start + text.size * 6 * scale, scale) is some(letter) {
+      if letter == ' ' and (text.is_empty() or text.ends_with(" ")) { break }
+      text.push(letter)
+    }
+
+    words = text.trim()
+    if words.is_empty() {
+      start += 1
+    } else {
+      width = (words.size * 6 - 1) * scale
+      labels.push(Label { text: words, middle: start + width / 2 })
+      start += width
+    }
+  }
+
+  labels
+}
+
+fn column_bits(is_inked: fn(Int) -> Bool) -> Int {
+  var bits = 0
+  for down in 0..9 { bits = 2 * bits + Int(is_inked(down)) }
+  bits
+}
+
+fn glyph_at(columns: [Int], start: Int, scale: Size) -> u8? {
+  if start + 4 * scale >= columns.size { return none }
+  letter_by_columns.get(List.filled_by(5, across => columns[start + across * scale]))
+}
+
+const letter_by_columns: Map<List<Int>, u8> =
+  Map.of_pairs(List.filled_by(95, index => (columns_of(u8(32 + index)), u8(32 + index))))
+
+fn columns_of(letter: u8) -> List<Int> {
+  var canvas = Canvas(5, 9, shading.white)
+  style = font.Style { color: shading.black, scale: 1 }
+  font.write(
+    edit canvas,
+    "{Char(letter)}",
+    style,
+    Rect { left: 0, top: 0, width: 5, height: 9 },
+    :right,
+  )
+  List.filled_by(5, x => column_bits(y => canvas.pixel(x, y) == shading.black))
 }
