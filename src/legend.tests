@@ -1,8 +1,40 @@
+import ./genes { Gene }
+import ./samples { assembly, at }
+import ./viewer
+
 test "the caption gives the shortest run that can be shown" {
   expect Legend(Criteria { k: 21, minimum: 0 }, 48_502, true, 1000).caption
     == "48,502 bases, k = 21, runs of at least 21 bases"
   expect Legend(Criteria { k: 21, minimum: 50 }, 1, true, 1000).caption
     == "1 base, k = 21, runs of at least 50 bases"
+}
+
+// Each key's words, with the color that's just before them.
+fn keys_shown(canvas: Canvas, side: Size, print: viewer.Print) -> List<(Char, Text)> {
+  top = viewer.corner + side + 14 + 2 * print.scale
+  viewer.labels_across(canvas, top, print).map(label => {
+    start = label.middle - (label.text.size * 6 - 1) * print.scale / 2
+    (Char(viewer.mark_at(canvas, start - 7 * print.scale, top + 3 * print.scale)), label.text)
+  })
+}
+
+test "each key has the color that it stands for" {
+  (side, print) = each((16, viewer.small), (810, viewer.large))
+  gene = Gene { name: "", start: at(0, 0), length: 1, strand: :forward }
+  expect keys_shown(viewer.picture_of(assembly(["N"]), [gene], side), side, print) == [
+    ('B', "forward"),
+    ('O', "reverse complement"),
+    ('P', "both"),
+    ('G', "gene on +"),
+    ('Y', "gene on -"),
+  ]
+}
+
+test "a picture with no genes has no keys for them, and its caption is under the keys" {
+  canvas = viewer.picture_of(assembly(["NNN", "NN"]), [], 16)
+  expect keys_shown(canvas, 16, viewer.small).map(key => key.0) == ['B', 'O', 'P']
+  expect viewer.labels_across(canvas, viewer.corner + 45, viewer.small).map(label => label.text)
+    == ["5 bases, k = 8, runs of at least 8 bases"]
 }
 
 test "a legend stays within its own size" (
