@@ -5,6 +5,7 @@ import u128 { U128 }
 
 // Two Bloom filters. All of a value's bits are in one bucket, so that it costs one cache miss.
 pub type Sieve { buckets: List<Bucket> }
+  claim @buckets.size > 0
 
 data Bucket { once: u64 = 0, twice: u64 = 0 }
 
@@ -14,7 +15,25 @@ pub fn Sieve.new(expected_values: Size) -> Sieve {
   Sieve { buckets: List.filled(expected_values / values_per_bucket + 1, Bucket {}) }
 }
 
+// Whether the value may have been added.
+pub spec fn Sieve.may_have(self, value: U128) -> Bool {
+  (index, bits) = @locate(value)
+  (@buckets[index].once & bits) == bits
+}
+
 pub fn Sieve.add(edit self, value: U128) {
+  claim @may_have(value)
+  claim if (old self).may_have(value) { @may_repeat(value) }
+
+  // Nothing is forgotten.
+  claim every other: U128 {
+    if (old self).may_have(other) { @may_have(other) }
+  }
+
+  claim every other: U128 {
+    if (old self).may_repeat(other) { @may_repeat(other) }
+  }
+
   (index, bits) = @locate(value)
   edit bucket = @buckets[index]
   if (bucket.once & bits) == bits { bucket.twice |= bits }
