@@ -1,4 +1,6 @@
 // Finds the k-mers that an assembly has more than once, counting both strands.
+part proofs/seeds
+
 import u128 { U128 }
 import ./contigs { Base, Contig, Place, unknown }
 import ./kmer { Kmer }
@@ -14,6 +16,7 @@ pub type Orientation = canonical | flipped | palindrome
 // `known` counts the known bases just before `end`.
 type Kmers { bases: [Base], window: Kmer, end: Size, known: Size }
   claim @known <= @end <= @bases.size
+  claim @known == @end or @bases[@end - @known - 1] == unknown
   claim every i in 0..@window.length {
     if i >= @window.length - @known { @window.code_at(i) == @bases[@end - @window.length + i] }
   }
@@ -24,9 +27,25 @@ fn Kmers.new(bases: [Base], length: kmer.Length) -> Kmers {
 
 Kmers is Iterator {
   fn next(edit self) -> (Size, Kmer)? {
+    claim @bases == old @bases and @window.length == old @window.length
     claim if result is some((offset, packed)) { packs(packed, @bases, offset) }
+    claim if result is some((offset, packed)) {
+      packed == kmer_before(@bases, @end, @window.length)
+        and old @end < @end
+        and @end == offset + packed.length
+    }
 
+    // None is skipped.
+    claim every offset in old @end - @window.length + 1..@bases.size {
+      if has_kmer(@bases, offset, @window.length) { result is some((first, _)) and first <= offset }
+    }
+
+    spec from = @end - @window.length + 1
     while @end < @bases.size {
+      invariant every offset in from..@end - @window.length + 1 {
+        not has_kmer(@bases, offset, @window.length)
+      }
+
       base = @bases[@end]
       @end += 1
       if base == unknown {
@@ -36,11 +55,20 @@ Kmers is Iterator {
 
       @window = @window.slide(base)
       @known += 1
-      if @known >= @window.length { return (@end - @window.length, @window) }
+      if @known >= @window.length {
+        proof kmer.same_bases_pack_alike(@window, kmer_before(@bases, @end, @window.length))
+        return (@end - @window.length, @window)
+      }
     }
 
     none
   }
+}
+
+// Whether there are `length` known bases at this offset.
+pub spec fn has_kmer(bases: [Base], offset: Int, length: Int) -> Bool {
+  0 <= offset <= bases.size - length
+    and every at in offset..offset + length { bases[at] != unknown }
 }
 
 spec fn packs(packed: Kmer, bases: [Base], offset: Int) -> Bool {
@@ -48,26 +76,97 @@ spec fn packs(packed: Kmer, bases: [Base], offset: Int) -> Bool {
     and every i in 0..packed.length { packed.code_at(i) == bases[offset + i] }
 }
 
+// The k-mer that ends just before `end`, with an A for any base that's missing or unknown.
+pub spec fn kmer_before(bases: [Base], end: Int, length: kmer.Length) -> Kmer {
+  claim result.length == length
+  claim every i in 0..length {
+    if 0 <= end - length + i and end <= bases.size and bases[end - length + i] != unknown {
+      result.code_at(i) == bases[end - length + i]
+    }
+  }
+
+  if not (0 < end <= bases.size) { return Kmer.all_a(length) }
+  last = bases[end - 1]
+  kmer_before(bases, end - 1, length).slide(if last == unknown { 0 } else { last })
+}
+
+pub spec fn has_seed(contigs: [Contig], place: Place, length: kmer.Length) -> Bool {
+  place.contig < contigs.size and has_kmer(contigs[place.contig].bases, place.offset, length)
+}
+
+pub spec fn kmer_at(contigs: [Contig], place: Place, length: kmer.Length) -> Kmer {
+  if place.contig >= contigs.size { return Kmer.all_a(length) }
+  kmer_before(contigs[place.contig].bases, place.offset + length, length)
+}
+
+pub spec fn seed_at(contigs: [Contig], place: Place, length: kmer.Length) -> Seed {
+  Seed(kmer_at(contigs, place, length), place)
+}
+
+// Whether two places have the same k-mer, on either strand. A place only shares one with itself if
+// it's a palindrome.
+pub spec fn share_a_kmer(contigs: [Contig], a: Place, b: Place, length: kmer.Length) -> Bool {
+  has_seed(contigs, a, length)
+    and has_seed(contigs, b, length)
+    and seed_at(contigs, a, length).canonical == seed_at(contigs, b, length).canonical
+    and (a != b or seed_at(contigs, a, length).orientation == :palindrome)
+}
+
 // Calls `visit` with all the occurrences of each k-mer that matches something. A palindrome always
 // does, since it matches itself on the other strand.
 pub fn each_shared_kmer(contigs: [Contig], length: kmer.Length, visit: fn([Seed])) {
+  claim every a: Place {
+    every b: Place {
+      if share_a_kmer(contigs, a, b, length) {
+        any pass_group(group) returned _ {
+          group.has(seed_at(contigs, a, length)) and group.has(seed_at(contigs, b, length))
+        }
+      }
+    }
+  }
+
   var seeds = candidates(contigs, length)
   seeds.sort_by(seed => seed.canonical)
-  for group in seeds.chunks_by(seed => seed.canonical) {
-    if group.size > 1 or group[0].orientation == :palindrome { visit(group) }
+  groups = seeds.chunks_by(seed => seed.canonical)
+  proof equal_seeds_share_a_group(seeds)
+  for index, group in groups {
+    invariant every done in 0..index {
+      if groups[done].size > 1 or groups[done][0].orientation == :palindrome {
+        pass_group(groups[done]) called
+      }
+    }
+
+    if group.size > 1 or group[0].orientation == :palindrome { pass_group(group, visit) }
   }
 }
 
+// A claim can't name the calls of a closure, so it names these.
+fn pass_group(group: [Seed], visit: fn([Seed])) { visit(group) }
+
 // Most of a genome's k-mers occur just once, and sifting those out saves most of the memory.
 fn candidates(contigs: [Contig], length: kmer.Length) -> List<Seed> {
+  claim has_kept(result, contigs, length, contigs.size, 0)
+
   var sieve = Sieve(contigs.sum(contig => contig.bases.size))
-  for contig in contigs {
-    for (_, packed) in Kmers(contig.bases, length) { sieve.add(packed.canonical()) }
+  for index, contig in contigs {
+    invariant has_sifted(sieve, contigs, length, index, 0)
+
+    for (_, packed) in Kmers(contig.bases, length) {
+      invariant _rest.bases == contig.bases and _rest.window.length == length
+      invariant has_sifted(sieve, contigs, length, index, _rest.end - length + 1)
+
+      sieve.add(packed.canonical())
+    }
   }
 
   var seeds = List<Seed>()
   for index, contig in contigs {
+    invariant has_kept(seeds, contigs, length, index, 0)
+
     for (offset, packed) in Kmers(contig.bases, length) {
+      invariant _rest.bases == contig.bases and _rest.window.length == length
+      invariant has_kept(seeds, contigs, length, index, _rest.end - length + 1)
+
       seed = Seed(packed, Place { contig: index, offset })
       if sieve.may_repeat(seed.canonical) or seed.orientation == :palindrome { seeds.push(seed) }
     }
