@@ -25,6 +25,11 @@ pub spec fn Run.opposite(self, x_offset: Int) -> Int {
   }
 }
 
+// Whether x and y are the run's first pair of bases, on its strand.
+pub spec fn Run.starts_with(self, x: Place, y: Place, strand: Strand) -> Bool {
+  @strand == strand and @x == x and @y.contig == y.contig and @opposite(x.offset) == y.offset
+}
+
 spec fn is_pair(x: Int, y: Int, strand: Strand) -> Bool {
   0 <= x <= 3 and y == if strand == :forward { x } else { 3 - x }
 }
@@ -55,7 +60,14 @@ pub fn starting_at(contigs: [Contig], x: Place, y: Place, strand: Strand) -> Run
   require y.contig < contigs.size, y.offset < contigs[y.contig].bases.size
 
   claim if result is some(run) { run.is_whole_match(contigs) }
-  claim if result is some(run) { run.x == x and run.opposite(x.offset) == y.offset }
+  claim if result is some(run) { run.starts_with(x, y, strand) }
+
+  // No run is refused, or given as another.
+  claim every run: Run {
+    if run.is_whole_match(contigs) and run.length > 0 and run.starts_with(x, y, strand) {
+      result == run
+    }
+  }
 
   xs = contigs[x.contig].bases
   ys = contigs[y.contig].bases
