@@ -141,7 +141,7 @@ pub fn each_shared_kmer(contigs: [Contig], length: kmer.Length, visit: fn([Seed]
 }
 
 // A claim can't name the calls of a closure, so it names these.
-fn pass_group(group: [Seed], visit: fn([Seed])) { visit(group) }
+pub fn pass_group(group: [Seed], visit: fn([Seed])) { visit(group) }
 
 // Most of a genome's k-mers occur just once, and sifting those out saves most of the memory.
 fn candidates(contigs: [Contig], length: kmer.Length) -> List<Seed> {
