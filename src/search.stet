@@ -19,95 +19,169 @@ pub spec fn is_due(run: Run, contigs: [Contig], shortest: Int) -> Bool {
 // Calls `visit` with each run, including those where a contig just matches itself. A plot is
 // symmetric, so of a run and its mirror image, it only passes the one whose x isn't after its y.
 pub fn each_run(contigs: [Contig], criteria: Criteria, visit: fn(Run)) {
-  // What the closure does with each start. An invariant there couldn't name calls.
-  claim every run: Run {
-    not is_due(run, contigs, max(criteria.k, criteria.minimum))
-      or not is_started(run)
-      or pass_run(run) called
-  }
-
   // No run is missed, whichever length of k-mer the minimum leads to.
   claim every run: Run {
     if is_due(run, contigs, max(criteria.k, criteria.minimum)) { pass_run(run) called }
   }
 
   shortest = criteria.shortest()
-  each_start(contigs, min(shortest, kmer.max_length), (x, y, strand) => {
-    run = runs.starting_at(contigs, x, y, strand) else panic("the search only tries runs' starts")
-    if run.length >= shortest { pass_run(run, visit) }
-  })
+  search = Search { contigs, shortest, length: min(shortest, kmer.max_length) }
+  search.each_trivial_run(visit)
+  search.each_shared_run(visit)
 }
 
-// A claim can't name the calls of a closure, so it names the calls of these.
+// A claim can't name the calls of a closure, so it names these.
 pub fn pass_run(run: Run, visit: fn(Run)) { visit(run) }
 
-fn pass_start(x: Place, y: Place, strand: Strand, visit: fn(Place, Place, Strand)) {
-  visit(x, y, strand)
-}
+// Runs are found by their first `length` bases. That may be more than k, which finds the same long
+// runs without meeting all of the short ones.
+data Search { contigs: [Contig], shortest: Size, length: kmer.Length } where length <= shortest
 
-// Passes the first pair of bases of every match that has at least `length` of them. That length may
-// be more than k, which finds the same long runs without meeting all of the short ones.
-fn each_start(contigs: [Contig], length: kmer.Length, visit: fn(Place, Place, Strand)) {
+// Follows a run from its first pair of bases, and passes it on if it's long enough.
+fn Search.follow(self, x: Place, y: Place, strand: Strand, visit: fn(Run)) {
   claim every run: Run {
-    if is_due(run, contigs, length) { is_started(run) }
+    if run.starts_with(x, y, strand) { @has_covered(run) }
   }
 
-  each_trivial_start(contigs, visit)
-  each_shared_start(contigs, length, visit)
+  run = runs.starting_at(@contigs, x, y, strand) else panic("the search only tries runs' starts")
+  if run.length >= @shortest { pass_run(run, visit) }
 }
 
 // Each stretch of known bases matches itself.
-fn each_trivial_start(contigs: [Contig], visit: fn(Place, Place, Strand)) {
+fn Search.each_trivial_run(self, visit: fn(Run)) {
   claim every run: Run {
-    if is_due(run, contigs, 1) and run.is_trivial() { is_started(run) }
+    if run.is_trivial() { @has_covered(run) }
   }
 
-  for index, contig in contigs {
+  for index, contig in @contigs {
     invariant every run: Run {
-      if is_due(run, contigs, 1) and run.is_trivial() and run.x.contig < index { is_started(run) }
+      if run.is_trivial() and run.x.contig < index { @has_covered(run) }
     }
 
     for offset, base in contig.bases {
       invariant every run: Run {
-        if is_due(run, contigs, 1)
-            and run.is_trivial()
-            and run.x.is_before(Place { contig: index, offset }) {
-          is_started(run)
+        if run.is_trivial() and run.x.is_before(Place { contig: index, offset }) {
+          @has_covered(run)
         }
       }
 
       if base != unknown and (offset == 0 or contig.bases[offset - 1] == unknown) {
         place = Place { contig: index, offset }
-        pass_start(place, place, :forward, visit)
+        @follow(place, place, :forward, visit)
       }
     }
   }
 }
 
-// Any other match begins with a k-mer that's shared.
-fn each_shared_start(contigs: [Contig], length: kmer.Length, visit: fn(Place, Place, Strand)) {
-  // What the closure does with each group.
+// Any other run begins with a k-mer that's shared.
+fn Search.each_shared_run(self, visit: fn(Run)) {
   claim every run: Run {
-    is_started(run)
-      or not any seeds.pass_group(group) returned _ { begins_in(run, contigs, length, group) }
+    if not run.is_trivial() { @has_covered(run) }
   }
 
-  claim every run: Run {
-    if is_due(run, contigs, length) and not run.is_trivial() { is_started(run) }
-  }
-
+  sorted = seeds.sorted(@contigs, @length)
+  groups = seeds.shared_groups(sorted)
   var readings = Readings()
-  seeds.each_shared_kmer(
-    contigs,
-    length,
-    group => readings.each_start_in(contigs, group, length, visit),
-  )
+  for index, group in groups {
+    invariant every done in 0..index {
+      every run: Run {
+        if @begins_in(run, groups[done]) { @has_covered(run) }
+      }
+    }
+
+    @each_run_in(group, edit readings, visit)
+  }
+
   prove every run: Run {
-    if is_due(run, contigs, length) and not run.is_trivial() {
-      seeds.share_a_kmer(contigs, run.x, y_seed(run, length), length)
+    if is_due(run, @contigs, @shortest) and not run.is_trivial() {
+      any group in groups { @begins_in(run, group) }
     }
   } by {
-    first_kmers_match(contigs, run, length)
+    first_kmers_match(@contigs, run, @length)
+    prove seeds.share_a_kmer(@contigs, y_seed(run, @length), run.x, @length)
+  }
+}
+
+fn Search.each_run_in(self, group: [Seed], edit readings: Readings, visit: fn(Run)) {
+  claim every run: Run {
+    if @begins_in(run, group) { @has_covered(run) }
+  }
+
+  for index, orientation in Orientation.all {
+    invariant every run: Run {
+      if @begins_in(run, group)
+          and Int(seeds.seed_at(@contigs, run.x, @length).orientation) < index {
+        @has_covered(run)
+      }
+    }
+
+    if not group.any(seed => seed.orientation == orientation) { continue }
+    readings.collect(@contigs, group, orientation, @length)
+    @each_run_among(readings.by_previous_base, visit)
+    prove every run: Run {
+      if @begins_in(run, group)
+          and seeds.seed_at(@contigs, run.x, @length).orientation == orientation {
+        @has_covered(run)
+      }
+    } by {
+      first_readings_are_apart(self, run, group, readings.by_previous_base)
+    }
+  }
+}
+
+fn Search.each_run_among(self, lists: [List<Reading>], visit: fn(Run)) {
+  claim every i in 0..lists.size {
+    every j in 0..lists.size { @has_paired(lists, i, j) }
+  }
+
+  for x_previous, xs in lists {
+    invariant every i in 0..x_previous {
+      every j in 0..lists.size { @has_paired(lists, i, j) }
+    }
+
+    for y_previous, ys in lists {
+      invariant every j in 0..y_previous { @has_paired(lists, x_previous, j) }
+
+      if x_previous == y_previous and x_previous != unknown { continue }
+      @each_run_between(xs, ys, visit)
+    }
+  }
+}
+
+fn Search.each_run_between(self, xs: [Reading], ys: [Reading], visit: fn(Run)) {
+  claim every run: Run {
+    if xs.has(x_reading(run)) and ys.has(y_reading(run, @length)) and not run.is_trivial() {
+      @has_covered(run)
+    }
+  }
+
+  for i, x in xs {
+    invariant every run: Run {
+      if xs[..i].has(x_reading(run)) and ys.has(y_reading(run, @length)) and not run.is_trivial() {
+        @has_covered(run)
+      }
+    }
+
+    if x.strand == :reverse { continue }
+    for j, y in ys {
+      invariant every run: Run {
+        if x == x_reading(run) and ys[..j].has(y_reading(run, @length)) and not run.is_trivial() {
+          @has_covered(run)
+        }
+      }
+
+      match y.strand {
+        :forward => if x.place < y.place { @follow(x.place, y.place, :forward, visit) }
+        :reverse => if x.place <= y.place {
+          @follow(
+            x.place,
+            Place { ..y.place, offset: y.place.offset + @length - 1 },
+            :reverse,
+            visit,
+          )
+        }
+      }
+    }
   }
 }
 
@@ -121,48 +195,6 @@ type Readings { by_previous_base: List<List<Reading>> }
   claim @by_previous_base.size == unknown + 1
 
 fn Readings.new() -> Readings { Readings { by_previous_base: List.filled(unknown + 1, []) } }
-
-fn Readings.each_start_in(
-  edit self,
-  contigs: [Contig],
-  group: [Seed],
-  length: kmer.Length,
-  visit: fn(Place, Place, Strand),
-) {
-  claim every run: Run {
-    if begins_in(run, contigs, length, group) { is_started(run) }
-  }
-
-  for index, orientation in Orientation.all {
-    invariant every run: Run {
-      if begins_in(run, contigs, length, group)
-          and Int(seeds.seed_at(contigs, run.x, length).orientation) < index {
-        is_started(run)
-      }
-    }
-
-    if not group.any(seed => seed.orientation == orientation) { continue }
-    @collect(contigs, group, orientation, length)
-    @each_start(length, visit)
-    prove every run: Run {
-      if begins_in(run, contigs, length, group)
-          and seeds.seed_at(contigs, run.x, length).orientation == orientation {
-        is_started(run)
-      }
-    } by {
-      first_kmers_match(contigs, run, length)
-      first_kmers_follow_different_bases(contigs, run, length)
-      x = Reading { place: run.x, strand: :forward }
-      y = Reading { place: y_seed(run, length), strand: run.strand }
-      x_previous = base_before(contigs, x.place, x.strand, length)
-      y_previous = base_before(contigs, y.place, y.strand, length)
-      prove @by_previous_base[x_previous].has(x)
-      prove @by_previous_base[y_previous].has(y)
-      prove are_lists_paired(@by_previous_base, x_previous, y_previous, length)
-      prove are_paired(x, y, length)
-    }
-  }
-}
 
 // Starts again, with the k-mer that the group's seeds of this orientation have.
 fn Readings.collect(
@@ -197,47 +229,4 @@ fn Readings.collect(
 
 fn complement(base: Base) -> Base {
   if base == unknown { unknown } else { 3 - base }
-}
-
-fn Readings.each_start(self, length: kmer.Length, visit: fn(Place, Place, Strand)) {
-  spec lists = @by_previous_base
-  claim every i in 0..lists.size {
-    every j in 0..lists.size { are_lists_paired(lists, i, j, length) }
-  }
-
-  for x_previous, xs in @by_previous_base {
-    invariant every i in 0..x_previous {
-      every j in 0..lists.size { are_lists_paired(lists, i, j, length) }
-    }
-
-    for y_previous, ys in @by_previous_base {
-      invariant every j in 0..y_previous { are_lists_paired(lists, x_previous, j, length) }
-
-      if x_previous == y_previous and x_previous != unknown { continue }
-      each_pair(xs, ys, length, visit)
-    }
-  }
-}
-
-fn each_pair(xs: [Reading], ys: [Reading], length: kmer.Length, visit: fn(Place, Place, Strand)) {
-  claim every x in xs {
-    every y in ys { are_paired(x, y, length) }
-  }
-
-  for x in xs {
-    if x.strand == :reverse { continue }
-    for y in ys {
-      match y.strand {
-        :forward => if x.place < y.place { pass_start(x.place, y.place, :forward, visit) }
-        :reverse => if x.place <= y.place {
-          pass_start(
-            x.place,
-            Place { ..y.place, offset: y.place.offset + length - 1 },
-            :reverse,
-            visit,
-          )
-        }
-      }
-    }
-  }
 }

@@ -112,36 +112,43 @@ pub spec fn share_a_kmer(contigs: [Contig], a: Place, b: Place, length: kmer.Len
     and (a != b or seed_at(contigs, a, length).orientation == :palindrome)
 }
 
-// Calls `visit` with all the occurrences of each k-mer that matches something. A palindrome always
-// does, since it matches itself on the other strand.
-pub fn each_shared_kmer(contigs: [Contig], length: kmer.Length, visit: fn([Seed])) {
+// The k-mers that may match something, sorted so that equal ones are together.
+pub fn sorted(contigs: [Contig], length: kmer.Length) -> List<Seed> {
+  claim is_sorted(result)
   claim every a: Place {
     every b: Place {
-      if share_a_kmer(contigs, a, b, length) {
-        any pass_group(group) returned _ {
-          group.has(seed_at(contigs, a, length)) and group.has(seed_at(contigs, b, length))
-        }
-      }
+      if share_a_kmer(contigs, a, b, length) { result.has(seed_at(contigs, a, length)) }
     }
   }
 
   var seeds = candidates(contigs, length)
   seeds.sort_by(seed => seed.canonical)
-  groups = seeds.chunks_by(seed => seed.canonical)
-  proof equal_seeds_share_a_group(seeds)
-  for index, group in groups {
-    invariant every done in 0..index {
-      if groups[done].size > 1 or groups[done][0].orientation == :palindrome {
-        pass_group(groups[done]) called
-      }
-    }
+  seeds
+}
 
-    if group.size > 1 or group[0].orientation == :palindrome { pass_group(group, visit) }
+pub spec fn is_sorted(seeds: [Seed]) -> Bool {
+  every j in 0..seeds.size {
+    every i in 0..j { not seeds[j].canonical.less(seeds[i].canonical) }
   }
 }
 
-// A claim can't name the calls of a closure, so it names these.
-pub fn pass_group(group: [Seed], visit: fn([Seed])) { visit(group) }
+// All the occurrences of each k-mer that matches something. A palindrome always does, since it
+// matches itself on the other strand.
+pub fn shared_groups(seeds: [Seed]) -> List<[Seed]> {
+  proved require is_sorted(seeds)
+  claim every a in seeds {
+    every b in seeds {
+      if a.canonical == b.canonical and (a != b or a.orientation == :palindrome) {
+        any group in result { group.has(a) and group.has(b) }
+      }
+    }
+  }
+
+  proof equal_seeds_share_a_group(seeds)
+  var groups = seeds.chunks_by(seed => seed.canonical)
+  groups.retain(group => group.size > 1 or group[0].orientation == :palindrome)
+  groups
+}
 
 // Most of a genome's k-mers occur just once, and sifting those out saves most of the memory.
 fn candidates(contigs: [Contig], length: kmer.Length) -> List<Seed> {

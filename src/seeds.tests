@@ -1,12 +1,8 @@
 import ./samples { assembly, at }
 
 fn shared(sequences: [Text], length: kmer.Length) -> List<List<(Place, Orientation)>> {
-  var groups = List<List<(Place, Orientation)>>()
-  each_shared_kmer(assembly(sequences), length, group => {
-    groups.push(group.map(seed => (seed.place, seed.orientation)))
-  })
-
-  groups
+  seeds = sorted(assembly(sequences), length)
+  shared_groups(seeds).map(group => group.map(seed => (seed.place, seed.orientation)))
 }
 
 test "no k-mer includes an unknown base" {

@@ -2,9 +2,9 @@
 // bases just before those two don't match, so they're in lists that get paired.
 part of search
 
-// Whether the run's first pair of bases has been passed on.
-spec fn is_started(run: Run) -> Bool {
-  any pass_start(x, y, strand) returned _ { run.starts_with(x, y, strand) }
+// Whether the run has been passed on, if it has to be.
+spec fn Search.has_covered(self, run: Run) -> Bool {
+  not is_due(run, @contigs, @shortest) or pass_run(run) called
 }
 
 // The place of the k-mer that's opposite the run's first.
@@ -13,12 +13,18 @@ spec fn y_seed(run: Run, length: Int) -> Place {
   Place { ..run.y, offset: Size.of(run.y.offset + run.length - length) else 0 }
 }
 
+spec fn x_reading(run: Run) -> Reading { Reading { place: run.x, strand: :forward } }
+
+spec fn y_reading(run: Run, length: Int) -> Reading {
+  Reading { place: y_seed(run, length), strand: run.strand }
+}
+
 // Whether the run is due, and the group has its first k-mer on both axes.
-spec fn begins_in(run: Run, contigs: [Contig], length: kmer.Length, group: [Seed]) -> Bool {
-  is_due(run, contigs, length)
+spec fn Search.begins_in(self, run: Run, group: [Seed]) -> Bool {
+  is_due(run, @contigs, @shortest)
     and not run.is_trivial()
-    and group.has(seeds.seed_at(contigs, run.x, length))
-    and group.has(seeds.seed_at(contigs, y_seed(run, length), length))
+    and group.has(seeds.seed_at(@contigs, run.x, @length))
+    and group.has(seeds.seed_at(@contigs, y_seed(run, @length), @length))
 }
 
 // The base that comes before a k-mer, on this strand.
@@ -57,25 +63,20 @@ spec fn has_readings(
   }
 }
 
-// Whether the first pair of bases of these two readings has been passed on, if it has to be.
-spec fn are_paired(x: Reading, y: Reading, length: Int) -> Bool {
-  x.strand == :reverse
-    or y.place.is_before(x.place)
-    or x == y
-    or any pass_start(x_first, y_first, strand) returned _ {
-      x_first == x.place
-        and strand == y.strand
-        and y_first.contig == y.place.contig
-        and y_first.offset == y.place.offset + if strand == :forward { 0 } else { length - 1 }
-    }
+// Whether the runs that start in these two lists have been covered, if any can.
+spec fn Search.has_paired(self, lists: [List<Reading>], i: Int, j: Int) -> Bool {
+  every run: Run {
+    if @begins_between(run, lists, i, j) { @has_covered(run) }
+  }
 }
 
-spec fn are_lists_paired(lists: [List<Reading>], i: Int, j: Int, length: Int) -> Bool {
-  not (0 <= i < lists.size and 0 <= j < lists.size)
-    or (i == j and i != unknown)
-    or every x in lists[i] {
-      every y in lists[j] { are_paired(x, y, length) }
-    }
+spec fn Search.begins_between(self, run: Run, lists: [List<Reading>], i: Int, j: Int) -> Bool {
+  0 <= i < lists.size
+    and 0 <= j < lists.size
+    and (i != j or i == unknown)
+    and not run.is_trivial()
+    and lists[i].has(x_reading(run))
+    and lists[j].has(y_reading(run, @length))
 }
 
 proof fn first_kmers_match(contigs: [Contig], run: Run, length: kmer.Length) {
@@ -117,10 +118,21 @@ proof fn first_kmers_match(contigs: [Contig], run: Run, length: kmer.Length) {
   }
 }
 
-proof fn first_kmers_follow_different_bases(contigs: [Contig], run: Run, length: kmer.Length) {
-  require is_due(run, contigs, length)
+proof fn first_readings_are_apart(search: Search, run: Run, group: [Seed], lists: [List<Reading>]) {
+  spec contigs = search.contigs
+  spec length = search.length
 
-  spec before_x = base_before(contigs, run.x, :forward, length)
-  claim before_x == unknown
-    or before_x != base_before(contigs, y_seed(run, length), run.strand, length)
+  require search.begins_in(run, group)
+  require every seed in group {
+    has_readings(lists, contigs, seed, seeds.seed_at(contigs, run.x, length).orientation, length)
+  }
+
+  claim search.begins_between(
+    run,
+    lists,
+    base_before(contigs, run.x, :forward, length),
+    base_before(contigs, y_seed(run, length), run.strand, length),
+  )
+
+  first_kmers_match(contigs, run, length)
 }

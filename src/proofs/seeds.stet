@@ -48,10 +48,7 @@ spec fn comes_before(place: Place, contig: Int, offset: Int) -> Bool {
 }
 
 proof fn equal_seeds_share_a_group(seeds: [Seed]) {
-  require every j in 0..seeds.size {
-    every i in 0..j { not seeds[j].canonical.less(seeds[i].canonical) }
-  }
-
+  require is_sorted(seeds)
   decreases seeds.size
 
   claim every a in seeds {
