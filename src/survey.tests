@@ -1,6 +1,5 @@
 import ./contigs { Place }
 import ./dots { Counts }
-import ./kmer
 import ./model
 import ./samples { assembly, at }
 
