@@ -19,9 +19,9 @@ pub spec fn is_due(run: Run, contigs: [Contig], shortest: Int) -> Bool {
 // Calls `visit` with each run, including those where a contig just matches itself. A plot is
 // symmetric, so of a run and its mirror image, it only passes the one whose x isn't after its y.
 pub fn each_run(contigs: [Contig], criteria: Criteria, visit: fn(Run)) {
-  // No run is missed, whichever length of k-mer the minimum leads to.
+  // Each run is passed once, and nothing else is, whichever length of k-mer the minimum leads to.
   claim every run: Run {
-    if is_due(run, contigs, max(criteria.k, criteria.minimum)) { pass_run(run) called }
+    pass_run(run).calls.size == Int(is_due(run, contigs, max(criteria.k, criteria.minimum)))
   }
 
   shortest = criteria.shortest()
@@ -39,30 +39,26 @@ data Search { contigs: [Contig], shortest: Size, length: kmer.Length } where len
 
 // Follows a run from its first pair of bases, and passes it on if it's long enough.
 fn Search.follow(self, x: Place, y: Place, strand: Strand, visit: fn(Run)) {
-  claim every run: Run {
-    if run.starts_with(x, y, strand) { @has_covered(run) }
-  }
+  proved require not y.is_before(x)
+  claim every run: Run { @is_passed_if(run, run.starts_with(x, y, strand)) }
 
   run = runs.starting_at(@contigs, x, y, strand) else panic("the search only tries runs' starts")
+  proof x_is_not_after_y(@contigs, run, y)
   if run.length >= @shortest { pass_run(run, visit) }
 }
 
 // Each stretch of known bases matches itself.
 fn Search.each_trivial_run(self, visit: fn(Run)) {
-  claim every run: Run {
-    if run.is_trivial() { @has_covered(run) }
-  }
+  claim every run: Run { @is_passed_if(run, run.is_trivial()) }
 
   for index, contig in @contigs {
     invariant every run: Run {
-      if run.is_trivial() and run.x.contig < index { @has_covered(run) }
+      @is_passed_if(run, run.is_trivial() and run.x.contig < index)
     }
 
     for offset, base in contig.bases {
       invariant every run: Run {
-        if run.is_trivial() and run.x.is_before(Place { contig: index, offset }) {
-          @has_covered(run)
-        }
+        @is_passed_if(run, run.is_trivial() and run.x.is_before(Place { contig: index, offset }))
       }
 
       if base != unknown and (offset == 0 or contig.bases[offset - 1] == unknown) {
@@ -75,72 +71,55 @@ fn Search.each_trivial_run(self, visit: fn(Run)) {
 
 // Any other run begins with a k-mer that's shared.
 fn Search.each_shared_run(self, visit: fn(Run)) {
-  claim every run: Run {
-    if not run.is_trivial() { @has_covered(run) }
-  }
+  claim every run: Run { @is_passed_if(run, not run.is_trivial()) }
 
   sorted = seeds.sorted(@contigs, @length)
   groups = seeds.shared_groups(sorted)
   var readings = Readings()
+  proof each_run_begins_in_one_group(self, sorted, groups)
   for index, group in groups {
-    invariant every done in 0..index {
-      every run: Run {
-        if @begins_in(run, groups[done]) { @has_covered(run) }
-      }
+    invariant every run: Run {
+      @is_passed_if(run, any done in 0..index { @begins_in(run, groups[done]) })
     }
 
     @each_run_in(group, edit readings, visit)
   }
-
-  prove every run: Run {
-    if is_due(run, @contigs, @shortest) and not run.is_trivial() {
-      any group in groups { @begins_in(run, group) }
-    }
-  } by {
-    first_kmers_match(@contigs, run, @length)
-    prove seeds.share_a_kmer(@contigs, y_seed(run, @length), run.x, @length)
-  }
 }
 
 fn Search.each_run_in(self, group: [Seed], edit readings: Readings, visit: fn(Run)) {
-  claim every run: Run {
-    if @begins_in(run, group) { @has_covered(run) }
-  }
+  proved require seeds.are_true(group, @contigs, @length)
+  claim every run: Run { @is_passed_if(run, @begins_in(run, group)) }
 
   for index, orientation in Orientation.all {
     invariant every run: Run {
-      if @begins_in(run, group)
-          and Int(seeds.seed_at(@contigs, run.x, @length).orientation) < index {
-        @has_covered(run)
-      }
+      @is_passed_if(run, @begins_in(run, group) and Int(@seed_at(run.x).orientation) < index)
     }
 
     if not group.any(seed => seed.orientation == orientation) { continue }
     readings.collect(@contigs, group, orientation, @length)
+    proof runs_begin_among_their_readings(self, group, orientation, readings.by_previous_base)
     @each_run_among(readings.by_previous_base, visit)
-    prove every run: Run {
-      if @begins_in(run, group)
-          and seeds.seed_at(@contigs, run.x, @length).orientation == orientation {
-        @has_covered(run)
-      }
-    } by {
-      first_readings_are_apart(self, run, group, readings.by_previous_base)
-    }
   }
 }
 
 fn Search.each_run_among(self, lists: [List<Reading>], visit: fn(Run)) {
-  claim every i in 0..lists.size {
-    every j in 0..lists.size { @has_paired(lists, i, j) }
-  }
+  proved require are_filed(lists, @contigs, @length)
+  claim every run: Run { @is_passed_if(run, @begins_among(run, lists)) }
 
   for x_previous, xs in lists {
-    invariant every i in 0..x_previous {
-      every j in 0..lists.size { @has_paired(lists, i, j) }
+    invariant every run: Run {
+      @is_passed_if(run, @begins_among(run, lists) and @x_list(run) < x_previous)
     }
 
     for y_previous, ys in lists {
-      invariant every j in 0..y_previous { @has_paired(lists, x_previous, j) }
+      invariant every run: Run {
+        @is_passed_if(
+          run,
+          @begins_among(run, lists)
+            and (@x_list(run) < x_previous
+              or (@x_list(run) == x_previous and @y_list(run) < y_previous)),
+        )
+      }
 
       if x_previous == y_previous and x_previous != unknown { continue }
       @each_run_between(xs, ys, visit)
@@ -149,25 +128,16 @@ fn Search.each_run_among(self, lists: [List<Reading>], visit: fn(Run)) {
 }
 
 fn Search.each_run_between(self, xs: [Reading], ys: [Reading], visit: fn(Run)) {
-  claim every run: Run {
-    if xs.has(x_reading(run)) and ys.has(y_reading(run, @length)) and not run.is_trivial() {
-      @has_covered(run)
-    }
-  }
+  proved require has_no_repeats(xs), has_no_repeats(ys)
+  claim every run: Run { @is_passed_if(run, @begins_between(run, xs, ys)) }
 
   for i, x in xs {
-    invariant every run: Run {
-      if xs[..i].has(x_reading(run)) and ys.has(y_reading(run, @length)) and not run.is_trivial() {
-        @has_covered(run)
-      }
-    }
+    invariant every run: Run { @is_passed_if(run, @begins_between(run, xs[..i], ys)) }
 
     if x.strand == :reverse { continue }
     for j, y in ys {
       invariant every run: Run {
-        if x == x_reading(run) and ys[..j].has(y_reading(run, @length)) and not run.is_trivial() {
-          @has_covered(run)
-        }
+        @is_passed_if(run, @begins_between(run, xs[..i], ys) or @begins_between(run, [x], ys[..j]))
       }
 
       match y.strand {
@@ -204,15 +174,12 @@ fn Readings.collect(
   orientation: Orientation,
   length: kmer.Length,
 ) {
-  claim every seed in group {
-    has_readings(@by_previous_base, contigs, seed, orientation, length)
-  }
+  proved require seeds.are_true(group, contigs, length)
+  claim are_readings_of(@by_previous_base, group, orientation, contigs, length)
 
   for edit list in @by_previous_base { list.clear() }
   for index, seed in group {
-    invariant every done in 0..index {
-      has_readings(@by_previous_base, contigs, group[done], orientation, length)
-    }
+    invariant are_readings_of(@by_previous_base, group[..index], orientation, contigs, length)
 
     bases = contigs[seed.place.contig].bases
     if seed.orientation == orientation {

@@ -114,16 +114,41 @@ pub spec fn share_a_kmer(contigs: [Contig], a: Place, b: Place, length: kmer.Len
 
 // The k-mers that may match something, sorted so that equal ones are together.
 pub fn sorted(contigs: [Contig], length: kmer.Length) -> List<Seed> {
-  claim is_sorted(result)
-  claim every a: Place {
-    every b: Place {
-      if share_a_kmer(contigs, a, b, length) { result.has(seed_at(contigs, a, length)) }
-    }
-  }
+  claim is_sorted(result) and are_true(result, contigs, length)
+  claim has_each_shared(result, contigs, length)
 
   var seeds = candidates(contigs, length)
   seeds.sort_by(seed => seed.canonical)
   seeds
+}
+
+// Whether each seed is the k-mer that's at its place, and none is there twice.
+pub spec fn are_true(seeds: [Seed], contigs: [Contig], length: kmer.Length) -> Bool {
+  every seed in seeds {
+    seed == seed_at(contigs, seed.place, length) and seeds.count_of(seed) == 1
+  }
+}
+
+pub spec fn has_each_shared(seeds: [Seed], contigs: [Contig], length: kmer.Length) -> Bool {
+  every a: Place {
+    every b: Place {
+      if share_a_kmer(contigs, a, b, length) { seeds.has(seed_at(contigs, a, length)) }
+    }
+  }
+}
+
+// Whether seeds that match are in the same group, and no seed is added or repeated.
+pub spec fn are_groups_of(groups: [[Seed]], seeds: [Seed]) -> Bool {
+  (every a in seeds {
+    every b in seeds {
+      if a.canonical == b.canonical and (a != b or a.orientation == :palindrome) {
+        any group in groups { group.has(a) and group.has(b) }
+      }
+    }
+  })
+    and every seed: Seed {
+      groups.sum(group => group.count_of(seed)) <= seeds.count_of(seed)
+    }
 }
 
 pub spec fn is_sorted(seeds: [Seed]) -> Bool {
@@ -136,23 +161,23 @@ pub spec fn is_sorted(seeds: [Seed]) -> Bool {
 // matches itself on the other strand.
 pub fn shared_groups(seeds: [Seed]) -> List<[Seed]> {
   proved require is_sorted(seeds)
-  claim every a in seeds {
-    every b in seeds {
-      if a.canonical == b.canonical and (a != b or a.orientation == :palindrome) {
-        any group in result { group.has(a) and group.has(b) }
-      }
-    }
-  }
+  claim are_groups_of(result, seeds)
 
   proof equal_seeds_share_a_group(seeds)
   var groups = seeds.chunks_by(seed => seed.canonical)
+  prove every seed: Seed {
+    groups.sum(group => group.count_of(seed)) == seeds.count_of(seed)
+  } by {
+    groups_have_each_seed(seeds, seed)
+  }
+
   groups.retain(group => group.size > 1 or group[0].orientation == :palindrome)
   groups
 }
 
 // Most of a genome's k-mers occur just once, and sifting those out saves most of the memory.
 fn candidates(contigs: [Contig], length: kmer.Length) -> List<Seed> {
-  claim has_kept(result, contigs, length, contigs.size, 0)
+  claim has_kept(result, contigs, length, contigs.size, 0) and are_true(result, contigs, length)
 
   var sieve = Sieve(contigs.sum(contig => contig.bases.size))
   for index, contig in contigs {
@@ -168,11 +193,14 @@ fn candidates(contigs: [Contig], length: kmer.Length) -> List<Seed> {
 
   var seeds = List<Seed>()
   for index, contig in contigs {
-    invariant has_kept(seeds, contigs, length, index, 0)
+    invariant has_kept(seeds, contigs, length, index, 0) and are_true(seeds, contigs, length)
+    invariant every seed in seeds { seed.place.contig < index }
 
     for (offset, packed) in Kmers(contig.bases, length) {
       invariant _rest.bases == contig.bases and _rest.window.length == length
       invariant has_kept(seeds, contigs, length, index, _rest.end - length + 1)
+      invariant are_true(seeds, contigs, length)
+      invariant every kept in seeds { comes_before(kept.place, index, _rest.end - length + 1) }
 
       seed = Seed(packed, Place { contig: index, offset })
       if sieve.may_repeat(seed.canonical) or seed.orientation == :palindrome { seeds.push(seed) }

@@ -1,11 +1,14 @@
-// Why the search finds every run: a run begins with a k-mer that its two stretches share, and the
-// bases just before those two don't match, so they're in lists that get paired.
+// Why the search finds each run once. A run begins with a k-mer that its two stretches share, so
+// they're in one group. The bases just before them don't match, so they're in lists that get
+// paired.
 part of search
 
-// Whether the run has been passed on, if it has to be.
-spec fn Search.has_covered(self, run: Run) -> Bool {
-  not is_due(run, @contigs, @shortest) or pass_run(run) called
+// Whether the run has been passed once if it's due and has been reached, and otherwise not at all.
+spec fn Search.is_passed_if(self, run: Run, is_reached: Bool) -> Bool {
+  pass_run(run).calls.size == Int(is_reached and is_due(run, @contigs, @shortest))
 }
+
+spec fn Search.seed_at(self, place: Place) -> Seed { seeds.seed_at(@contigs, place, @length) }
 
 // The place of the k-mer that's opposite the run's first.
 spec fn y_seed(run: Run, length: Int) -> Place {
@@ -19,18 +22,30 @@ spec fn y_reading(run: Run, length: Int) -> Reading {
   Reading { place: y_seed(run, length), strand: run.strand }
 }
 
-// Whether the run is due, and the group has its first k-mer on both axes.
+// Whether the group has the run's first k-mer on both axes.
 spec fn Search.begins_in(self, run: Run, group: [Seed]) -> Bool {
-  is_due(run, @contigs, @shortest)
-    and not run.is_trivial()
-    and group.has(seeds.seed_at(@contigs, run.x, @length))
-    and group.has(seeds.seed_at(@contigs, y_seed(run, @length), @length))
+  not run.is_trivial() and group.has(@seed_at(run.x)) and group.has(@seed_at(y_seed(run, @length)))
 }
 
-// The base that comes before a k-mer, on this strand.
-spec fn base_before(contigs: [Contig], place: Place, strand: Strand, length: Int) -> Int {
+spec fn Search.begins_between(self, run: Run, xs: [Reading], ys: [Reading]) -> Bool {
+  not run.is_trivial() and xs.has(x_reading(run)) and ys.has(y_reading(run, @length))
+}
+
+spec fn Search.begins_among(self, run: Run, lists: [List<Reading>]) -> Bool {
+  lists.size == unknown + 1 and @begins_between(run, lists[@x_list(run)], lists[@y_list(run)])
+}
+
+spec fn Search.x_list(self, run: Run) -> Int { base_before(x_reading(run), @contigs, @length) }
+
+spec fn Search.y_list(self, run: Run) -> Int {
+  base_before(y_reading(run, @length), @contigs, @length)
+}
+
+// The base that comes before a k-mer, on the strand that it's read on.
+spec fn base_before(reading: Reading, contigs: [Contig], length: Int) -> Int {
   claim 0 <= result <= unknown
 
+  Reading { place, strand } = reading
   if place.contig >= contigs.size { return unknown }
   bases = contigs[place.contig].bases
   at = if strand == :forward { place.offset - 1 } else { place.offset + length }
@@ -46,37 +61,33 @@ spec fn reads_as(seed: Seed, strand: Strand, orientation: Orientation) -> Bool {
   }
 }
 
-spec fn has_readings(
+spec fn has_no_repeats(readings: [Reading]) -> Bool {
+  every j in 0..readings.size {
+    every i in 0..j { readings[i] != readings[j] }
+  }
+}
+
+// Whether each reading is there once, in the list for the base before it.
+spec fn are_filed(lists: [List<Reading>], contigs: [Contig], length: Int) -> Bool {
+  lists.size == unknown + 1 and every previous, list in lists {
+    has_no_repeats(list)
+      and every reading in list { base_before(reading, contigs, length) == previous }
+  }
+}
+
+// Whether the lists have just the group's readings of the k-mer that has this orientation.
+spec fn are_readings_of(
   lists: [List<Reading>],
-  contigs: [Contig],
-  seed: Seed,
+  group: [Seed],
   orientation: Orientation,
-  length: Int,
+  contigs: [Contig],
+  length: kmer.Length,
 ) -> Bool {
-  lists.size == unknown + 1 and every strand: Strand {
-    if reads_as(seed, strand, orientation) {
-      lists[base_before(contigs, seed.place, strand, length)].has(Reading {
-        place: seed.place,
-        strand,
-      })
-    }
+  are_filed(lists, contigs, length) and every reading: Reading {
+    seed = seeds.seed_at(contigs, reading.place, length)
+    lists[base_before(reading, contigs, length)].has(reading)
+      == (group.has(seed) and reads_as(seed, reading.strand, orientation))
   }
-}
-
-// Whether the runs that start in these two lists have been covered, if any can.
-spec fn Search.has_paired(self, lists: [List<Reading>], i: Int, j: Int) -> Bool {
-  every run: Run {
-    if @begins_between(run, lists, i, j) { @has_covered(run) }
-  }
-}
-
-spec fn Search.begins_between(self, run: Run, lists: [List<Reading>], i: Int, j: Int) -> Bool {
-  0 <= i < lists.size
-    and 0 <= j < lists.size
-    and (i != j or i == unknown)
-    and not run.is_trivial()
-    and lists[i].has(x_reading(run))
-    and lists[j].has(y_reading(run, @length))
 }
 
 proof fn first_kmers_match(contigs: [Contig], run: Run, length: kmer.Length) {
@@ -118,21 +129,58 @@ proof fn first_kmers_match(contigs: [Contig], run: Run, length: kmer.Length) {
   }
 }
 
-proof fn first_readings_are_apart(search: Search, run: Run, group: [Seed], lists: [List<Reading>]) {
+proof fn each_run_begins_in_one_group(search: Search, sorted: [Seed], groups: [[Seed]]) {
   spec contigs = search.contigs
   spec length = search.length
 
-  require search.begins_in(run, group)
-  require every seed in group {
-    has_readings(lists, contigs, seed, seeds.seed_at(contigs, run.x, length).orientation, length)
+  require seeds.are_true(sorted, contigs, length)
+  require seeds.has_each_shared(sorted, contigs, length)
+  require seeds.are_groups_of(groups, sorted)
+
+  claim every group in groups { seeds.are_true(group, contigs, length) }
+  claim every run: Run {
+    if is_due(run, contigs, search.shortest) and not run.is_trivial() {
+      any i in 0..groups.size { search.begins_in(run, groups[i]) }
+    }
+  } by {
+    first_kmers_match(contigs, run, length)
+    prove seeds.share_a_kmer(contigs, y_seed(run, length), run.x, length)
   }
 
-  claim search.begins_between(
-    run,
-    lists,
-    base_before(contigs, run.x, :forward, length),
-    base_before(contigs, y_seed(run, length), run.strand, length),
-  )
+  claim every j in 0..groups.size {
+    every i in 0..j {
+      every seed in groups[i] { not groups[j].has(seed) }
+    }
+  }
+}
 
-  first_kmers_match(contigs, run, length)
+proof fn runs_begin_among_their_readings(
+  search: Search,
+  group: [Seed],
+  orientation: Orientation,
+  lists: [List<Reading>],
+) {
+  require are_readings_of(lists, group, orientation, search.contigs, search.length)
+
+  claim every run: Run {
+    if is_due(run, search.contigs, search.shortest) and not run.is_trivial() {
+      search.begins_among(run, lists)
+        == (search.begins_in(run, group) and search.seed_at(run.x).orientation == orientation)
+    }
+  } by {
+    first_kmers_match(search.contigs, run, search.length)
+  }
+}
+
+// An inversion whose two stretches overlap is a palindrome, so they start at the same place.
+proof fn x_is_not_after_y(contigs: [Contig], run: Run, first_y: Place) {
+  require run.is_whole_match(contigs),
+    run.starts_with(run.x, first_y, run.strand),
+    not first_y.is_before(run.x)
+
+  claim run.length == 0 or not run.y.is_before(run.x)
+
+  if run.length > 0 and run.y.is_before(run.x) {
+    prove run.matches_at(contigs, run.y.offset + run.length)
+  }
 }

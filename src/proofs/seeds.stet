@@ -64,3 +64,15 @@ proof fn equal_seeds_share_a_group(seeds: [Seed]) {
     equal_seeds_share_a_group(seeds[end..])
   }
 }
+
+proof fn groups_have_each_seed(seeds: [Seed], seed: Seed) {
+  decreases seeds.size
+
+  claim seeds.chunks_by(each => each.canonical).sum(group => group.count_of(seed))
+    == seeds.count_of(seed)
+
+  if seeds.size > 0 {
+    end = seeds.chunks_by(each => each.canonical)[0].size
+    groups_have_each_seed(seeds[end..], seed)
+  }
+}
