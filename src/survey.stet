@@ -17,20 +17,24 @@ spec fn outranks(a: Run, b: Run) -> Bool {
   a.strand == :forward and b.strand == :reverse
 }
 
-spec fn is_ranked(runs: [Run]) -> Bool {
-  every later in 0..runs.size {
-    every earlier in 0..later { not outranks(runs[later], runs[earlier]) }
-  }
-}
-
 // Whether the run may be listed. A stretch's match with itself counts only on the other strand.
 spec fn is_repeat(run: Run, contigs: [Contig], shortest: Int) -> Bool {
   search.is_due(run, contigs, shortest) and (run.x != run.y or run.strand == :reverse)
 }
 
-// Whether the run is in the list, or has been crowded out by `top` that rank above it.
-spec fn is_accounted_for(run: Run, listed: [Run], top: Int) -> Bool {
-  listed.has(run) or listed.count(other => outranks(other, run)) >= top
+// Whether the list is the `top` highest-ranking repeats, in order, or all of them if there are
+// fewer.
+spec fn is_the_top(listed: [Run], contigs: [Contig], shortest: Int, top: Int) -> Bool {
+  listed.size <= top
+    and (every run in listed { is_repeat(run, contigs, shortest) })
+    and (every later in 0..listed.size {
+      every earlier in 0..later { outranks(listed[earlier], listed[later]) }
+    })
+    and every run: Run {
+      if is_repeat(run, contigs, shortest) and not listed.has(run) {
+        listed.size == top and every other in listed { outranks(other, run) }
+      }
+    }
 }
 
 // Plots every run. Those that are off the main diagonal are counted too, and the `top` longest of
@@ -38,16 +42,14 @@ spec fn is_accounted_for(run: Run, listed: [Run], top: Int) -> Bool {
 pub fn of(contigs: [Contig], criteria: Criteria, top: Size, side: Side) -> Survey {
   claim every run in result.longest { run.length >= criteria.minimum and run.length >= criteria.k }
   claim every run in result.longest { run.is_inside(contigs) and run.is_whole_match(contigs) }
-  claim result.longest.size <= top and is_ranked(result.longest)
 
   // No run that's long enough is missing, whatever the minimum is.
   spec shortest = max(criteria.k, criteria.minimum)
-  claim every run: Run {
-    if search.is_due(run, contigs, shortest) { Dots.add_run(run: run, k: criteria.k) called }
-  }
-
-  claim every run: Run {
-    if is_repeat(run, contigs, shortest) { is_accounted_for(run, result.longest, top) }
+  claim is_the_top(result.longest, contigs, shortest, top)
+  claim if succeeds {
+    every run: Run {
+      Dots.add_run(run: run).calls.size == Int(search.is_due(run, contigs, shortest))
+    }
   }
 
   var found = Survey {
@@ -66,11 +68,14 @@ fn Survey.add_all(edit self, contigs: [Contig], criteria: Criteria, top: Size) {
   proved require @longest.is_empty()
 
   spec shortest = max(criteria.k, criteria.minimum)
-  claim every run in @longest { run.length >= shortest and run.is_whole_match(contigs) }
 
-  // What the closure does with each run.
+  // What the closure does with each run. An invariant there couldn't name calls.
   claim every run: Run {
-    not search.pass_run(run) called or Dots.add_run(run: run, k: criteria.k) called
+    Dots.add_run(run: run).calls.size == search.pass_run(run).calls.size
+  }
+
+  claim every run: Run {
+    @longest.count_of(run) <= if run.is_trivial() { 0 } else { search.pass_run(run).calls.size }
   }
 
   claim every run: Run {
@@ -78,24 +83,23 @@ fn Survey.add_all(edit self, contigs: [Contig], criteria: Criteria, top: Size) {
   }
 
   claim every run: Run {
-    if search.is_due(run, contigs, shortest) { search.pass_run(run) called }
+    search.pass_run(run).calls.size == Int(search.is_due(run, contigs, shortest))
   }
 
-  search.each_run(contigs, criteria, run => {
-    invariant every kept in @longest { kept.length >= shortest and kept.is_whole_match(contigs) }
-
-    @add(run, criteria.k, top)
-  })
+  search.each_run(contigs, criteria, run => @add(run, criteria.k, top))
 }
 
 fn Survey.add(edit self, run: Run, k: kmer.Length, top: Size) {
-  claim Dots.add_run(run: run, k: k) called
+  claim every other: Run { Dots.add_run(run: other).calls.size == Int(other == run) }
+  claim every other: Run {
+    @longest.count_of(other)
+      <= (old @longest).count_of(other) + Int(other == run and not run.is_trivial())
+  }
+
   claim run.is_trivial() or is_accounted_for(run, @longest, top)
   claim every other: Run {
     if is_accounted_for(other, old @longest, top) { is_accounted_for(other, @longest, top) }
   }
-
-  claim every kept in @longest { kept == run or (old @longest).has(kept) }
 
   @dots.add_run(run, k)
   if run.is_trivial() { return }
@@ -109,8 +113,19 @@ fn Survey.add(edit self, run: Run, k: kmer.Length, top: Size) {
   if @longest.size / 2 > top { keep_longest(edit @longest, top) }
 }
 
+spec fn is_ranked(runs: [Run]) -> Bool {
+  every later in 0..runs.size {
+    every earlier in 0..later { not outranks(runs[later], runs[earlier]) }
+  }
+}
+
+// Whether the run is in the list, or has been crowded out by `top` that rank above it.
+spec fn is_accounted_for(run: Run, listed: [Run], top: Int) -> Bool {
+  listed.has(run) or listed.count(other => outranks(other, run)) >= top
+}
+
 fn keep_longest(edit candidates: List<Run>, top: Size) {
-  claim every run in candidates { (old candidates).has(run) }
+  claim every run: Run { candidates.count_of(run) <= (old candidates).count_of(run) }
   claim candidates.size == min(top, old candidates.size) and is_ranked(candidates)
   claim every run: Run {
     if is_accounted_for(run, old candidates, top) { is_accounted_for(run, candidates, top) }
@@ -118,4 +133,34 @@ fn keep_longest(edit candidates: List<Run>, top: Size) {
 
   candidates.sort_by(run => (-run.length, run.x, run.y, Int(run.strand)))
   candidates.truncate(top)
+}
+
+// Of the lists that `of` gives at two minimums, the second is the first without its short runs. The
+// rest stay as they were, in the same order, and no others come in.
+pub proof fn raising_the_minimum_only_removes_runs(
+  all: [Run],
+  long: [Run],
+  contigs: [Contig],
+  low: Criteria,
+  high: Criteria,
+  top: Size,
+) {
+  require low.k == high.k, low.minimum <= high.minimum
+  require is_the_top(all, contigs, max(low.k, low.minimum), top)
+  require is_the_top(long, contigs, max(high.k, high.minimum), top)
+
+  claim long == all.filter(run => run.length >= high.minimum)
+
+  kept = all.filter(run => run.length >= high.minimum)
+  prove every run in kept { long.has(run) } by {
+    // Otherwise `top` runs outrank it, and the first list would have them as well as it.
+    if not long.has(run) { pigeonhole(long + [run], each => each, all) }
+  }
+
+  prove every run in long { kept.has(run) } by {
+    // Otherwise all of the first list outranks it, so the second would have those as well as it.
+    if not all.has(run) { pigeonhole(all + [run], each => each, long) }
+  }
+
+  same_members_sorted(long, kept, (a, b) => outranks(a, b))
 }
