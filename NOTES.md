@@ -28,7 +28,10 @@
 - Runs of equal length are listed by x, then by y, and then forward first.
 - A stretch that's its own reverse complement is listed as a reverse run with itself.
 - A dot lies at the lowest base of each of its two k-mers.
-- A pixel with more dots is darker, and tints its neighbors. Lone dots fade as the plot gets crowded.
+- A pixel with more dots is darker, and tints its neighbors, under any dots of their own. Lone dots
+  fade as the plot gets crowded.
+- A pixel's hue is weighed by its dots, so a short inversion is hard to see in a pixel that a long
+  repeat or the main diagonal also crosses.
 - In GFF3 and GTF, the genes are the features of type `gene`, `pseudogene` or `*_gene`. A file that
   has none, as Prokka's don't, has its `CDS`, `transcript` and `*RNA` features drawn instead.
 - Genes on contigs that the assembly doesn't have are left out with a warning. A gene that goes past

@@ -70,11 +70,17 @@ fn draw_dots(edit canvas: Canvas, dots: Dots) {
   shades = List.filled_by(side * side, at => shade_at(dots, faintest, at % side, at / side))
   for y in 0..side {
     for x in 0..side {
-      shade = strongest_near(shades, side, x, y)
-      hue = palette.match_hue(shade.reverse_share)
-      if shade.opacity > 0 { canvas.paint(margin + x, margin + y, hue, shade.opacity) }
+      // A pixel's own dots go over a neighbor's halo, which would otherwise hide them.
+      own = shades[y * side + x]
+      strongest = strongest_near(shades, side, x, y)
+      if strongest.opacity > own.opacity { paint_shade(edit canvas, x, y, strongest) }
+      if own.opacity > 0 { paint_shade(edit canvas, x, y, own) }
     }
   }
+}
+
+fn paint_shade(edit canvas: Canvas, x: Size, y: Size, shade: Shade) {
+  canvas.paint(margin + x, margin + y, palette.match_hue(shade.reverse_share), shade.opacity)
 }
 
 // A cell is opaque once it has as many dots as a run leaves when it crosses the whole of it.

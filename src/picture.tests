@@ -73,6 +73,19 @@ test "chance matches fade, so that an inversion stands out among them" {
   expect background.all(color => color.g > 0.5)
 }
 
+test "a faint inversion still shows beside a strong repeat, in a crowded plot" {
+  // A pixel is 200 bases wide, and the tandem repeat crowds the plot.
+  var rng = random.new(4)
+  first = model.random_letters(edit rng, 200)
+  rest = model.random_letters(edit rng, 1780) + "AACCG".repeat(240)
+  with_it = plotted([first + model.reverse_complement(first[..20]) + rest], 20, 0, 16)
+  without = plotted([first + model.random_letters(edit rng, 20) + rest], 20, 0, 16)
+
+  // This pixel is next to the main diagonal, which tints it blue. The inversion adds orange.
+  (shown, tinted) = (with_it.in_plot(1, 0), without.in_plot(1, 0))
+  expect shown.r > tinted.r + 0.05 and shown.b < tinted.b - 0.05
+}
+
 test "a line marks where each contig starts" {
   canvas = plotted(["NNN", "N", ""], 2, 0, 40)
   expect looks_like(canvas.in_plot(30, 5), palette.rule)
