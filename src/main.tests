@@ -3,6 +3,8 @@ import server/scenarios {
   CommandResult, check_all_or_nothing, read_file, read_file_bytes, run_command, start_command,
   write_file,
 }
+import ./kmer
+import ./model
 import ./palette
 
 // The plasmid has the chromosome's GATTACAGG, and the reverse complement of its CCTGAGTC.
@@ -50,6 +52,39 @@ test "the minimum suppresses a run, and --top only leaves it unprinted" with sce
       == ["# 1 run: 1 forward, 0 reverse complement", all[1], all[2]]
     expect dotplot(each("in.fa -k 6 --min-run 10", "in.fa -k 64"))
       == CommandResult { stdout: "# 0 runs: 0 forward, 0 reverse complement\n" }
+  })
+}
+
+// The letters that a row's contig, start and end name.
+fn letters_at(sequences: [Text], fields: [Str]) -> Text {
+  [contig, start, end] = fields.map(number_in) else panic("a stretch has three fields")
+  sequences[contig][start - 1..end]
+}
+
+fn number_in(field: Str) -> Int { field.to_int() else panic("{field} isn't a number") }
+
+test "each printed row names two stretches of the file that match" (
+  steps: [model.Step; 6],
+  seed: u8,
+  k: kmer.Length,
+) with scenarios {
+  sequences = model.grown(steps, seed)
+  with_tool(() => {
+    write_file("x.fa", List.filled_by(sequences.size, n => ">{n}\n{sequences[n]}\n").join(""))
+    repeats =
+      model.expected_runs(sequences, k, 8).count(run => run.x != run.y or run.strand == :reverse)
+    lines = run_command("x.fa -k {k} -m 8 -s 16 -o out.ppm").stdout.lines()
+    expect lines[0].starts_with("# {repeats.with_commas()} run")
+    rows = lines.last_items(max(lines.size - 2, 0))
+    expect rows.size == min(repeats, 10)
+    for row in rows {
+      fields = row.words().list()
+      x = letters_at(sequences, fields[2..5])
+      y = letters_at(sequences, fields[5..8])
+      expect x == if fields[1] == "+" { y } else { model.reverse_complement(y) }
+      expect number_in(fields[0]) == x.size
+      expect number_in(fields[8]) == number_in(fields[3]) - number_in(fields[6])
+    }
   })
 }
 

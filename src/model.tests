@@ -74,6 +74,12 @@ pub fn expected_runs(sequences: [Text], k: Size, minimum: Size) -> List<Run> {
   })
 }
 
+// Which of `cells` equal parts of the assembly has this place.
+pub fn cell_of(sequences: [Text], place: Place, cells: Size) -> Size {
+  position = sequences[..place.contig].sum(letters => letters.size) + place.offset
+  position * cells / sequences.sum(letters => letters.size)
+}
+
 pub type Span = Int where 1 <= it <= 90
 
 // Each step adds to the last contig, or starts another.

@@ -6,6 +6,7 @@ import ./kmer
 import ./model
 import ./samples { assembly }
 import ./survey
+import ./viewer
 
 fn plotted(sequences: [Text], k: kmer.Length, minimum: Size, side: Side) -> Canvas {
   contigs = assembly(sequences)
@@ -13,7 +14,7 @@ fn plotted(sequences: [Text], k: kmer.Length, minimum: Size, side: Side) -> Canv
   draw(contigs, [], criteria, survey.of(contigs, criteria, 0, side).dots)
 }
 
-fn Canvas.in_plot(self, x: Int, y: Int) -> Rgb { @pixel(margin + x, margin + y) }
+fn Canvas.in_plot(self, x: Int, y: Int) -> Rgb { @pixel(viewer.corner + x, viewer.corner + y) }
 
 fn looks_like(a: Rgb, b: Rgb) -> Bool { a.opaque().to_packed() == b.opaque().to_packed() }
 
@@ -48,6 +49,42 @@ test "repeats and inversions have their own hues, and a dot that's both has thei
 test "a suppressed run leaves the picture, and the others stay where they were" {
   expect sketch(["AACG", "GTT"], 3, 0) == "F...R.. .F..... ....... ....... R...F.. ....... ......."
   expect sketch(["AACG", "GTT"], 3, 4) == "F...... .F..... ....... ....... ....... ....... ......."
+}
+
+type TinySide = Int where 16 <= it <= 60
+
+test "the model's dots are painted in their strands' hues, and nothing is far from one" (
+  steps: [model.Step; 6],
+  seed: u8,
+  k: kmer.Length,
+  minimum: u8,
+  side: TinySide,
+) {
+  sequences = model.grown(steps, seed)
+  cells = min(side, sequences.join("").size)
+  var dotted = Set<(Int, Int, Strand)>()
+  for line in model.lines_of_dots(sequences, k, minimum / 4) {
+    for dot in line {
+      dotted.add(
+        (model.cell_of(sequences, dot.x, cells), model.cell_of(sequences, dot.y, cells), dot.strand)
+      )
+    }
+  }
+
+  canvas = plotted(sequences, k, minimum / 4, side)
+  for y in 0..side {
+    for x in 0..side {
+      near = Strand.all.filter(strand => [-1, 0, 1].any(dx => [-1, 0, 1].any(dy => {
+        dotted.has((((x + dx) * cells).floor_div(side), ((y + dy) * cells).floor_div(side), strand))
+      })))
+
+      color = canvas.in_plot(x, y)
+      is_blank = color == palette.paper or looks_like(color, palette.rule)
+      expect is_blank == near.is_empty()
+      if near == [:forward] { expect color.b > color.r }
+      if near == [:reverse] { expect color.r > color.b }
+    }
+  }
 }
 
 test "one shared k-mer in a long contig is still visible" {

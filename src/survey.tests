@@ -1,4 +1,3 @@
-import ./contigs { Place }
 import ./dots { Counts }
 import ./model
 import ./samples { assembly, at }
@@ -62,7 +61,8 @@ test "each cell has just the model's dots" (
   var expected = List.filled(cells, List.filled(cells, Counts {}))
   for line in model.lines_of_dots(sequences, k, minimum) {
     for dot in line {
-      edit counts = expected[cell_of(sequences, dot.y, cells)][cell_of(sequences, dot.x, cells)]
+      edit counts =
+        expected[model.cell_of(sequences, dot.y, cells)][model.cell_of(sequences, dot.x, cells)]
       if dot.strand == :forward { counts.forward += 1 } else { counts.reverse += 1 }
     }
   }
@@ -71,9 +71,4 @@ test "each cell has just the model's dots" (
   for row in 0..cells {
     expect List.filled_by(cells, column => found.dots.in_cell(column, row)) == expected[row]
   }
-}
-
-fn cell_of(sequences: [Text], place: Place, cells: Size) -> Size {
-  position = sequences[..place.contig].sum(letters => letters.size) + place.offset
-  position * cells / sequences.sum(letters => letters.size)
 }
