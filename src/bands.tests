@@ -61,6 +61,14 @@ test "a gene that's much smaller than a pixel still shows" {
   expect sketch(["A".repeat(20_000)], genes, each(Edge.all), :forward) == "...................#"
 }
 
+test "a pixel is fainter if a gene covers less of it" {
+  genes = [Gene { name: "", start: at(0, 9), length: 16, strand: :forward }]
+  canvas = viewer.picture_of(assembly(["N".repeat(200)]), genes, 20)
+  [tenth, whole, half] = [0, 1, 2].map(x => canvas.pixel(viewer.corner + x, viewer.corner - 25).r)
+    else panic("there are three")
+  expect whole < half < tenth < 1
+}
+
 test "a gene's bases are shared among the cells that it crosses" {
   genes = [Gene { name: "", start: at(0, 7), length: 15, strand: none }]
   expect covered_bases(Axis(assembly(["A".repeat(200)]), 20), genes)[..4] == [3, 10, 2, 0]

@@ -6,6 +6,8 @@ test "ticks are at round positions" {
   expect tick_step(Axis(assembly(["A".repeat(2000)]), 700)) == 200
   expect tick_step(Axis(assembly(["A".repeat(2001)]), 700)) == 500
   expect position_text(1500, 500) == "1,500"
+  expect position_text(3000, 1000) == "3 kb"
+  expect position_text(3_000_000, 1_000_000) == "3 Mb"
   expect position_text(1_500_000, 500_000) == "1,500 kb"
   expect position_text(4_000_000, 2_000_000) == "4 Mb"
 }
@@ -25,6 +27,14 @@ test "positions start again with each contig" {
     ("100", 99),
     ("100", 249),
     ("200", 349),
+  ])
+}
+
+test "a contig's last base has a tick if its position is round" {
+  canvas = picture_of([("a", 100), ("b", 100)])
+  expect_labels(labels_beside(canvas, each(Edge.all), 41, viewer.small), [
+    ("100", 99),
+    ("100", 199),
   ])
 }
 

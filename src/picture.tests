@@ -123,6 +123,32 @@ test "a faint inversion still shows beside a strong repeat, in a crowded plot" {
   expect shown.r > tinted.r + 0.05 and shown.b < tinted.b - 0.05
 }
 
+test "a pixel with more dots is darker, and tints its sides more than its corners" {
+  var rng = random.new(5)
+  letters = model.random_letters(edit rng, 4000)
+  copies = [letters[400..420], letters[1200..1225], letters[2000..2059]].map(
+    part => part.pad_end(200, 'N')
+  )
+  canvas = plotted([letters, copies.join(""), "N".repeat(200)], 20, 0, 120)
+  expect canvas.in_plot(110, 50).g < canvas.in_plot(105, 30).g < canvas.in_plot(100, 10).g
+
+  (center, side, corner) =
+    (canvas.in_plot(105, 30), canvas.in_plot(104, 30), canvas.in_plot(104, 29))
+  expect center.g < side.g < corner.g < 1
+  expect canvas.in_plot(105, 31) == side
+}
+
+test "a frame goes all the way around the plot" {
+  canvas = plotted(["N"], 2, 0, 16)
+  for y in -2..18 {
+    for x in -2..18 {
+      is_frame = min(x, y) >= -1 and max(x, y) <= 16 and (min(x, y) == -1 or max(x, y) == 16)
+      expect viewer.mark_at(canvas, viewer.corner + x, viewer.corner + y)
+        == if is_frame { '#' } else { '.' }
+    }
+  }
+}
+
 test "a line marks where each contig starts" {
   canvas = plotted(["NNN", "N", ""], 2, 0, 40)
   expect looks_like(canvas.in_plot(30, 5), palette.rule)
@@ -133,6 +159,11 @@ test "a line marks where each contig starts" {
 test "a crowd of tiny contigs has a line only at its edge" {
   canvas = plotted(["N".repeat(20)] + List<Text>.filled(20, "N"), 2, 0, 40)
   expect List.filled_by(40, x => x).filter(x => canvas.in_plot(x, 5) != palette.paper) == [20]
+}
+
+test "a contig needs four pixels to be ruled off from a narrower one" {
+  canvas = plotted(["NNN", "NNN", "NNNN", "NNN", "NNN"], 2, 0, 16)
+  expect List.filled_by(16, x => x).filter(x => canvas.in_plot(x, 1) != palette.paper) == [6, 10]
 }
 
 type SmallSide = Int where 16 <= it <= 150
