@@ -43,6 +43,22 @@ test "products stand in for genes only if there are none" {
   expect parse(lines).genes.map(gene => gene.name) == ["g1"]
 }
 
+test "each type of gene and of product is drawn, and no other feature is" {
+  (gff_type, alone, beside_a_gene) = each(
+    ("gene", 1, 2),
+    ("pseudogene", 1, 2),
+    ("ncRNA_gene", 1, 2),
+    ("CDS", 1, 1),
+    ("transcript", 1, 1),
+    ("mRNA", 1, 1),
+    ("exon", 0, 1),
+    ("gene_segment", 0, 1),
+  )
+  line = "c1|.|{gff_type}|1|30|.|+|.|ID=a"
+  expect parse([line]).genes.size == alone
+  expect parse([line, "c2|.|gene|1|9|.|+|.|ID=b"]).genes.size == beside_a_gene
+}
+
 test "genes on other contigs are counted" {
   found = parse(["c9|0|9", "c1|0|9", "c9|500|600"])
   expect found.genes.size == 1 and found.unplaced == Map.of_pairs([("c9", 2)])
@@ -55,6 +71,8 @@ test "a gene may cross the origin, if its contig is circular" {
     Gene { name: "rep", start: at(0, 0), length: 5, strand: :forward },
   ]
 
+  expect parse([circular, "c1|.|gene|91|190|.|+|.|"]).genes.map(gene => gene.length) == [10, 90]
+  expect parse(["c1|.|gene|91|105|.|+|.|", circular]) fails :past_the_end("c1", 100)
   expect parse([circular, "c2|.|gene|41|51|.|+|.|"]) fails :past_the_end("c2", 50)
   expect parse([circular, "c1|.|gene|{each("101|105", "91|191")}|.|+|.|"]) fails :past_the_end(
     "c1",

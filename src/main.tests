@@ -91,6 +91,8 @@ test "each printed row names two stretches of the file that match" (
 test "refuses a number that's out of range" with scenarios {
   with_tool(() => {
     expect dotplot("in.fa -k {each(0, 65)}") == refusal(2, "--kmer must be 1 to 64 (see --help)")
+    expect run_command("in.fa -o out.ppm -s {each(15, 4097)}")
+      == refusal(2, "--size must be 16 to 4096 (see --help)")
     option = each("--min-run", "--top")
     expect dotplot("in.fa {option} -1")
       == refusal(2, "{option} must be at least 0, and not too large (see --help)")
@@ -145,6 +147,17 @@ test "saves the plot as a PPM" with scenarios {
     ] {
       expect pixels.chunks(3).any(pixel => pixel == color.opaque().to_packed().le_bytes()[..3])
     }
+  })
+}
+
+test "by default k is 21 and the plot is 1,000 pixels wide, and it replaces an older one"
+    with scenarios {
+  with_tool(() => {
+    write_file("x.fa", ">a\n{"A".repeat(23)}\n")
+    write_file("out.ppm", "an older picture")
+    expect run_command("x.fa -o out.ppm").stdout.lines()[0]
+      == "# 2 runs: 2 forward, 0 reverse complement"
+    expect read_file_bytes("out.ppm")?.starts_with("P6\n1120 1168\n") == true
   })
 }
 
