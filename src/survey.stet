@@ -52,6 +52,8 @@ pub fn of(contigs: [Contig], criteria: Criteria, top: Size, side: Side) -> Surve
     }
   }
 
+  claim before Dots.add_run(_, _, k) { k == criteria.k }
+
   var found = Survey {
     dots: Dots(Axis(contigs, side)),
     longest: [],
