@@ -40,12 +40,7 @@ Kmers is Iterator {
       if has_kmer(@bases, offset, @window.length) { result is some((first, _)) and first <= offset }
     }
 
-    spec from = @end - @window.length + 1
     while @end < @bases.size {
-      invariant every offset in from..@end - @window.length + 1 {
-        not has_kmer(@bases, offset, @window.length)
-      }
-
       base = @bases[@end]
       @end += 1
       if base == unknown {

@@ -103,7 +103,6 @@ proof fn first_kmers_match(contigs: [Contig], run: Run, length: kmer.Length) {
 
   x_kmer = seeds.kmer_at(contigs, run.x, length)
   y_kmer = seeds.kmer_at(contigs, y, length)
-  prove every at in run.x.offset..run.x.offset + length { run.matches_at(contigs, at) }
   prove seeds.has_seed(contigs, run.x, length)
   prove every at in y.offset..y.offset + length { contigs[y.contig].bases[at] != unknown } by {
     prove run.matches_at(
@@ -179,8 +178,4 @@ proof fn x_is_not_after_y(contigs: [Contig], run: Run, first_y: Place) {
     not first_y.is_before(run.x)
 
   claim run.length == 0 or not run.y.is_before(run.x)
-
-  if run.length > 0 and run.y.is_before(run.x) {
-    prove run.matches_at(contigs, run.y.offset + run.length)
-  }
 }
