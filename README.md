@@ -50,14 +50,23 @@ Proved, for every input:
   length has.
 - No listed run is shorter than the minimum or than k, and each stays inside both of its contigs.
 - Each listed run matches base for base, has no N, and couldn't be made longer at either end.
-- Suppressing shorter runs never trims a run or shifts its diagonal: if two lists have runs through
-  the same pair of bases on the same strand, those runs are identical.
+- No run is missed. Every such match that's long enough is handed to the plot exactly once, and
+  nothing else is.
+- The list is exactly the `--top` longest of those that are off the main diagonal, each once. Ties
+  go by x, then by y, and then forward first.
+- Raising the minimum only removes runs. The new list is the old one without its short runs, so the
+  rest keep their places, their diagonals and their order.
 
-Those proofs are about the runs before they're turned into text, and don't say that any run is found.
+Those proofs start from the contigs once they've been read. They stop before the list is turned into
+text, and before a run is turned into dots. They're about a search that finishes: indexes,
+arithmetic that isn't proved safe, and that the search never starts partway along a run, are checked
+as the program runs, and a failed check stops it.
+
 These are only tested:
-- Against a slow model on generated assemblies: that every run is found, that the longest are the
-  ones listed, and that each dot is counted in the right place in the plot.
-- By examples: reading the files, the printed table, the colors, the gene bands and the labels.
+- Against a slow model on generated assemblies: the counts of runs, that each dot and its mirror
+  image are counted in the right place, that the picture has them there in their strand's hue, and
+  that each printed row names two stretches of the file that match.
+- By reading the finished picture back, on both axes: the genes' places, colors and names, the
+  contigs' names, the ticks and their numbers, and the legend.
+- By examples: reading the files, the options, the table's layout and the shading.
 - By simulated crashes: that a half-written picture is never left.
-
-Indexes and arithmetic that aren't proved safe are checked as the program runs.
