@@ -123,6 +123,16 @@ test "a faint inversion still shows beside a strong repeat, in a crowded plot" {
   expect shown.r > tinted.r + 0.05 and shown.b < tinted.b - 0.05
 }
 
+test "a short inversion shows in a pixel that the main diagonal crosses" {
+  // A pixel is 20,000 bases wide.
+  var rng = random.new(6)
+  letters = model.random_letters(edit rng, 19_968)
+  rest = "N".repeat(15 * 20_000)
+  with_it = plotted([letters + model.reverse_complement(letters[..32]), rest], 32, 0, 16)
+  without = plotted([letters + model.random_letters(edit rng, 32), rest], 32, 0, 16)
+  expect with_it.in_plot(0, 0).r > without.in_plot(0, 0).r + 0.1
+}
+
 test "a pixel with more dots is darker, and tints its sides more than its corners" {
   var rng = random.new(5)
   letters = model.random_letters(edit rng, 4000)
