@@ -1,10 +1,11 @@
 import random
 import shading { Rgb }
-import ./axis { Side }
+import ./axis { Axis, Side }
 import ./contigs { Strand }
 import ./kmer
 import ./model
-import ./samples { assembly }
+import ./runs { Run }
+import ./samples { assembly, at }
 import ./survey
 import ./viewer
 
@@ -131,6 +132,42 @@ test "a short inversion shows in a pixel that the main diagonal crosses" {
   with_it = plotted([letters + model.reverse_complement(letters[..32]), rest], 32, 0, 16)
   without = plotted([letters + model.random_letters(edit rng, 32), rest], 32, 0, 16)
   expect with_it.in_plot(0, 0).r > without.in_plot(0, 0).r + 0.1
+}
+
+// How much redder than blue a pixel is in the saved file, from -255 to 255.
+fn warmth(color: Rgb) -> Int {
+  [red, _, blue, _] = color.opaque().to_packed().le_bytes()
+  Int(red) - Int(blue)
+}
+
+type PixelBases = Int where 1 <= it <= 5000
+type Near = Int where 0 <= it <= 3
+
+// Each pile is a pixel's x and y, and a number of runs that cross the whole of it.
+test "however many dots the other strand has, one dot moves its pixel toward its own hue" (
+  strand: Strand,
+  x: Near,
+  y: Near,
+  piles: [(Near, Near, u8); 12],
+  pixel_bases: PixelBases,
+) {
+  // The piles crowd the smaller plot, where a lone dot is meant to be faint.
+  (side, least_change) = each((16, 8), (80, 40))
+  contigs = [Contig { name: "", bases: List.filled(side * pixel_bases, 0) }]
+  criteria = Criteria { k: 1, minimum: 0 }
+  other: Strand = if strand == :forward { :reverse } else { :forward }
+  var dots = Dots(Axis(contigs, side))
+  for (column, row, runs) in piles {
+    (from, to) = (at(0, column * pixel_bases), at(0, row * pixel_bases))
+    for _ in 0..runs {
+      dots.add_run(Run { x: from, y: to, length: pixel_bases, strand: other }, 1)
+    }
+  }
+
+  without = warmth(draw(contigs, [], criteria, dots).in_plot(x, y))
+  dots.add_run(Run { x: at(0, x * pixel_bases), y: at(0, y * pixel_bases), length: 1, strand }, 1)
+  change = warmth(draw(contigs, [], criteria, dots).in_plot(x, y)) - without
+  expect (if strand == :reverse { change } else { -change }) >= least_change
 }
 
 test "a pixel with more dots is darker, and tints its sides more than its corners" {
