@@ -30,8 +30,8 @@
 - A dot lies at the lowest base of each of its two k-mers.
 - A pixel with more dots is darker, and tints its neighbors, under any dots of their own. Lone dots
   fade as the plot gets crowded.
-- A pixel's hue is weighed by its dots, so a short inversion is hard to see in a pixel that a long
-  repeat or the main diagonal also crosses.
+- A pixel's hue is weighed by its dots, but a strand that has any there gets at least 30% of it.
+  That falls to 5% as the plot gets crowded.
 - In GFF3 and GTF, the genes are the features of type `gene`, `pseudogene` or `*_gene`. A file that
   has none, as Prokka's don't, has its `CDS`, `transcript` and `*RNA` features drawn instead.
 - Genes on contigs that the assembly doesn't have are left out with a warning. A gene that goes past

@@ -51,13 +51,18 @@ fn draw_grid(edit canvas: Canvas, contigs: [Contig], dots: Dots) {
   }
 }
 
-// `reverse_share` is the part of a cell's dots that are reverse-complement matches.
+// `reverse_share` is the part of a cell's hue that's for reverse-complement matches.
 data Shade { opacity: F32 = 0, reverse_share: F32 = 0 }
 
-// The opacity of a cell that has one dot. In a clear plot that has to stand out, but in one that's
-// crowded with chance matches, it has to fade so that the real repeats do.
-fn faintest_opacity(crowding: F32) -> F32 {
-  shading.mix(0.7, 0.15, shading.smoothstep(0.005, 0.1, crowding))
+// How much one dot shows: its opacity if it's alone in its cell, and its share of the hue however
+// many dots the other strand has there.
+data Faintest { opacity: F32, share: F32 }
+
+// In a clear plot one dot has to stand out, but in one that's crowded with chance matches, it has
+// to fade so that the real repeats do.
+fn Faintest.new(crowding: F32) -> Faintest {
+  fade = shading.smoothstep(0.005, 0.1, crowding)
+  Faintest { opacity: shading.mix(0.7, 0.15, fade), share: shading.mix(0.3, 0.05, fade) }
 }
 
 // Each pixel lends this much of its opacity to its neighbors, so that a short repeat is more than a
@@ -66,7 +71,7 @@ const halo: F32 = 0.65
 
 fn draw_dots(edit canvas: Canvas, dots: Dots) {
   side = dots.axis.pixels
-  faintest = faintest_opacity(dots.crowding())
+  faintest = Faintest(dots.crowding())
   shades = List.filled_by(side * side, at => shade_at(dots, faintest, at % side, at / side))
   for y in 0..side {
     for x in 0..side {
@@ -84,15 +89,17 @@ fn paint_shade(edit canvas: Canvas, x: Size, y: Size, shade: Shade) {
 }
 
 // A cell is opaque once it has as many dots as a run leaves when it crosses the whole of it.
-fn shade_at(dots: Dots, faintest: F32, x: Size, y: Size) -> Shade {
+fn shade_at(dots: Dots, faintest: Faintest, x: Size, y: Size) -> Shade {
   axis = dots.axis
   counts = dots.in_cell(axis.cell_at_pixel(x), axis.cell_at_pixel(y))
   if counts.forward + counts.reverse == 0 { return Shade {} }
   total = F32(counts.forward + counts.reverse)
   fullness = shading.ln(total + 1) / shading.ln(F32(axis.bases) / F32(axis.cells) + 1)
+  share = F32(counts.reverse) / total
+  is_mixed = counts.forward > 0 and counts.reverse > 0
   Shade {
-    opacity: shading.mix(faintest, 1, shading.saturate(fullness)),
-    reverse_share: F32(counts.reverse) / total,
+    opacity: shading.mix(faintest.opacity, 1, shading.saturate(fullness)),
+    reverse_share: if is_mixed { share.clamp(faintest.share, 1 - faintest.share) } else { share },
   }
 }
 
