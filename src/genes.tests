@@ -31,6 +31,12 @@ test "skips comments, headers and the sequences at the end" {
   expect found.genes.map(gene => gene.name) == ["a"]
 }
 
+test "the genes that follow a file's sequences are read too" {
+  first = ["##gff-version 3", "c1|.|CDS|1|30|.|+|0|gene=dnaA", "##FASTA", ">c1", "ACGT"]
+  second = ["##gff-version 3", "c2|.|CDS|1|30|.|+|0|gene=repA", "##FASTA", ">c2", "ACGT"]
+  expect parse(first[..] + second).genes.map(gene => gene.name) == ["dnaA", "repA"]
+}
+
 test "products stand in for genes only if there are none" {
   lines = [
     "c1|.|region|1|100|.|+|.|ID=all",
