@@ -37,6 +37,29 @@ test "the genes that follow a file's sequences are read too" {
   expect parse(first[..] + second).genes.map(gene => gene.name) == ["dnaA", "repA"]
 }
 
+type Offset = Int where 0 <= it <= 24
+type Length = Int where 1 <= it <= 25
+
+type Line = gff(Offset, Length) | bed(Offset, Length) | comment | blank | sequences(Bool)
+
+test "every gene is read, whatever comes before it" (lines: List<Line>) {
+  var text = "", expected = List<(Size, Size)>()
+  for line in lines {
+    text.add(match line {
+      :gff(offset, length) => "c1|.|gene|{offset + 1}|{offset + length}|.|+|.|ID=a\n"
+      :bed(offset, length) => "c1 {offset} {offset + length}\n"
+      :comment => "##gff-version 3\n"
+      :blank => "\n"
+      :sequences(is_announced) =>
+        "{if is_announced { "##FASTA\n" } else { "" }}>c1 1 20\nACGT acgn\n>protein\nMKL*\n"
+    })
+
+    if line is :gff(offset, length) | :bed(offset, length) { expected.push((offset, length)) }
+  }
+
+  expect parse(text.lines()).genes.map(gene => (gene.start.offset, gene.length)) == expected
+}
+
 test "products stand in for genes only if there are none" {
   lines = [
     "c1|.|region|1|100|.|+|.|ID=all",
