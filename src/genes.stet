@@ -27,7 +27,7 @@ pub type Reader {
   circular: Set<Text> = Set(),
   genes: Annotation = Annotation {},
   products: Annotation = Annotation {},
-  has_reached_sequences: Bool = false,
+  is_in_sequence: Bool = false,
 }
 
 pub fn Reader.new(contigs: [Contig]) -> Reader {
@@ -37,8 +37,11 @@ pub fn Reader.new(contigs: [Contig]) -> Reader {
 }
 
 pub fn Reader.add_line(edit self, bytes: [u8]) {
-  if bytes.starts_with("##FASTA") or bytes.starts_with(">") { @has_reached_sequences = true }
-  if @has_reached_sequences { return }
+  // A GFF3 file may end with sequences, and another file may be joined on after them. A feature
+  // always has digits, and a sequence never does.
+  @is_in_sequence =
+    bytes.starts_with(">") or (@is_in_sequence and not bytes.any(byte => byte.is_digit()))
+  if @is_in_sequence { return }
   line = bytes.utf8_lossy()
   first_word = line.words().first() else return
   if first_word.starts_with("#") { return }
