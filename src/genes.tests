@@ -72,6 +72,16 @@ test "products stand in for genes only if there are none" {
   expect parse(lines).genes.map(gene => gene.name) == ["g1"]
 }
 
+test "a gene doesn't hide the products that lie elsewhere" {
+  found = parse([
+    "c1|Prodigal|CDS|1|30|.|+|0|gene=dnaA",
+    "c1|tRNAscan-SE|pseudogene|41|90|.|+|.|ID=trna1",
+    "c2|Prodigal|CDS|1|30|.|-|0|gene=repA",
+  ])
+
+  expect found.genes.map(gene => gene.name).sorted() == ["dnaA", "repA", "trna1"]
+}
+
 test "each type of gene and of product is drawn, and no other feature is" {
   (gff_type, alone, beside_a_gene) = each(
     ("gene", 1, 2),
