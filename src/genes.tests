@@ -82,6 +82,41 @@ test "a gene doesn't hide the products that lie elsewhere" {
   expect found.genes.map(gene => gene.name).sorted() == ["dnaA", "repA", "trna1"]
 }
 
+// The assembly has no c3.
+type ContigNumber = Int where 1 <= it <= 3
+
+data Row { is_gene: Bool, contig: ContigNumber, offset: Offset, length: Length, strand: Strand? }
+
+fn Row.line(self, name: Int) -> Text {
+  gff_type = if @is_gene { "gene" } else { "CDS" }
+  "c{@contig}|.|{gff_type}|{@offset + 1}|{@offset + @length}|.|{@strand?.sign else "."}|.|ID={name}"
+}
+
+fn Row.is_part_of(self, other: Row) -> Bool {
+  @contig == other.contig
+    and other.offset <= @offset
+    and @offset + @length <= other.offset + other.length
+    and (@strand == other.strand or @strand is none or other.strand is none)
+}
+
+test "each gene or product is drawn or warned of, unless it's a product that's part of a gene" (
+  rows: [Row; 12],
+) {
+  var text = "", expected = List<Gene>()
+  for index, row in rows {
+    text.add("{row.line(index)}\n")
+    is_shown = row.is_gene or not rows.any(other => other.is_gene and row.is_part_of(other))
+    if is_shown and row.contig != 3 {
+      start = at(row.contig - 1, row.offset)
+      expected.push(Gene { name: "{index}", start, length: row.length, strand: row.strand })
+    }
+  }
+
+  found = parse(text.lines())
+  expect found.genes.sorted_by(gene => gene.name[..]) == expected.sorted_by(gene => gene.name[..])
+  expect found.unplaced.has("c3") == rows.any(row => row.contig == 3)
+}
+
 test "each type of gene and of product is drawn, and no other feature is" {
   (gff_type, alone, beside_a_gene) = each(
     ("gene", 1, 2),
