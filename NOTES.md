@@ -32,8 +32,9 @@
   fade as the plot gets crowded.
 - A pixel's hue is weighed by its dots, but a strand that has any there gets at least 30% of it.
   That falls to 5% as the plot gets crowded.
-- In GFF3 and GTF, the genes are the features of type `gene`, `pseudogene` or `*_gene`. A file that
-  has none, as Prokka's don't, has its `CDS`, `transcript` and `*RNA` features drawn instead.
+- In GFF3 and GTF, the genes are the features of type `gene`, `pseudogene` or `*_gene`. Prokka writes
+  none, so a `CDS`, `transcript` or `*RNA` is drawn too, unless it's inside a gene. A gene on the
+  opposite strand doesn't count for that.
 - Sequences in the file of genes are skipped, and any genes after them are read.
 - Genes on contigs that the assembly doesn't have are left out with a warning. A gene that goes past
   the end of its contig is an error, unless an earlier line marks the contig `Is_circular=true`, and

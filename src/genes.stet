@@ -4,6 +4,9 @@ import ./contigs { Contig, Place, Strand }
 // The name may be empty.
 pub data Gene { name: Text, start: Place, length: Size, strand: Strand? }
 
+// The place just past its last base.
+fn Gene.end(self) -> Place { Place { ..@start, offset: @start.offset + @length } }
+
 // `unplaced` counts the genes whose contigs aren't in the assembly, by contig.
 pub data Annotation { genes: List<Gene> = [], unplaced: Map<Text, Int> = Map() }
 
@@ -20,7 +23,7 @@ pub fn Problem.message(self) -> Text {
 }
 
 // Some annotators, such as Prokka, write no gene features. So coding sequences and RNAs are kept
-// in `products`, to stand in for the genes of a file that turns out to have none.
+// in `products`, to stand in for the genes that turn out to be missing.
 pub type Reader {
   contigs: [Contig],
   contig_by_name: Map<Text, Size>,
@@ -67,7 +70,35 @@ pub fn Reader.add_line(edit self, bytes: [u8]) {
 }
 
 pub fn Reader.finish(take self) -> Annotation {
-  if @genes == Annotation {} { take @products } else { take @genes }
+  var annotation = take @genes
+  annotation.genes.append(outside_genes(@products.genes, annotation.genes))
+  for contig, count in @products.unplaced {
+    if not annotation.unplaced.has(contig) { annotation.unplaced[contig] = count }
+  }
+
+  annotation
+}
+
+// The products that aren't inside any gene, other than one on the opposite strand.
+fn outside_genes(products: [Gene], genes: [Gene]) -> List<Gene> {
+  in_order = genes.sorted_by(gene => gene.start)
+  var started = 0, furthest_ends = Map<Strand?, Place>(), outside = List<Gene>()
+  for product in products.sorted_by(product => product.start) {
+    while in_order.get(started) is some(gene) and gene.start <= product.start {
+      edit end = furthest_ends.get_or_insert(gene.strand, gene.end())
+      end = max(end, gene.end())
+      started += 1
+    }
+
+    is_inside = furthest_ends.any((strand, end) => {
+      end >= product.end()
+        and (strand == product.strand or strand is none or product.strand is none)
+    })
+
+    if not is_inside { outside.push(product) }
+  }
+
+  outside
 }
 
 // None if the assembly doesn't have the contig. A gene that crosses the origin of a circular contig

@@ -60,7 +60,7 @@ test "every gene is read, whatever comes before it" (lines: List<Line>) {
   expect parse(text.lines()).genes.map(gene => (gene.start.offset, gene.length)) == expected
 }
 
-test "products stand in for genes only if there are none" {
+test "a product stands in for a gene, unless it's inside one" {
   lines = [
     "c1|.|region|1|100|.|+|.|ID=all",
     "c1|.|CDS|1|30|.|+|0|gene=lacZ",
@@ -69,7 +69,7 @@ test "products stand in for genes only if there are none" {
   ]
 
   expect parse(lines[..3]).genes.map(gene => gene.name) == ["lacZ", "t1"]
-  expect parse(lines).genes.map(gene => gene.name) == ["g1"]
+  expect parse(lines).genes.map(gene => gene.name) == ["g1", "t1"]
 }
 
 test "a gene doesn't hide the products that lie elsewhere" {
@@ -118,7 +118,7 @@ test "each gene or product is drawn or warned of, unless it's a product that's p
 }
 
 test "each type of gene and of product is drawn, and no other feature is" {
-  (gff_type, alone, beside_a_gene) = each(
+  (gff_type, alone, inside_a_gene) = each(
     ("gene", 1, 2),
     ("pseudogene", 1, 2),
     ("ncRNA_gene", 1, 2),
@@ -130,12 +130,20 @@ test "each type of gene and of product is drawn, and no other feature is" {
   )
   line = "c1|.|{gff_type}|1|30|.|+|.|ID=a"
   expect parse([line]).genes.size == alone
-  expect parse([line, "c2|.|gene|1|9|.|+|.|ID=b"]).genes.size == beside_a_gene
+  expect parse([line, "c1|.|gene|1|40|.|+|.|ID=b"]).genes.size == inside_a_gene
+  expect parse([line, "c2|.|gene|1|9|.|+|.|ID=b"]).genes.size == alone + 1
 }
 
 test "genes on other contigs are counted" {
   found = parse(["c9|0|9", "c1|0|9", "c9|500|600"])
   expect found.genes.size == 1 and found.unplaced == Map.of_pairs([("c9", 2)])
+}
+
+test "a gene on another contig isn't counted again for its products" {
+  lines = [
+    "c8|.|CDS|1|9|.|+|.|", "c9|.|gene|1|9|.|+|.|", "c9|.|mRNA|1|9|.|+|.|", "c9|.|CDS|1|9|.|+|.|",
+  ]
+  expect parse(lines).unplaced == Map.of_pairs([("c8", 1), ("c9", 1)])
 }
 
 test "a gene may cross the origin, if its contig is circular" {
