@@ -133,6 +133,14 @@ test "warns of genes that it can't show, and goes on" with scenarios {
   })
 }
 
+test "a line that ends with only a CR doesn't swallow the next" with scenarios {
+  with_tool(() => {
+    write_file("x.gff", "chr\t.\tgene\t2\t10\t.\t+\t.\tID=a\rchr\t.\tgene\t2\t99\t.\t+\t.\tID=b\r")
+    expect dotplot("in.fa x.gff")
+      == refusal(1, "x.gff:2: the gene goes past the end of chr, which has 22 bases")
+  })
+}
+
 test "saves the plot as a PPM" with scenarios {
   with_tool(() => {
     expect dotplot("in.fa in.gff -k 6").exit_code == 0
