@@ -141,6 +141,34 @@ test "a line that ends with only a CR doesn't swallow the next" with scenarios {
   })
 }
 
+type Ending = lf | cr_lf | cr
+
+fn with_endings(text: Str, endings: [Ending; 5]) -> Text {
+  var changed = ""
+  for index, line in text.lines() {
+    changed.add(line)
+    changed.add(match endings[index] {
+      :lf => "\n"
+      :cr_lf => "\r\n"
+      :cr => "\r"
+    })
+  }
+
+  changed
+}
+
+test "the files' line endings change nothing" (in_contigs: [Ending; 5], in_genes: [Ending; 5])
+    with scenarios {
+  with_tool(() => {
+    printed = dotplot("in.fa in.gff -k 6")
+    saved = read_file_bytes("out.ppm")
+    write_file("x.fa", with_endings(assembly, in_contigs))
+    write_file("x.gff", with_endings(annotation, in_genes))
+    expect dotplot("x.fa x.gff -k 6") == printed
+    expect read_file_bytes("out.ppm") == saved
+  })
+}
+
 test "saves the plot as a PPM" with scenarios {
   with_tool(() => {
     expect dotplot("in.fa in.gff -k 6").exit_code == 0
