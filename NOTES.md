@@ -24,6 +24,7 @@
   Any other letter is an error, and so is an alignment's `-`.
 - A contig's name is the first word of its header, and no two may be the same. A contig may be
   empty, but not all of them. Compressed files aren't read.
+- In either file, a line ends with LF, CR LF or CR.
 - No k-mer or run crosses from one contig to the next, or across a circular contig's origin.
 - Runs of equal length are listed by x, then by y, and then forward first.
 - A stretch that's its own reverse complement is listed as a reverse run with itself.

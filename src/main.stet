@@ -39,9 +39,12 @@ type Failure = bad_input(Text) | cannot_start(Text) | write_failed(Text)
 // `add_line` fails with a message, and this says where the line is.
 fn read_lines(file: cli.File, add_line: fn([u8]) fails BadLine) {
   var line_number = 0
-  io.reader(file.path()).each_line(line => {
-    line_number += 1
-    add_line(line)
+  io.reader(file.path()).each_line(lines => {
+    // `each_line` knows LF and CR LF, but a CR by itself ends a line too.
+    for line in lines.split('\r') {
+      line_number += 1
+      add_line(line)
+    }
   }) catch e {
     fail match e {
       BadLine(bad) => Failure.bad_input("{file}:{line_number}: {bad.message}")
