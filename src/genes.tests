@@ -21,6 +21,12 @@ test "each format's way of counting gives the same gene" {
     == [Gene { name: "dnaA", start: at(1, 10), length: 40, strand: :reverse }]
 }
 
+test "a note in GTF isn't taken for the gene's name" {
+  line =
+    `c1|RefSeq|gene|1|30|.|+|.|gene_id "b1"; note "frameshifted; gene is split"; locus_tag "b1";`
+  expect parse([line]).genes.map(gene => gene.name) == ["b1"]
+}
+
 test "a gene needs no name or strand" {
   expect parse([each("c1|0|1", "c1|0|1|.|0|.", "c1|.|gene|1|1|.|?|.")]).genes
     == [Gene { name: "", start: at(0, 0), length: 1, strand: none }]
