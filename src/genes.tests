@@ -27,6 +27,21 @@ test "a note in GTF isn't taken for the gene's name" {
   expect parse([line]).genes.map(gene => gene.name) == ["b1"]
 }
 
+type Token = Int where 0 <= it <= 7
+
+test "no other attribute's value changes a gene's name" (before: List<Token>, after: List<Token>) {
+  tokens = [";", " ", "=", "gene", "Name", "x", "\"", "%"]
+  (first, last) = (before.map(at => tokens[at]).join(""), after.map(at => tokens[at]).join(""))
+
+  // GTF can't have a quote in a value, and GFF3 escapes a semicolon.
+  attributes = each(
+    "note \"{first.replace("\"", "")}\"; locus_tag \"b1\"; note \"{last.replace("\"", "")}\";",
+    "Note={first.replace(";", "%3B")};locus_tag=b1;Note={last.replace(";", "%3B")}",
+  )
+
+  expect parse(["c1|.|gene|1|30|.|+|.|{attributes}"]).genes.map(gene => gene.name) == ["b1"]
+}
+
 test "a gene needs no name or strand" {
   expect parse([each("c1|0|1", "c1|0|1|.|0|.", "c1|.|gene|1|1|.|?|.")]).genes
     == [Gene { name: "", start: at(0, 0), length: 1, strand: none }]
