@@ -58,7 +58,7 @@ pub fn Reader.add_line(edit self, bytes: [u8]) {
   // The third field is a type in GFF, and a position in BED.
   is_gff = fields.size >= 8 and fields[2].to_int() is none
   feature = if is_gff { gff_feature(fields) } else { bed_feature(fields) }
-  if is_gff and attribute(fields, "Is_circular") == "true" { @circular.add(feature.contig) }
+  if feature.is_circular { @circular.add(feature.contig) }
   if feature.kind == :other { return }
   placed = @place(feature)
   edit annotation = if feature.kind == :gene { @genes } else { @products }
@@ -128,7 +128,15 @@ fn Reader.place(self, feature: Feature) -> List<Gene>? {
 type Kind = gene | product | other
 
 // The start counts from 0, and the end is just past the last base.
-data Feature { kind: Kind, contig: Text, name: Text, start: Size, end: Size, strand: Strand? }
+data Feature {
+  kind: Kind,
+  contig: Text,
+  name: Text,
+  start: Size,
+  end: Size,
+  strand: Strand?,
+  is_circular: Bool = false,  // whether it says that its contig is
+}
 
 fn gff_feature(fields: [Str]) -> Feature {
   kind = kind_of(fields[2])
@@ -136,8 +144,9 @@ fn gff_feature(fields: [Str]) -> Feature {
   last = fields[4].to_int() else fail Problem.not_a_feature
   if first < 1 { fail Problem.bad_range }
   (start, end) = checked_range(first - 1, last)
+  entries = split_attributes(fields.get(8) else "")
   names = ["Name", "gene", "gene_name", "locus_tag", "gene_id", "ID"].filter_map(
-    key => attribute(fields, key)
+    key => attribute(entries, key)
   )
   Feature {
     kind,
@@ -146,6 +155,7 @@ fn gff_feature(fields: [Str]) -> Feature {
     start,
     end,
     strand: parse_strand(fields[6]),
+    is_circular: attribute(entries, "Is_circular") == "true",
   }
 }
 
@@ -155,14 +165,30 @@ fn kind_of(gff_type: Str) -> Kind {
 }
 
 // GFF3 writes an attribute as key=value, and GTF as key "value".
-fn attribute(fields: [Str], key: Str) -> Text? {
-  for entry in (try fields.get(8)).split(';') {
+fn attribute(entries: [Str], key: Str) -> Text? {
+  for entry in entries {
     rest = entry.trim().strip_prefix(key) else continue
     if rest.strip_prefix("=") is some(value) { return unescaped(value) }
     if rest.strip_prefix(" ") is some(value) { return value.trim_chars("\"") }
   }
 
   none
+}
+
+// A semicolon inside GTF's quotes doesn't end an attribute. In GFF3, a quote means nothing.
+fn split_attributes(column: Str) -> List<Str> {
+  if column.cut('"').0.has('=') { return column.split(';').list() }
+  var entries = List<Str>(), start = 0, is_quoted = false
+  for at, byte in column.bytes {
+    if byte == '"' { is_quoted = not is_quoted }
+    if byte == ';' and not is_quoted {
+      entries.push(column[start..at])
+      start = at + 1
+    }
+  }
+
+  entries.push(column[start..])
+  entries
 }
 
 // Many files have a % that isn't an escape, which is left as it is.
