@@ -23,6 +23,13 @@ expect_exit 0 "$PROGRAM" in.fa -k 6 -o plot.ppm
 expect_text out '9  -       a               2     10  b               1      9         1'
 expect_text plot.ppm P6
 
+# A PPM is often piped to a converter.
+mkfifo pipe
+timeout 20 cat pipe > piped.ppm &
+expect_exit 0 "$PROGRAM" in.fa -k 6 -o pipe
+wait
+cmp plot.ppm piped.ppm
+
 expect_exit 2 "$PROGRAM" missing.fa -o plot.ppm
 expect_text err 'no such file or folder'
 
