@@ -97,7 +97,10 @@ fn run(options: Options) {
   criteria = Criteria { k: options.k, minimum: options.min_run }
   found = survey.of(contigs, criteria, options.top, options.size)
   ppm = picture.draw(contigs, annotated, criteria, found.dots).to_ppm()
-  io.save(options.out.path(), ppm) catch e { fail Failure.write_failed(e.unquoted()) }
+  io.save_or_print(options.out.path(), add => add(ppm)) catch e {
+    fail Failure.write_failed(e.unquoted())
+  }
+
   io.with_stdout(add => add(report.text(contigs, found))) catch e {
     fail Failure.write_failed("the list of runs is incomplete: {e.unquoted()}")
   }
