@@ -169,6 +169,42 @@ test "the files' line endings change nothing" (in_contigs: [Ending; 5], in_genes
   })
 }
 
+// A thorough run also damages these files, to look for a panic.
+test "the same genes make the same picture, as each annotator writes them" with scenarios {
+  prokka = """
+    ##gff-version 3
+    ##sequence-region chr 1 22
+    chr|Prodigal:002006|CDS|2|19|.|+|0|ID=P_01;Name=ab;gene=ab;product=2%2C3-mutase
+    plasmid|Aragorn:001002|tRNA|4|21|.|-|.|ID=P_02;locus_tag=t1;product=tRNA-Ala(tgc)
+    ##FASTA
+    >chr
+    TGATTACAGGNNACCTGAGTCA
+    """
+  refseq = """
+    #gtf-version 2.2
+    chr|RefSeq|gene|2|19|.|+|.|gene_id "b1"; transcript_id ""; gbkey "Gene"; gene "ab";
+    chr|RefSeq|CDS|2|16|.|+|0|gene_id "b1"; gene "ab"; note "partial; by similarity";
+    chr|RefSeq|stop_codon|17|19|.|+|0|gene_id "b1"; gene "ab";
+    plasmid|RefSeq|gene|4|21|.|-|.|gene_id "t1"; locus_tag "t1";
+    plasmid|RefSeq|transcript|4|21|.|-|.|gene_id "t1"; transcript_id "unassigned_1";
+    ###
+    """
+  ucsc = """
+    browser position chr:1-22
+    track name=genes description="Two genes" itemRgb="On"
+    chr|1|19|ab|0|+|1|19|255,0,0|2|6,6,|0,12,
+    plasmid|3|21|t1|0|-|3|3|0|1|18,|0,
+    """
+  with_tool(() => {
+    write_file("plain.bed", "chr 1 19 ab 0 +\nplasmid 3 21 t1 0 -\n")
+    printed = dotplot("in.fa plain.bed")
+    saved = read_file_bytes("out.ppm")
+    write_file("genes", each(prokka, refseq, ucsc).replace("|", "\t"))
+    expect dotplot("in.fa genes") == printed
+    expect read_file_bytes("out.ppm") == saved
+  })
+}
+
 test "saves the plot as a PPM" with scenarios {
   with_tool(() => {
     expect dotplot("in.fa in.gff -k 6").exit_code == 0
