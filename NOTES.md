@@ -8,6 +8,10 @@
 - **What is a run's start on an axis?** It's taken to be the run's lowest position within its
   contig, on either strand. So the diagonal is the difference of the two starts that are printed,
   and doesn't depend on the sizes of the other contigs.
+- **Should the main diagonal be paler than a repeat?** It's drawn at full strength, as "every shared
+  k-mer" suggests. So a tandem duplication within one pixel, such as 500 bases in a 5 Mb genome, is
+  listed but can't be seen, and an inversion there is one purple pixel in a blue line. A pale or gray
+  diagonal would show both.
 
 ## Rules that must always hold
 1. Taking the reverse complement of a packed k-mer twice gives back the original k-mer.
@@ -17,7 +21,7 @@
 5. Every run stays inside its contigs.
 6. A reported run is a real repeat or inversion, base for base, and is reported at its full length.
 7. No repeat that's long enough is missing from the picture, and each is drawn where it lies, in
-   its strand's hue.
+   its strand's hue. It may share its pixels with other runs.
 
 ## Other rules
 - Lower case is the same as upper case, and U is T. X and the IUPAC ambiguity letters count as N.
@@ -40,6 +44,8 @@
 - Genes on contigs that the assembly doesn't have are left out with a warning. A gene that goes past
   the end of its contig is an error, unless an earlier line marks the contig `Is_circular=true`, and
   then it wraps around.
+- Genes that overlap on one strand share a lane, where the later one is outlined and named only past
+  the end of the earlier. A gene with no strand lies under the others, which may cover its name.
 - A name that doesn't fit in the picture is shortened or left out, and a character that isn't ASCII
   is drawn as `?`. No line is drawn between two contigs that are both under four pixels wide.
-- The picture replaces any file of that name, unless that's one of the inputs.
+- The picture replaces any file of that name, unless that's one of the inputs. It may go to a pipe.

@@ -32,16 +32,19 @@ if the output can't be written.
 ## Reading the results
 The contigs lie end to end along both axes, from the top left. Forward matches are blue and slope
 down to the right. Reverse-complement matches are orange and slope up, and a mixture is purple.
-Genes are green on the + strand, ochre on the - strand and gray if they have no strand.
+Genes are green on the + strand, ochre on the - strand and gray if they have no strand. A forward
+repeat whose copies are less than a pixel apart can be hidden by the main diagonal, so look for
+those in the list.
 
 A run is an exact match, so one differing base or an N splits a repeat in two. Positions count from
 1 within each contig and include both ends, and the diagonal is `x_start - y_start`. The list leaves
 out the main diagonal, where each contig matches itself, and has each run once, without its mirror
 image.
 
-A bacterial genome takes a second or two. 100 million bases with few repeats take about 20 seconds
-and 0.5 GB, and repeats add to both. Time grows with the number of matches, so for a large or
-repetitive genome, raise `-k` or `--min-run`.
+A bacterial genome takes a second or two. 100 million bases with few repeats take 20 to 30 seconds
+and 0.5 GB. Each million bases that are in repeats add about 80 MB, as do those of an assembly that
+has both haplotypes. Time grows with the number of matches, so for a large or repetitive genome,
+raise `-k` or `--min-run`.
 
 ## What's proved, and what's tested
 Proved, for every input:
@@ -51,16 +54,17 @@ Proved, for every input:
 - No listed run is shorter than the minimum or than k, and each stays inside both of its contigs.
 - Each listed run matches base for base, has no N, and couldn't be made longer at either end.
 - No run is missed. Every such match that's long enough is handed to the plot exactly once, and
-  nothing else is.
+  nothing else is. A match and its mirror image count as one.
 - The list is exactly the `--top` longest of those that are off the main diagonal, each once. Ties
   go by x, then by y, and then forward first.
 - Raising the minimum only removes runs. The new list is the old one without its short runs, so the
   rest keep their places, their diagonals and their order.
 
 Those proofs start from the contigs once they've been read. They stop before the list is turned into
-text, and before a run is turned into dots. They're about a search that finishes: indexes,
-arithmetic that isn't proved safe, and that the search never starts partway along a run, are checked
-as the program runs, and a failed check stops it.
+text, and before a run is turned into dots, so they don't say that a run can be seen in the picture.
+They're about a search that finishes: indexes, arithmetic that isn't proved safe, and that the
+search never starts partway along a run, are checked as the program runs, and a failed check stops
+it.
 
 These are only tested:
 - Against a slow model on generated assemblies: the counts of runs, that each dot and its mirror
@@ -68,5 +72,7 @@ These are only tested:
   that each printed row names two stretches of the file that match.
 - By reading the finished picture back, on both axes: the genes' places, colors and names, the
   contigs' names, the ticks and their numbers, and the legend.
-- By examples: reading the files, the options, the table's layout and the shading.
+- On generated files and dots: which genes are read, their names, line endings, and that one dot
+  shows among any number of the other strand's.
+- By examples: the rest of reading the files, the options, the table's layout and the shading.
 - By simulated crashes: that a half-written picture is never left.
