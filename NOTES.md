@@ -1,13 +1,6 @@
 # Notes
 
 ## Open questions about the spec
-- **Is a run's length in bases or in k-mers?** It's taken to be in bases, so n shared k-mers in a
-  row make a run of n + k - 1. A minimum of k or less suppresses nothing.
-- **What is "the window"?** It's taken to be the minimum run length. A shorter run is left out of
-  the picture as well as the list, so "every shared k-mer" is a dot only if its run is long enough.
-- **What is a run's start on an axis?** It's taken to be the run's lowest position within its
-  contig, on either strand. So the diagonal is the difference of the two starts that are printed,
-  and doesn't depend on the sizes of the other contigs.
 - **Should the main diagonal be paler than a repeat?** It's drawn at full strength, as "every shared
   k-mer" suggests. So a tandem duplication within one pixel, such as 500 bases in a 5 Mb genome, is
   listed but can't be seen, and an inversion there is one purple pixel in a blue line. A pale or gray
@@ -24,6 +17,13 @@
    its strand's hue. It may share its pixels with other runs.
 
 ## Other rules
+- A run's length is in bases, so n shared k-mers in a row make a run of n + k - 1. A minimum of k or
+  less suppresses nothing.
+- The spec's "window" is the minimum run length. A shorter run is left out of the picture as well as
+  the list, so a shared k-mer is a dot only if its run is long enough.
+- A run's start on an axis is its lowest position within its contig, on either strand. So the
+  diagonal is the difference of the two starts that are printed, and doesn't depend on the sizes of
+  the other contigs.
 - Lower case is the same as upper case, and U is T. X and the IUPAC ambiguity letters count as N.
   Any other letter is an error, and so is an alignment's `-`.
 - A contig's name is the first word of its header, and no two may be the same. A contig may be
