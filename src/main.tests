@@ -3,9 +3,11 @@ import server/scenarios {
   CommandResult, check_all_or_nothing, read_file, read_file_bytes, run_command, start_command,
   write_file,
 }
+import ./canvas { Canvas }
 import ./kmer
 import ./model
 import ./palette
+import ./viewer
 
 // The plasmid has the chromosome's GATTACAGG, and the reverse complement of its CCTGAGTC.
 const assembly =
@@ -219,6 +221,51 @@ test "saves the plot as a PPM" with scenarios {
     ] {
       expect pixels.chunks(3).any(pixel => pixel == color.opaque().to_packed().le_bytes()[..3])
     }
+  })
+}
+
+fn saved_picture() -> Canvas {
+  viewer.opened(read_file_bytes("out.ppm") else panic("nothing was saved"))
+}
+
+// A contig of 640 bases, without the 18 where it has a copy of the bases just before.
+const before_the_copy = """
+  CGTCGGAGGTACATGATTGGAAGAAAACCTGGCGCCTTTGCACATCTCTTAATCTCAGTCACTTAAAATAGCAGAGACACTTCTACTGAT
+  ACTCCAAGAGCCTCGTAATTAAGTATTGCAATAGCTGCAGAAGTGCTAA
+  """
+const after_the_copy = """
+  TAGCGCTAGGTGGTTCGTTCTTGGCGGAGTTGCGGCTATAGCAGCGTCACGAATGCTCGACTTTCGCACTTGTCACCACGCCTTCAATAG
+  GCTAACATAAAGCGGTTGACAACGACCGGGTCTTATGACGTCGTTTCGAGTGGATTTGTCTTCACGTCATATACTAAGGTGTCTAAGCGG
+  GTGCCTTATTGGAGGGATGCTGCGAGCTTCCACTTCCAGTATAAAGCCGAGAGCAGCCCGAAGGGTGTAGTTCCTATTAAGCATCTACGA
+  AGTTAGTGGAAAAGGGAAATTTAATCTCCGCGAGTACGCAAGATTGTGCGGTTCTGTTCTTGTTCGACCACGGATGCGGGCTGGTTAGGC
+  CAACACTGGTGTGTAGTATACACGATCGGCCGGCGCAAAATCTGATTATCCTAGTGCTTGAGCAAGACGCCGCTGTTGAATTGCCGGGGT
+  AATTTAACCGAGAAGGGCCACGTAATGTACCTC
+  """
+
+test "on the gray main diagonal, a tandem duplication is blue and an inversion is orange"
+    with scenarios {
+  (copied, row, is_blue) = each(
+    (
+      "GCTGCAGAAGTGCTAATG",
+      "    17  +       c             123    139  c             139    155       -16",
+      true,
+    ),
+    (
+      "CCTAGCACTTCTGCAGCT",
+      "    16  -       c             123    138  c             142    157       -19",
+      false,
+    ),
+  )
+  with_tool(() => {
+    write_file("x.fa", ">c\n{before_the_copy}{copied}{after_the_copy}\n")
+    expect run_command("x.fa -o out.ppm -k 13 -s 16").stdout.lines()[2..] == [row]
+    canvas = saved_picture()
+    color = canvas.pixel(viewer.corner + 3, viewer.corner + 3)
+    (strong, weak) = if is_blue { (color.b, color.r) } else { (color.r, color.b) }
+    expect strong > 0.5 and weak < 0.15
+    diagonal =
+      List.filled_by(16, at => viewer.mark_at(canvas, viewer.corner + at, viewer.corner + at))
+    expect diagonal == "SS???SSSSSSSSSSS".bytes
   })
 }
 

@@ -19,6 +19,20 @@ pub fn picture_of(contigs: [Contig], genes: [Gene], side: Side) -> Canvas {
   picture.draw(contigs, genes, criteria, survey.of(contigs, criteria, 0, side).dots)
 }
 
+// Opens a PPM that the command saved.
+pub fn opened(ppm: [u8]) -> Canvas {
+  [width, height] = [1, 2].map(at => ppm.words().get(at)?.to_int() else panic("not a PPM"))
+    else panic("there are two")
+  pixels = ppm.last_items(3 * width * height)
+  var canvas = Canvas(width, height, shading.black)
+  for at in 0..width * height {
+    hex = u32(pixels[3 * at]) * 0x10000 + u32(pixels[3 * at + 1]) * 0x100 + u32(pixels[3 * at + 2])
+    canvas.paint(at % width, at / width, shading.srgb(hex))
+  }
+
+  canvas
+}
+
 // A pixel's color as one character.
 pub fn mark_at(canvas: Canvas, x: Int, y: Int) -> u8 {
   [red, green, blue, _] = canvas.pixel(x, y).opaque().to_packed().le_bytes()
@@ -30,7 +44,8 @@ pub fn mark_at(canvas: Canvas, x: Int, y: Int) -> u8 {
     0xab4993 => 'P'  // purple
     0x12805c => 'G'  // green
     0x8f6a00 => 'Y'  // ochre
-    0x6b7280 => 'U'  // gray
+    0x6b7280 => 'U'  // dark gray
+    0xc4c4c4 => 'S'  // pale gray
     else => '?'
   }
 }
