@@ -24,6 +24,9 @@ pub fn Dots.crowding(self) -> F32 {
 pub fn Dots.add_run(edit self, run: Run, k: kmer.Length) {
   require run.length >= k
 
+  // The main diagonal adds nothing to the counts that a pixel's shade and the crowding come from.
+  claim if run.strand == :forward and run.x == run.y { @cells == old @cells }
+
   is_forward = run.strand == :forward
   var left = run.length - k + 1
   var x = @axis.position(run.x), y = @axis.position(run.y) + if is_forward { 0 } else { left - 1 }

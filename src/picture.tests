@@ -19,6 +19,8 @@ fn Canvas.in_plot(self, x: Int, y: Int) -> Rgb { @pixel(viewer.corner + x, viewe
 
 fn looks_like(a: Rgb, b: Rgb) -> Bool { a.opaque().to_packed() == b.opaque().to_packed() }
 
+fn is_blank(color: Rgb) -> Bool { color == palette.paper or looks_like(color, palette.rule) }
+
 // The plot as text, with a sample from the middle of each base's square of pixels.
 fn sketch(sequences: [Text], k: kmer.Length, minimum: Size) -> Text {
   bases = sequences.join("").size
@@ -80,10 +82,45 @@ test "the model's dots are painted in their strands' hues, and nothing is far fr
       })))
 
       color = canvas.in_plot(x, y)
-      is_blank = color == palette.paper or looks_like(color, palette.rule)
-      expect is_blank == near.is_empty()
+      expect is_blank(color) == near.is_empty()
       if near == [:forward] { expect color.b > color.r }
       if near == [:reverse] { expect color.r > color.b }
+    }
+  }
+}
+
+test "the main diagonal is gray where it has a dot, and changes no pixel that a repeat colors" (
+  steps: [model.Step; 6],
+  seed: u8,
+  k: kmer.Length,
+  minimum: u8,
+  side: TinySide,
+) {
+  sequences = model.grown(steps, seed)
+  contigs = assembly(sequences)
+  cells = min(side, sequences.join("").size)
+  var repeats = Dots(Axis(contigs, side)), on_diagonal = Set<Int>()
+  for run in model.expected_runs(sequences, k, minimum / 4) {
+    if run.x != run.y or run.strand == :reverse {
+      repeats.add_run(run, k)
+      continue
+    }
+
+    for offset in run.x.offset..=run.x.offset + run.length - k {
+      on_diagonal.add(model.cell_of(sequences, at(run.x.contig, offset), cells))
+    }
+  }
+
+  with_it = plotted(sequences, k, minimum / 4, side)
+  without = draw(contigs, [], Criteria { k, minimum: minimum / 4 }, repeats)
+  for y in 0..side {
+    for x in 0..side {
+      (column, row) = (x * cells / side, y * cells / side)
+      if column == row and on_diagonal.has(row) and is_blank(without.in_plot(x, y)) {
+        expect viewer.mark_at(with_it, viewer.corner + x, viewer.corner + y) == 'S'
+      } else {
+        expect with_it.in_plot(x, y) == without.in_plot(x, y)
+      }
     }
   }
 }
