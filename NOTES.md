@@ -1,10 +1,7 @@
 # Notes
 
 ## Open questions about the spec
-- **Should the main diagonal be paler than a repeat?** It's drawn at full strength, as "every shared
-  k-mer" suggests. So a tandem duplication within one pixel, such as 500 bases in a 5 Mb genome, is
-  listed but can't be seen, and an inversion there is one purple pixel in a blue line. A pale or gray
-  diagonal would show both.
+None.
 
 ## Rules that must always hold
 1. Taking the reverse complement of a packed k-mer twice gives back the original k-mer.
@@ -14,7 +11,7 @@
 5. Every run stays inside its contigs.
 6. A reported run is a real repeat or inversion, base for base, and is reported at its full length.
 7. No repeat that's long enough is missing from the picture, and each is drawn where it lies, in
-   its strand's hue. It may share its pixels with other runs.
+   its strand's hue or mixed with other repeats. The main diagonal never hides or recolors one.
 
 ## Other rules
 - A run's length is in bases, so n shared k-mers in a row make a run of n + k - 1. A minimum of k or
@@ -31,10 +28,13 @@
 - In either file, a line ends with LF, CR LF or CR.
 - No k-mer or run crosses from one contig to the next, or across a circular contig's origin.
 - Runs of equal length are listed by x, then by y, and then forward first.
-- A stretch that's its own reverse complement is listed as a reverse run with itself.
+- A stretch that's its own reverse complement is listed and drawn as a reverse run with itself.
 - A dot lies at the lowest base of each of its two k-mers.
 - A pixel with more dots is darker, and tints its neighbors, under any dots of their own. Lone dots
   fade as the plot gets crowded.
+- The main diagonal counts for nothing in a pixel's hue or darkness, or in how crowded the plot is.
+  It tints no neighbors, and its gray doesn't show through any dot or tint, so a crowded plot can
+  cover it. It breaks where a pixel has none of its dots, as at Ns or in a stretch under the minimum.
 - A pixel's hue is weighed by its dots, but a strand that has any there gets at least 30% of it.
   That falls to 5% as the plot gets crowded.
 - In GFF3 and GTF, the genes are the features of type `gene`, `pseudogene` or `*_gene`. Prokka writes

@@ -31,10 +31,12 @@ if the output can't be written.
 
 ## Reading the results
 The contigs lie end to end along both axes, from the top left. Forward matches are blue and slope
-down to the right. Reverse-complement matches are orange and slope up, and a mixture is purple.
-Genes are green on the + strand, ochre on the - strand and gray if they have no strand. A forward
-repeat whose copies are less than a pixel apart can be hidden by the main diagonal, so look for
-those in the list.
+down to the right. Reverse-complement matches are orange and slope up, and where there are repeats
+on both strands it's purple.
+The main diagonal, where each base matches itself, is pale gray and lies under them all. So a
+tandem duplication there is blue, and an inversion is orange.
+
+Genes are green on the + strand, ochre on the - strand and dark gray if they have no strand.
 
 A run is an exact match, so one differing base or an N splits a repeat in two. Positions count from
 1 within each contig and include both ends, and the diagonal is `x_start - y_start`. The list leaves

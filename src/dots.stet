@@ -6,16 +6,21 @@ import ./runs { Run }
 
 pub data Counts { forward: Size = 0, reverse: Size = 0 }
 
-pub type Dots { pub readonly axis: Axis, cells: List<Counts> }
+// The dots where a base just matches itself aren't repeats, so they're kept apart, in `diagonal`.
+pub type Dots { pub readonly axis: Axis, cells: List<Counts>, diagonal: List<Size> }
 
 pub fn Dots.new(take axis: Axis) -> Dots {
   cells = List.filled(axis.cells * axis.cells, Counts {})
-  Dots { axis, cells }
+  diagonal = List<Size>.filled(axis.cells, 0)
+  Dots { axis, cells, diagonal }
 }
 
 pub fn Dots.in_cell(self, column: Size, row: Size) -> Counts { @cells[row * @axis.cells + column] }
 
-// The share of the cells that have a dot, from 0 to 1.
+// The main diagonal's dots in the cell that has this column and this row.
+pub fn Dots.on_diagonal(self, cell: Size) -> Size { @diagonal[cell] }
+
+// The share of the cells that have a repeat's dot, from 0 to 1.
 pub fn Dots.crowding(self) -> F32 {
   F32(@cells.count(counts => counts != Counts {})) / F32(@cells.size)
 }
@@ -36,8 +41,13 @@ pub fn Dots.add_run(edit self, run: Run, k: kmer.Length) {
     x_room = @axis.cell_start(column + 1) - x
     y_room = if is_forward { @axis.cell_start(row + 1) - y } else { y - @axis.cell_start(row) + 1 }
     count = min(left, min(x_room, y_room))
-    @add(column, row, run.strand, count)
-    if run.x != run.y { @add(row, column, run.strand, count) }  // Else it's its own mirror image.
+    if run.is_trivial() {
+      @diagonal[column] += count
+    } else {
+      @add(column, row, run.strand, count)
+      if run.x != run.y { @add(row, column, run.strand, count) }  // Else it's its own mirror image.
+    }
+
     left -= count
     x += count
     y += if is_forward { count } else { -count }

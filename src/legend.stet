@@ -21,6 +21,7 @@ pub fn Legend.new(criteria: Criteria, bases: Size, has_genes: Bool, room: Size) 
     Key { color: palette.forward_match, meaning: "forward" },
     Key { color: palette.reverse_match, meaning: "reverse complement" },
     Key { color: palette.match_hue(0.5), meaning: "both" },
+    Key { color: palette.self_match, meaning: "self" },
   ]
 
   if has_genes {

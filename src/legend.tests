@@ -19,12 +19,13 @@ fn keys_shown(canvas: Canvas, side: Size, print: viewer.Print) -> List<(Char, Te
 }
 
 test "each key has the color that it stands for" {
-  (side, print) = each((16, viewer.small), (810, viewer.large))
+  (side, print) = each((16, viewer.small), (910, viewer.large))
   gene = Gene { name: "", start: at(0, 0), length: 1, strand: :forward }
   expect keys_shown(viewer.picture_of(assembly(["N"]), [gene], side), side, print) == [
     ('B', "forward"),
     ('O', "reverse complement"),
     ('P', "both"),
+    ('S', "self"),
     ('G', "gene on +"),
     ('Y', "gene on -"),
   ]
@@ -32,7 +33,7 @@ test "each key has the color that it stands for" {
 
 test "a picture with no genes has no keys for them, and its caption is under the keys" {
   canvas = viewer.picture_of(assembly(["NNN", "NN"]), [], 16)
-  expect keys_shown(canvas, 16, viewer.small).map(key => key.0) == ['B', 'O', 'P']
+  expect keys_shown(canvas, 16, viewer.small).map(key => key.0) == ['B', 'O', 'P', 'S']
   expect viewer.labels_across(canvas, viewer.corner + 45, viewer.small).map(label => label.text)
     == ["5 bases, k = 8, runs of at least 8 bases"]
 }

@@ -211,8 +211,8 @@ test "saves the plot as a PPM" with scenarios {
   with_tool(() => {
     expect dotplot("in.fa in.gff -k 6").exit_code == 0
     ppm = read_file_bytes("out.ppm") else panic("nothing was saved")
-    pixels = ppm.strip_prefix("P6\n522 190\n255\n") else panic("the header is wrong")
-    expect pixels.size == 522 * 190 * 3
+    pixels = ppm.strip_prefix("P6\n570 190\n255\n") else panic("the header is wrong")
+    expect pixels.size == 570 * 190 * 3
     for color in [
       palette.forward_match,
       palette.reverse_match,

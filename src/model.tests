@@ -20,6 +20,9 @@ pub fn reverse_complement(letters: Str) -> Text {
 
 pub data Dot { x: Place, y: Place, strand: Strand }
 
+// Whether it's on the main diagonal, where each base matches itself.
+pub fn Dot.is_self(self) -> Bool { @x == @y and @strand == :forward }
+
 // A dot for every two places that share a k-mer.
 fn all_dots(sequences: [Text], k: Size) -> Set<Dot> {
   var places = Map<Text, List<Place>>(), dots = Set<Dot>()

@@ -74,12 +74,20 @@ fn draw_dots(edit canvas: Canvas, dots: Dots) {
   faintest = Faintest(dots.crowding())
   shades = List.filled_by(side * side, at => shade_at(dots, faintest, at % side, at / side))
   for y in 0..side {
+    row = dots.axis.cell_at_pixel(y)
     for x in 0..side {
       // A pixel's own dots go over a neighbor's halo, which would otherwise hide them.
       own = shades[y * side + x]
       strongest = strongest_near(shades, side, x, y)
       if strongest.opacity > own.opacity { paint_shade(edit canvas, x, y, strongest) }
       if own.opacity > 0 { paint_shade(edit canvas, x, y, own) }
+
+      // Gray that showed through a dot or a halo would dull its hue.
+      if strongest.opacity == 0
+          and dots.axis.cell_at_pixel(x) == row
+          and dots.on_diagonal(row) > 0 {
+        canvas.paint(margin + x, margin + y, palette.self_match)
+      }
     }
   }
 }

@@ -27,6 +27,7 @@ fn sketch(sequences: [Text], k: kmer.Length, minimum: Size) -> Text {
   canvas = plotted(sequences, k, minimum, 5 * bases)
   marks = [
     (palette.paper, '.'),
+    (palette.self_match, 'S'),
     (palette.forward_match, 'F'),
     (palette.reverse_match, 'R'),
     (palette.forward_match.mix(palette.reverse_match, 0.5), 'X'),
@@ -44,14 +45,23 @@ fn sketch(sequences: [Text], k: kmer.Length, minimum: Size) -> Text {
 }
 
 test "repeats and inversions have their own hues, and a dot that's both has their blend" {
-  expect sketch(["AAC", "AAC"], 2, 0) == "F..F.. .F..F. ...... F..F.. .F..F. ......"
-  expect sketch(["AAC", "GTT"], 2, 0) == "F...R. .F.R.. ...... .R.F.. R...F. ......"
-  expect sketch(["CATG"], 2, 0) == "F.R. .X.. R.F. ...."
+  expect sketch(["AAC", "AAC"], 2, 0) == "S..F.. .S..F. ...... F..S.. .F..S. ......"
+  expect sketch(["AAC", "GTT"], 2, 0) == "S...R. .S.R.. ...... .R.S.. R...S. ......"
+  expect sketch(["AT", "AT"], 2, 0) == "R.X. .... X.R. ...."
+}
+
+test "a stretch that's its own reverse complement is an inversion, on the main diagonal too" {
+  expect sketch(["CATG"], 2, 0) == "S.R. .R.. R.S. ...."
+}
+
+test "the main diagonal breaks at an N, and obeys the minimum" {
+  expect sketch(["AACNAG"], 2, 0) == "S..... .S.... ...... ...... ....S. ......"
+  expect sketch(["AACNAG"], 2, 3) == "S..... .S.... ...... ...... ...... ......"
 }
 
 test "a suppressed run leaves the picture, and the others stay where they were" {
-  expect sketch(["AACG", "GTT"], 3, 0) == "F...R.. .F..... ....... ....... R...F.. ....... ......."
-  expect sketch(["AACG", "GTT"], 3, 4) == "F...... .F..... ....... ....... ....... ....... ......."
+  expect sketch(["AACG", "GTT"], 3, 0) == "S...R.. .S..... ....... ....... R...S.. ....... ......."
+  expect sketch(["AACG", "GTT"], 3, 4) == "S...... .S..... ....... ....... ....... ....... ......."
 }
 
 type TinySide = Int where 16 <= it <= 60
@@ -65,12 +75,16 @@ test "the model's dots are painted in their strands' hues, and nothing is far fr
 ) {
   sequences = model.grown(steps, seed)
   cells = min(side, sequences.join("").size)
-  var dotted = Set<(Int, Int, Strand)>()
+  var dotted = Set<(Int, Int, Strand)>(), on_diagonal = Set<(Int, Int)>()
   for line in model.lines_of_dots(sequences, k, minimum / 4) {
     for dot in line {
-      dotted.add(
-        (model.cell_of(sequences, dot.x, cells), model.cell_of(sequences, dot.y, cells), dot.strand)
-      )
+      (column, row) =
+        (model.cell_of(sequences, dot.x, cells), model.cell_of(sequences, dot.y, cells))
+      if dot.is_self() {
+        on_diagonal.add((column, row))
+      } else {
+        dotted.add((column, row, dot.strand))
+      }
     }
   }
 
@@ -82,7 +96,9 @@ test "the model's dots are painted in their strands' hues, and nothing is far fr
       })))
 
       color = canvas.in_plot(x, y)
-      expect is_blank(color) == near.is_empty()
+      is_gray = near.is_empty() and on_diagonal.has((x * cells / side, y * cells / side))
+      expect looks_like(color, palette.self_match) == is_gray
+      expect is_blank(color) == (near.is_empty() and not is_gray)
       if near == [:forward] { expect color.b > color.r }
       if near == [:reverse] { expect color.r > color.b }
     }
@@ -149,14 +165,15 @@ test "chance matches fade, so that an inversion stands out among them" {
 }
 
 test "a faint inversion still shows beside a strong repeat, in a crowded plot" {
-  // A pixel is 200 bases wide, and the tandem repeat crowds the plot.
+  // A pixel is 200 bases wide, and the long tandem repeat crowds the plot.
   var rng = random.new(4)
-  first = model.random_letters(edit rng, 200)
+  first = model.random_letters(edit rng, 20) + model.random_letters(edit rng, 90).repeat(2)
   rest = model.random_letters(edit rng, 1780) + "AACCG".repeat(240)
   with_it = plotted([first + model.reverse_complement(first[..20]) + rest], 20, 0, 16)
   without = plotted([first + model.random_letters(edit rng, 20) + rest], 20, 0, 16)
 
-  // This pixel is next to the main diagonal, which tints it blue. The inversion adds orange.
+  // This pixel is next to the duplication in `first`, which tints it blue. The inversion adds
+  // orange.
   (shown, tinted) = (with_it.in_plot(1, 0), without.in_plot(1, 0))
   expect shown.r > tinted.r + 0.05 and shown.b < tinted.b - 0.05
 }
@@ -180,6 +197,11 @@ fn warmth(color: Rgb) -> Int {
 type PixelBases = Int where 1 <= it <= 5000
 type Near = Int where 0 <= it <= 3
 
+// A run between two offsets. If that would be the main diagonal, it's one base off it.
+fn repeat_at(x: Size, y: Size, length: Size, strand: Strand) -> Run {
+  Run { x: at(0, x), y: at(0, y + Int(x == y and strand == :forward)), length, strand }
+}
+
 // Each pile is a pixel's x and y, and a number of runs that cross the whole of it.
 test "however many dots the other strand has, one dot moves its pixel toward its own hue" (
   strand: Strand,
@@ -195,15 +217,15 @@ test "however many dots the other strand has, one dot moves its pixel toward its
   other: Strand = if strand == :forward { :reverse } else { :forward }
   var dots = Dots(Axis(contigs, side))
   for (column, row, runs) in piles {
-    (from, to) = (at(0, column * pixel_bases), at(0, row * pixel_bases))
-    for _ in 0..runs {
-      dots.add_run(Run { x: from, y: to, length: pixel_bases, strand: other }, 1)
-    }
+    pile = repeat_at(column * pixel_bases, row * pixel_bases, pixel_bases, other)
+    for _ in 0..runs { dots.add_run(pile, 1) }
   }
 
-  without = warmth(draw(contigs, [], criteria, dots).in_plot(x, y))
-  dots.add_run(Run { x: at(0, x * pixel_bases), y: at(0, y * pixel_bases), length: 1, strand }, 1)
-  change = warmth(draw(contigs, [], criteria, dots).in_plot(x, y)) - without
+  dot = repeat_at(x * pixel_bases, y * pixel_bases, 1, strand)
+  dot_y = dot.y.offset / pixel_bases
+  without = warmth(draw(contigs, [], criteria, dots).in_plot(x, dot_y))
+  dots.add_run(dot, 1)
+  change = warmth(draw(contigs, [], criteria, dots).in_plot(x, dot_y)) - without
   expect (if strand == :reverse { change } else { -change }) >= least_change
 }
 

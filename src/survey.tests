@@ -59,8 +59,14 @@ test "each cell has just the model's dots" (
   sequences = model.grown(steps, seed)
   cells = min(side, sequences.join("").size)
   var expected = List.filled(cells, List.filled(cells, Counts {}))
+  var on_diagonal = List.filled(cells, 0)
   for line in model.lines_of_dots(sequences, k, minimum) {
     for dot in line {
+      if dot.is_self() {
+        on_diagonal[model.cell_of(sequences, dot.x, cells)] += 1
+        continue
+      }
+
       edit counts =
         expected[model.cell_of(sequences, dot.y, cells)][model.cell_of(sequences, dot.x, cells)]
       if dot.strand == :forward { counts.forward += 1 } else { counts.reverse += 1 }
@@ -70,5 +76,6 @@ test "each cell has just the model's dots" (
   found = of(assembly(sequences), Criteria { k, minimum }, 0, side)
   for row in 0..cells {
     expect List.filled_by(cells, column => found.dots.in_cell(column, row)) == expected[row]
+    expect found.dots.on_diagonal(row) == on_diagonal[row]
   }
 }
