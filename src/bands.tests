@@ -1,4 +1,4 @@
-import ./samples { assembly, at }
+import ./samples { assembly, at, genes_in }
 import ./viewer
 
 // One lane of the picture as text, with # for a pixel that's painted. The plot is 20 pixels wide.
@@ -53,7 +53,44 @@ test "the ends of a gene are marked if it's six pixels long, to set it off from 
   ]
 
   canvas = viewer.picture_of(assembly(["N".repeat(20)]), genes, 20)
-  expect viewer.beside(canvas, each(Edge.all), 25, 0, 20) == "?GGGG??GGGGG?.GGGGG."
+  expect viewer.beside(canvas, each(Edge.all), 25, 0, 20) == "gGGGGggGGGGGg.GGGGG."
+}
+
+// Each base has three pixels.
+fn overlapping_genes() -> Canvas {
+  contigs = assembly(["N".repeat(200), "N".repeat(100)])
+  lines: List<Text> = [
+    "c1|10|120|alpha|0|+",
+    "c1|60|160|beta|0|+",
+    "c1|70|90|nested|0|+",
+    "c1|100|190|gamma|0|.",
+  ]
+
+  viewer.picture_of(contigs, genes_in(contigs, lines), 900)
+}
+
+fn pixels_with(mark: u8, marks: Str) -> List<Int> {
+  List.filled_by(marks.size, pixel => pixel).filter(pixel => marks[pixel] == mark)
+}
+
+test "genes that overlap each have both of their ends marked" {
+  canvas = overlapping_genes()
+  edge = each(Edge.all)
+  expect pixels_with('g', viewer.beside(canvas, edge, 31, 0, 900)) == [30, 180, 210, 269, 359, 479]
+  expect pixels_with('u', viewer.beside(canvas, edge, 4, 0, 900)) == [300, 569]
+}
+
+test "a gene that crosses the origin is marked at its own ends, and not at its contig's" {
+  contigs = assembly(["N".repeat(20)])
+  (range, expected) = each(("13|28", "GGGGGGGg....gGGGGGGG"), ("18|23", "GGg..............gGG"))
+  genes = genes_in(contigs, ["c1|.|gene|{range}|.|+|.|Is_circular=true"])
+  expect viewer.beside(viewer.picture_of(contigs, genes, 20), each(Edge.all), 25, 0, 20) == expected
+}
+
+test "a gene that ends partway through a pixel is marked in that pixel" {
+  genes = [Gene { name: "", start: at(0, 15), length: 74, strand: :forward }]
+  canvas = viewer.picture_of(assembly(["N".repeat(200)]), genes, 20)
+  expect viewer.beside(canvas, each(Edge.all), 25, 0, 20) == ".gGGGGGGg..........."
 }
 
 test "a gene that's much smaller than a pixel still shows" {

@@ -1,5 +1,6 @@
 // Helpers that several modules' tests use to build their input.
 import ./contigs { Base, Contig, Place }
+import ./genes { Gene }
 
 // Names the contigs c1, c2 and so on.
 pub fn assembly(sequences: [Text]) -> List<Contig> {
@@ -13,3 +14,10 @@ pub fn assembly(sequences: [Text]) -> List<Contig> {
 }
 
 pub fn at(contig: Size, offset: Size) -> Place { Place { contig, offset } }
+
+// The genes in a file with these lines, where a | stands for a tab.
+pub fn genes_in(contigs: [Contig], lines: [Text]) -> List<Gene> {
+  var reader = genes.Reader(contigs)
+  for line in lines { reader.add_line(line.replace("|", "\t")) }
+  reader.finish().genes
+}

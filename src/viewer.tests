@@ -45,6 +45,9 @@ pub fn mark_at(canvas: Canvas, x: Int, y: Int) -> u8 {
     0x12805c => 'G'  // green
     0x8f6a00 => 'Y'  // ochre
     0x6b7280 => 'U'  // dark gray
+    0x275c4a => 'g'  // the end of a green gene
+    0x644f2d => 'y'  // the end of an ochre one
+    0x4e545e => 'u'  // the end of a dark gray one
     0xc4c4c4 => 'S'  // pale gray
     else => '?'
   }
