@@ -1,3 +1,4 @@
+import random
 import ./samples { assembly, at, genes_in }
 import ./viewer
 
@@ -91,6 +92,88 @@ test "a gene that ends partway through a pixel is marked in that pixel" {
   genes = [Gene { name: "", start: at(0, 15), length: 74, strand: :forward }]
   canvas = viewer.picture_of(assembly(["N".repeat(200)]), genes, 20)
   expect viewer.beside(canvas, each(Edge.all), 25, 0, 20) == ".gGGGGGGg..........."
+}
+
+// A slow model of genes on two circular contigs of the same size. `start` counts from 0 within the
+// contig, and the gene may wrap.
+data Row { contig: Size, start: Size, length: Size, strand: Strand? }
+
+type ContigBases = Int where 1 <= it <= 900
+type SmallSide = Int where 16 <= it <= 200
+
+data Scene { size: ContigBases, side: SmallSide, rows: List<Row> }
+
+fn Scene.new(size: ContigBases, side: SmallSide, seed: u16) -> Scene {
+  var rng = random.new(seed), rows = List<Row>()
+  strands: List<Strand?> = [none, :forward, :reverse]
+  for _ in 0..1 + rng.below(8) {
+    rows.push(Row {
+      contig: rng.below(2),
+      start: rng.below(size),
+      length: 1 + rng.below(size),
+      strand: strands[rng.below(3)],
+    })
+  }
+
+  Scene { size, side, rows }
+}
+
+fn Scene.picture(self) -> Canvas {
+  contigs = assembly(["N".repeat(@size), "N".repeat(@size)])
+  lines = @rows.map(row => {
+    range = "{row.start + 1}|{row.start + row.length}"
+    "c{row.contig + 1}|.|gene|{range}|.|{row.strand?.sign else "."}|.|Is_circular=true"
+  })
+
+  viewer.picture_of(contigs, genes_in(contigs, lines), @side)
+}
+
+// The pixels that show a base. The one after the last base would begin at `side`.
+fn Scene.pixels_of(self, position: Size) -> List<Int> {
+  cells = min(@side, 2 * @size)
+  List
+    .filled_by(@side + 1, pixel => pixel)
+    .filter(pixel => pixel * cells / @side == position * cells / (2 * @size))
+}
+
+// The positions of a gene's bases, from its start.
+fn Scene.bases_of(self, row: Row) -> List<Int> {
+  List.filled_by(row.length, step => row.contig * @size + (row.start + step) % @size)
+}
+
+fn Scene.marked(self, strand: Strand?) -> Set<Int> {
+  var marked = Set<Int>()
+  for row in @rows.filter(row => row.strand == strand) {
+    bases = @bases_of(row)
+    if bases.sum(base => @pixels_of(base + 1)[0] - @pixels_of(base)[0]) < 6 { continue }
+    marked.add(@pixels_of(bases[0])[0])
+    marked.add(@pixels_of(bases[bases.size - 1]).reversed()[0])
+  }
+
+  marked
+}
+
+fn Scene.covered(self, strand: Strand?) -> Set<Int> {
+  on_strand = @rows.filter(row => row.strand == strand)
+  Set.of(on_strand.flat_map(row => @bases_of(row)).flat_map(base => @pixels_of(base)))
+}
+
+test "the marks are the two ends of each gene of six pixels, and nothing else" (
+  size: ContigBases,
+  side: SmallSide,
+  seed: u16,
+) {
+  scene = Scene(size, side, seed)
+  canvas = scene.picture()
+  unstranded = scene.marked(none)
+  for edge in Edge.all {
+    expect Set.of(pixels_with('u', viewer.beside(canvas, edge, 17, 0, side))) == unstranded
+    for (strand, gap, mark) in [(Strand.forward, 25, u8('g')), (Strand.reverse, 10, u8('y'))] {
+      lane = viewer.beside(canvas, edge, gap, 0, side)
+      expect Set.of(pixels_with(mark, lane)) == scene.marked(strand)
+      expect Set.of(pixels_with('u', lane)) == unstranded.difference(scene.covered(strand))
+    }
+  }
 }
 
 test "a gene that's much smaller than a pixel still shows" {
