@@ -46,9 +46,9 @@ pub fn draw(edit canvas: Canvas, axis: Axis, genes: [Gene]) {
 // The genes' bases in each cell. A base counts once for each gene that it's in.
 fn covered_bases(axis: Axis, genes: [Gene]) -> List<Int> {
   var covered = List.filled(axis.cells, 0)
-  for gene in genes {
-    start = axis.position(gene.start)
-    end = start + gene.length
+  for piece in genes.flat_map(gene => gene.pieces()) {
+    start = axis.position(piece.start)
+    end = start + piece.length
     for cell in axis.cell_of(start)..=axis.cell_of(end - 1) {
       covered[cell] += min(end, axis.cell_start(cell + 1)) - max(start, axis.cell_start(cell))
     }
@@ -61,7 +61,9 @@ fn covered_bases(axis: Axis, genes: [Gene]) -> List<Int> {
 // that overlaps an earlier one only gets the room that's left, so nothing is drawn over a name.
 fn label(edit canvas: Canvas, axis: Axis, edge: Edge, lane: Lane, genes: [Gene]) {
   var free_from = 0
-  for gene in genes.sorted_by(gene => (gene.start, -gene.length)) {
+  pieces = genes.flat_map(gene => gene.pieces()
+    .map(piece => Gene { ..gene, start: piece.start, length: piece.length }))
+  for gene in pieces.sorted_by(gene => (gene.start, -gene.length)) {
     position = axis.position(gene.start)
     start = max(axis.pixel_of(position), free_from)
     end = axis.pixel_of(position + gene.length)

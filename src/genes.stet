@@ -1,11 +1,22 @@
 // Reads genes from a GFF3, GTF or BED file, a line at a time.
 import ./contigs { Contig, Place, Strand }
 
-// The name may be empty.
-pub data Gene { name: Text, start: Place, length: Size, strand: Strand? }
+// The name may be empty. On a circular contig, the last `past_origin` of a gene's bases wrap around
+// to the contig's start.
+pub data Gene { name: Text, start: Place, length: Size, strand: Strand?, past_origin: Size = 0 }
+
+// As much of a gene as lies on one side of the origin.
+pub data Piece { start: Place, length: Size }
 
 // The place just past its last base.
-fn Gene.end(self) -> Place { Place { ..@start, offset: @start.offset + @length } }
+fn Piece.end(self) -> Place { Place { ..@start, offset: @start.offset + @length } }
+
+// From the gene's start to its end. There are two if it wraps.
+pub fn Gene.pieces(self) -> List<Piece> {
+  first = Piece { start: @start, length: @length - @past_origin }
+  if @past_origin == 0 { return [first] }
+  [first, Piece { start: Place { ..@start, offset: 0 }, length: @past_origin }]
+}
 
 // `unplaced` counts the genes whose contigs aren't in the assembly, by contig.
 pub data Annotation { genes: List<Gene> = [], unplaced: Map<Text, Int> = Map() }
@@ -62,8 +73,8 @@ pub fn Reader.add_line(edit self, bytes: [u8]) {
   if feature.kind == :other { return }
   placed = @place(feature)
   edit annotation = if feature.kind == :gene { @genes } else { @products }
-  if placed is some(pieces) {
-    annotation.genes.append(pieces)
+  if placed is some(gene) {
+    annotation.genes.push(gene)
   } else {
     annotation.unplaced.increment(feature.contig)
   }
@@ -79,50 +90,52 @@ pub fn Reader.finish(take self) -> Annotation {
   annotation
 }
 
-// The products that aren't inside any gene, other than one on the opposite strand.
+// The products that have a piece that isn't inside any gene, other than one on the opposite strand.
 fn outside_genes(products: [Gene], genes: [Gene]) -> List<Gene> {
-  in_order = genes.sorted_by(gene => gene.start)
-  var started = 0, furthest_ends = Map<Strand?, Place>(), outside = List<Gene>()
-  for product in products.sorted_by(product => product.start) {
-    while in_order.get(started) is some(gene) and gene.start <= product.start {
-      edit end = furthest_ends.get_or_insert(gene.strand, gene.end())
-      end = max(end, gene.end())
+  in_order = pieces_in_order(genes)
+  var started = 0, furthest_ends = Map<Strand?, Place>(), outside = Set<Size>()
+  for (piece, product) in pieces_in_order(products) {
+    while in_order.get(started) is some((around, gene)) and around.start <= piece.start {
+      edit end = furthest_ends.get_or_insert(genes[gene].strand, around.end())
+      end = max(end, around.end())
       started += 1
     }
 
+    own_strand = products[product].strand
     is_inside = furthest_ends.any((strand, end) => {
-      end >= product.end()
-        and (strand == product.strand or strand is none or product.strand is none)
+      end >= piece.end() and (strand == own_strand or strand is none or own_strand is none)
     })
 
-    if not is_inside { outside.push(product) }
+    if not is_inside { outside.add(product) }
   }
 
-  outside
+  outside.map(product => products[product])
 }
 
-// None if the assembly doesn't have the contig. A gene that crosses the origin of a circular contig
-// has two pieces.
-fn Reader.place(self, feature: Feature) -> List<Gene>? {
+// Each piece comes with its gene's index.
+fn pieces_in_order(genes: [Gene]) -> List<(Piece, Size)> {
+  var pieces = List<(Piece, Size)>()
+  for index, gene in genes {
+    for piece in gene.pieces() { pieces.push((piece, index)) }
+  }
+
+  pieces.sort_by(((piece, _)) => piece.start)
+  pieces
+}
+
+// None if the assembly doesn't have the contig.
+fn Reader.place(self, feature: Feature) -> Gene? {
   contig = try @contig_by_name.get(feature.contig)
   size = @contigs[contig].bases.size
   length = feature.end - feature.start
-  gene = Gene {
-    name: feature.name,
-    start: Place { contig, offset: feature.start },
-    length,
-    strand: feature.strand,
-  }
-
-  if feature.end <= size { return [gene] }
-  if not (@circular.has(feature.contig) and feature.start < size and length <= size) {
+  past_origin = max(feature.end - size, 0)
+  if past_origin > 0
+      and not (@circular.has(feature.contig) and feature.start < size and length <= size) {
     fail Problem.past_the_end(feature.contig, size)
   }
 
-  [
-    Gene { ..gene, length: size - feature.start },
-    Gene { ..gene, start: Place { contig, offset: 0 }, length: feature.end - size },
-  ]
+  start = Place { contig, offset: feature.start }
+  Gene { name: feature.name, start, length, strand: feature.strand, past_origin }
 }
 
 type Kind = gene | product | other

@@ -169,18 +169,25 @@ test "a gene on another contig isn't counted again for its products" {
 
 test "a gene may cross the origin, if its contig is circular" {
   circular = "c1|.|region|1|100|.|+|.|ID=c1;Is_circular=true"
-  expect parse([circular, "c1|.|gene|91|105|.|+|.|Name=rep"]).genes == [
-    Gene { name: "rep", start: at(0, 90), length: 10, strand: :forward },
-    Gene { name: "rep", start: at(0, 0), length: 5, strand: :forward },
-  ]
+  [rep] = parse([circular, "c1|.|gene|91|105|.|+|.|Name=rep"]).genes else panic("it's one gene")
+  expect rep == Gene { name: "rep", start: at(0, 90), length: 15, strand: :forward, past_origin: 5 }
+  expect rep.pieces()
+    == [Piece { start: at(0, 90), length: 10 }, Piece { start: at(0, 0), length: 5 }]
 
-  expect parse([circular, "c1|.|gene|91|190|.|+|.|"]).genes.map(gene => gene.length) == [10, 90]
+  whole = parse([circular, "c1|.|gene|91|190|.|+|.|"]).genes
+  expect whole.flat_map(gene => gene.pieces()).map(piece => piece.length) == [10, 90]
   expect parse(["c1|.|gene|91|105|.|+|.|", circular]) fails :past_the_end("c1", 100)
   expect parse([circular, "c2|.|gene|41|51|.|+|.|"]) fails :past_the_end("c2", 50)
   expect parse([circular, "c1|.|gene|{each("101|105", "91|191")}|.|+|.|"]) fails :past_the_end(
     "c1",
     100,
   )
+}
+
+test "a product that crosses the origin is kept whole, unless all of it is inside a gene" {
+  (range, lengths) = each(("81|110", [30][..]), ("81|100", [20, 15][..]), ("1|9", [9, 15][..]))
+  lines = ["c1|.|gene|{range}|.|+|.|Is_circular=true", "c1|.|CDS|91|105|.|+|0|"]
+  expect parse(lines.map(line => line[..])).genes.map(gene => gene.length) == lengths
 }
 
 test "refuses a line that makes no sense" {
