@@ -12,6 +12,7 @@ None.
 6. A reported run is a real repeat or inversion, base for base, and is reported at its full length.
 7. No repeat that's long enough is missing from the picture, and each is drawn where it lies, in
    its strand's hue or mixed with other repeats. The main diagonal never hides or recolors one.
+8. Every mark in a gene band is at a real end of a gene.
 
 ## Other rules
 - A run's length is in bases, so n shared k-mers in a row make a run of n + k - 1. A minimum of k or
@@ -38,14 +39,16 @@ None.
 - A pixel's hue is weighed by its dots, but a strand that has any there gets at least 30% of it.
   That falls to 5% as the plot gets crowded.
 - In GFF3 and GTF, the genes are the features of type `gene`, `pseudogene` or `*_gene`. Prokka writes
-  none, so a `CDS`, `transcript` or `*RNA` is drawn too, unless it's inside a gene. A gene on the
-  opposite strand doesn't count for that.
+  none, so a `CDS`, `transcript` or `*RNA` is drawn too, unless all of it is inside a gene. A gene on
+  the opposite strand doesn't count for that.
 - Sequences in the file of genes are skipped, and any genes after them are read.
 - Genes on contigs that the assembly doesn't have are left out with a warning. A gene that goes past
   the end of its contig is an error, unless an earlier line marks the contig `Is_circular=true`, and
   then it wraps around.
-- Genes that overlap on one strand share a lane, where the later one is outlined and named only past
-  the end of the earlier. A gene with no strand lies under the others, which may cover its name.
+- Genes that overlap on one strand share a lane. A gene with no strand lies across both lanes, and
+  it and its marks are under the other genes, so they may show only between the lanes.
+- A gene that's at least six pixels long is marked in the pixels of its first base and its last, even
+  inside another gene. One that wraps is measured whole, and isn't marked at the origin.
 - A name that doesn't fit in the picture is shortened or left out, and a character that isn't ASCII
   is drawn as `?`. No line is drawn between two contigs that are both under four pixels wide.
 - The picture replaces any file of that name, unless that's one of the inputs. It may go to a pipe.

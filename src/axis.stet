@@ -34,6 +34,17 @@ pub fn Axis.cell_start(self, cell: Size) -> Size { (cell * @bases).ceil_div(@cel
 pub fn Axis.cell_at_pixel(self, pixel: Size) -> Size { pixel * @cells / @pixels }
 
 // The first pixel that shows this position. The end of the last contig is just past the last pixel.
-pub fn Axis.pixel_of(self, position: Size) -> Size {
-  (@cell_of(position) * @pixels).ceil_div(@cells)
+pub fn Axis.pixel_of(self, position: Size) -> Size { @first_pixel(@cell_of(position)) }
+
+fn Axis.first_pixel(self, cell: Size) -> Size { (cell * @pixels).ceil_div(@cells) }
+
+// The pixels from `start` up to `end`.
+pub data Span { start: Int, end: Int }
+
+// The pixels that show any of these bases.
+pub fn Axis.span_of(self, start: Place, length: Size) -> Span {
+  require length > 0
+
+  first = @position(start)
+  Span { start: @pixel_of(first), end: @first_pixel(@cell_of(first + length - 1) + 1) }
 }

@@ -1,6 +1,6 @@
 // Draws the genes as bands along both axes, in a lane for each strand.
 import shading { Rgb }
-import ./axis { Axis }
+import ./axis { Axis, Span }
 import ./canvas { Canvas }
 import ./contigs { Strand }
 import ./font
@@ -20,8 +20,8 @@ const tracks = [
 // The opacity of a cell that genes only just touch.
 const faintest: F32 = 0.4
 
-// A gene that's at least this many pixels long has its ends marked, to set it off from the next.
-const outlined_pixels = 6
+// A gene that's at least this many pixels long has its ends marked, to set it off from the others.
+const marked_pixels = 6
 
 const name_style = font.Style { color: palette.paper, scale: 1 }
 
@@ -29,6 +29,8 @@ pub fn draw(edit canvas: Canvas, axis: Axis, genes: [Gene]) {
   for track in tracks {
     on_track = genes.filter(gene => gene.strand == track.strand)
     covered = covered_bases(axis, on_track)
+    ends = on_track.filter(gene => is_marked(axis, gene)).flat_map(gene => end_pixels(axis, gene))
+    end_color = track.color.mix(palette.ink, 0.6)
     for edge in Edge.all {
       for pixel in 0..axis.pixels {
         cell = axis.cell_at_pixel(pixel)
@@ -36,6 +38,10 @@ pub fn draw(edit canvas: Canvas, axis: Axis, genes: [Gene]) {
         share = F32(covered[cell]) / F32(axis.cell_start(cell + 1) - axis.cell_start(cell))
         opacity = shading.mix(faintest, 1, shading.saturate(share))
         canvas.fill(edge.area(track.lane, pixel, pixel + 1), track.color, opacity)
+      }
+
+      for pixel in ends {
+        canvas.fill(edge.area(track.lane, pixel, pixel + 1), end_color)
       }
 
       label(edit canvas, axis, edge, track.lane, on_track)
@@ -57,8 +63,25 @@ fn covered_bases(axis: Axis, genes: [Gene]) -> List<Int> {
   covered
 }
 
-// Marks the ends of each gene that's long enough, and writes its name if there's room. A gene
-// that overlaps an earlier one only gets the room that's left, so nothing is drawn over a name.
+fn is_marked(axis: Axis, gene: Gene) -> Bool {
+  marked_pixels <= gene.pieces().sum(piece => {
+    start = axis.position(piece.start)
+    axis.pixel_of(start + piece.length) - axis.pixel_of(start)
+  })
+}
+
+fn spans_of(axis: Axis, gene: Gene) -> List<Span> {
+  gene.pieces().map(piece => axis.span_of(piece.start, piece.length))
+}
+
+// The pixels of its first base and its last. Where a gene wraps, the origin is neither.
+fn end_pixels(axis: Axis, gene: Gene) -> List<Int> {
+  spans = spans_of(axis, gene)
+  [spans[0].start, spans[spans.size - 1].end - 1]
+}
+
+// Writes each gene's name if there's room. A gene that overlaps an earlier one only gets the room
+// that's left.
 fn label(edit canvas: Canvas, axis: Axis, edge: Edge, lane: Lane, genes: [Gene]) {
   var free_from = 0
   pieces = genes.flat_map(gene => gene.pieces()
@@ -67,13 +90,8 @@ fn label(edit canvas: Canvas, axis: Axis, edge: Edge, lane: Lane, genes: [Gene])
     position = axis.position(gene.start)
     start = max(axis.pixel_of(position), free_from)
     end = axis.pixel_of(position + gene.length)
-    if end - start < outlined_pixels { continue }
-    free_from = end
-    for pixel in [start, end - 1] {
-      canvas.fill(edge.area(lane, pixel, pixel + 1), palette.ink, 0.6)
-    }
-
     if name_style.width_of(gene.name) > end - start - 4 { continue }
+    free_from = end
     font.write(edit canvas, gene.name, name_style, edge.area(lane, start, end), edge.direction())
   }
 }

@@ -208,16 +208,3 @@ test "each gene has its own name on its band, if there's room" {
   viewer.expect_labels(viewer.labels_beside(canvas, edge, 21, white), [("dnaA", 20), ("repA", 85)])
   viewer.expect_labels(viewer.labels_beside(canvas, edge, 6, white), [("gyrB", 35)])
 }
-
-fn painted(genes: [Gene]) -> List<u8> {
-  var canvas = Canvas(margins.size + 100, margins.size + 100, palette.paper)
-  draw(edit canvas, Axis(assembly(["A".repeat(100)]), 100), genes)
-  canvas.to_ppm()
-}
-
-test "a gene's name is written, and one that's inside it doesn't garble that" {
-  outer = Gene { name: "outer", start: at(0, 10), length: 80, strand: :forward }
-  inner = Gene { name: "inner", start: at(0, 30), length: 40, strand: :forward }
-  expect painted([outer]) != painted([Gene { ..outer, name: "" }])
-  expect painted([inner, outer]) == painted([outer])
-}
