@@ -194,6 +194,8 @@ test "a gene's bases are shared among the cells that it crosses" {
   expect covered_bases(Axis(assembly(["A".repeat(200)]), 20), genes)[..4] == [3, 10, 2, 0]
 }
 
+const white = viewer.Print { ink: '.', scale: 1 }
+
 test "each gene has its own name on its band, if there's room" {
   genes = [
     Gene { name: "repA", start: at(1, 20), length: 30, strand: :forward },
@@ -204,7 +206,18 @@ test "each gene has its own name on its band, if there's room" {
 
   canvas = viewer.picture_of(assembly(["N".repeat(50), "N".repeat(50)]), genes, 100)
   edge = each(Edge.all)
-  white = viewer.Print { ink: '.', scale: 1 }
   viewer.expect_labels(viewer.labels_beside(canvas, edge, 21, white), [("dnaA", 20), ("repA", 85)])
   viewer.expect_labels(viewer.labels_beside(canvas, edge, 6, white), [("gyrB", 35)])
+}
+
+test "overlapping genes' names move to where nothing crosses them" {
+  canvas = overlapping_genes()
+  edge = each(Edge.all)
+  viewer.expect_labels(viewer.labels_beside(canvas, edge, 21, white), [
+    ("alpha", 105),
+    ("nested", 240),
+    ("beta", 420),
+  ])
+
+  viewer.expect_labels(viewer.labels_beside(canvas, edge, 6, white), [("gamma", 435)])
 }
