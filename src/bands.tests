@@ -96,7 +96,7 @@ test "a gene that ends partway through a pixel is marked in that pixel" {
 
 // A slow model of genes on two circular contigs of the same size. `start` counts from 0 within the
 // contig, and the gene may wrap.
-data Row { contig: Size, start: Size, length: Size, strand: Strand? }
+data Row { contig: Size, start: Size, length: Size, strand: Strand?, name: Text = "" }
 
 type ContigBases = Int where 1 <= it <= 900
 type SmallSide = Int where 16 <= it <= 200
@@ -122,7 +122,7 @@ fn Scene.picture(self) -> Canvas {
   contigs = assembly(["N".repeat(@size), "N".repeat(@size)])
   lines = @rows.map(row => {
     range = "{row.start + 1}|{row.start + row.length}"
-    "c{row.contig + 1}|.|gene|{range}|.|{row.strand?.sign else "."}|.|Is_circular=true"
+    "c{row.contig + 1}|.|gene|{range}|.|{row.strand?.sign else "."}|.|Name={row.name};Is_circular=true"
   })
 
   viewer.picture_of(contigs, genes_in(contigs, lines), @side)
@@ -220,4 +220,94 @@ test "overlapping genes' names move to where nothing crosses them" {
   ])
 
   viewer.expect_labels(viewer.labels_beside(canvas, edge, 6, white), [("gamma", 435)])
+}
+
+// A word in the bands. `gap` is its distance from the plot, and it's beside the pixels
+// `start..end`.
+data Word { text: Text, gap: Size, start: Int, end: Int }
+
+// Those in the - lane, across the middle and in the + lane.
+fn words_beside(canvas: Canvas, edge: Edge) -> List<Word> {
+  var words = List<Word>()
+  for gap in [6, 14, 21] {
+    for label in viewer.labels_beside(canvas, edge, gap, white) {
+      var start = label.middle - (6 * label.text.size - 1) / 2
+      in_order = label.text.words().list()
+      for text in if edge == :top { in_order } else { in_order.reversed() } {
+        words.push(Word { text, gap, start, end: start + 6 * text.size - 1 })
+        start += 6 * (text.size + 1)
+      }
+    }
+  }
+
+  words
+}
+
+fn Row.color(self) -> u8 {
+  match @strand {
+    :forward => 'G'
+    :reverse => 'Y'
+    none => 'U'
+  }
+}
+
+// Whether a line of text there would have only the gene's plain color behind it.
+fn Row.is_clear(self, canvas: Canvas, edge: Edge, gap: Size, start: Int, end: Int) -> Bool {
+  List
+    .filled_by(9, down => viewer.beside(canvas, edge, gap + down, start, end))
+    .all(marks => marks.bytes.all(mark => mark == @color()))
+}
+
+// The pixels of each piece of a gene, without its first and its last.
+fn Scene.insides_of(self, row: Row) -> List<(Int, Int)> {
+  bases = @bases_of(row)
+  turn = min(row.length, @size - row.start)
+  [bases[..turn], bases[turn..]].filter(piece => not piece.is_empty()).map(piece => {
+    (@pixels_of(piece[0])[0] + 1, @pixels_of(piece[piece.size - 1]).reversed()[0])
+  })
+}
+
+test "a name is whole, in its own gene and crossed by nothing, or else there's no room for it" (
+  size: ContigBases,
+  side: SmallSide,
+  seed: u16,
+  are_all_named: Bool,
+) {
+  var scene = Scene(size, side, seed)
+  unnamed = scene.picture()
+  named = if are_all_named { scene.rows.size } else { 1 }
+  for index in 0..named {
+    scene.rows[index].name = "{Char(u8(65 + index))}".repeat(1 + index % 3)
+  }
+
+  canvas = scene.picture()
+  edge = each(Edge.all)
+  words = words_beside(canvas, edge)
+  var erased = List.filled_by(35, gap => viewer.beside(canvas, edge, gap, 0, side).into_bytes())
+  for row in scene.rows[..named] {
+    insides = scene.insides_of(row)
+    own = words.filter(word => word.text == row.name)
+    for word in own {
+      expect insides.any(((start, end)) => start < word.start and word.end < end)
+      expect row.is_clear(unnamed, edge, word.gap, word.start - 1, word.end + 1)
+      for edit marks in erased[word.gap..word.gap + 9] {
+        for edit mark in marks[word.start..word.end] { mark = row.color() }
+      }
+    }
+
+    if not own.is_empty() { continue }
+
+    // A name needs a pixel to spare on each side, or a space if it's next to another name.
+    needed = 6 * row.name.size - 1 + 2 * if are_all_named { 7 } else { 1 }
+    for (start, end) in insides {
+      for from in start..=end - needed {
+        expect not [6, 21].any(gap => row.is_clear(canvas, edge, gap, from, from + needed))
+      }
+    }
+  }
+
+  // Nothing else was written, such as a part of a name.
+  for gap, marks in erased {
+    expect marks == viewer.beside(unnamed, edge, gap, 0, side).bytes
+  }
 }
