@@ -49,6 +49,10 @@ None.
   it and its marks are under the other genes, so they may show only between the lanes.
 - A gene that's at least six pixels long is marked in the pixels of its first base and its last, even
   inside another gene. One that wraps is measured whole, and isn't marked at the origin.
-- A name that doesn't fit in the picture is shortened or left out, and a character that isn't ASCII
-  is drawn as `?`. No line is drawn between two contigs that are both under four pixels wide.
+- A gene's name lies within its own gene, whole and crossed by nothing, or is left out if there's no
+  such room. It goes where the fewest other genes are. Names that need the same room are written side
+  by side, and if they don't all fit, the one with the fewest other places wins, and then the shorter
+  gene. A gene with no strand is named in one lane if the other is taken.
+- A contig's name that doesn't fit is shortened or left out. In any name, a character that isn't
+  ASCII is drawn as `?`. No line is drawn between two contigs that are both under four pixels wide.
 - The picture replaces any file of that name, unless that's one of the inputs. It may go to a pipe.

@@ -41,6 +41,10 @@ fn Axis.first_pixel(self, cell: Size) -> Size { (cell * @pixels).ceil_div(@cells
 // The pixels from `start` up to `end`.
 pub data Span { start: Int, end: Int }
 
+pub fn Span.size(self) -> Int { @end - @start }
+
+pub fn Span.covers(self, other: Span) -> Bool { @start <= other.start and other.end <= @end }
+
 // The pixels that show any of these bases.
 pub fn Axis.span_of(self, start: Place, length: Size) -> Span {
   require length > 0

@@ -6,6 +6,7 @@ import ./contigs { Strand }
 import ./font
 import ./genes { Gene }
 import ./margins { Edge, Lane }
+import ./names { Band }
 import ./palette
 
 data Track { strand: Strand?, lane: Lane, color: Rgb }
@@ -22,8 +23,6 @@ const faintest: F32 = 0.4
 
 // A gene that's at least this many pixels long has its ends marked, to set it off from the others.
 const marked_pixels = 6
-
-const name_style = font.Style { color: palette.paper, scale: 1 }
 
 pub fn draw(edit canvas: Canvas, axis: Axis, genes: [Gene]) {
   for track in tracks {
@@ -43,8 +42,14 @@ pub fn draw(edit canvas: Canvas, axis: Axis, genes: [Gene]) {
       for pixel in ends {
         canvas.fill(edge.area(track.lane, pixel, pixel + 1), end_color)
       }
+    }
+  }
 
-      label(edit canvas, axis, edge, track.lane, on_track)
+  for label in names.place(genes.flat_map(gene => bands_of(axis, gene)), axis.pixels) {
+    track = tracks.first_where(track => track.strand == label.lane) else panic("each has a track")
+    for edge in Edge.all {
+      area = edge.area(track.lane, label.span.start, label.span.end)
+      font.write(edit canvas, label.text, names.style, area, edge.direction())
     }
   }
 }
@@ -80,18 +85,8 @@ fn end_pixels(axis: Axis, gene: Gene) -> List<Int> {
   [spans[0].start, spans[spans.size - 1].end - 1]
 }
 
-// Writes each gene's name if there's room. A gene that overlaps an earlier one only gets the room
-// that's left.
-fn label(edit canvas: Canvas, axis: Axis, edge: Edge, lane: Lane, genes: [Gene]) {
-  var free_from = 0
-  pieces = genes.flat_map(gene => gene.pieces()
-    .map(piece => Gene { ..gene, start: piece.start, length: piece.length }))
-  for gene in pieces.sorted_by(gene => (gene.start, -gene.length)) {
-    position = axis.position(gene.start)
-    start = max(axis.pixel_of(position), free_from)
-    end = axis.pixel_of(position + gene.length)
-    if name_style.width_of(gene.name) > end - start - 4 { continue }
-    free_from = end
-    font.write(edit canvas, gene.name, name_style, edge.area(lane, start, end), edge.direction())
-  }
+fn bands_of(axis: Axis, gene: Gene) -> List<Band> {
+  spans_of(axis, gene).map(span => {
+    Band { name: gene.name, strand: gene.strand, span, is_marked: is_marked(axis, gene) }
+  })
 }

@@ -311,3 +311,39 @@ test "a name is whole, in its own gene and crossed by nothing, or else there's n
     expect marks == viewer.beside(unnamed, edge, gap, 0, side).bytes
   }
 }
+
+// The names in the - lane, across the middle and in the + lane, on a contig of 100 bases and
+// pixels.
+fn names_shown(lines: [Text]) -> List<Text> {
+  contigs = assembly(["N".repeat(100)])
+  words = words_beside(viewer.picture_of(contigs, genes_in(contigs, lines), 100), :top)
+  [6, 14, 21].map(gap => words.filter(word => word.gap == gap).map(word => word.text).join(" "))
+}
+
+test "a name goes where its gene is alone, even if an inner gene has more room" {
+  contigs = assembly(["N".repeat(100)])
+  canvas =
+    viewer.picture_of(contigs, genes_in(contigs, ["c1|0|100|out|0|+", "c1|25|95|.|0|+"]), 100)
+  viewer.expect_labels(viewer.labels_beside(canvas, each(Edge.all), 21, white), [("out", 12)])
+}
+
+test "names that need the same room share it, or else the inner gene has it" {
+  expect names_shown(["c1|0|45|abc|0|+", "c1|0|45|def|0|+"]) == ["", "", "abc def"]
+  expect names_shown(["c1|0|44|abc|0|+", "c1|0|44|def|0|+"]) == ["", "", "abc"]
+  expect names_shown(["c1|0|50|outer|0|-", "c1|5|45|inner|0|-"]) == ["inner", "", ""]
+}
+
+test "a name that has only one place isn't crowded out by one that has two" {
+  // The shorter gene would rather be named from 25 to 55, where the other has to be.
+  lines: List<Text> = ["c1|0|55|two|0|+", "c1|0|25|.|0|+", "c1|25|85|one|0|+", "c1|65|75|.|0|+"]
+  expect names_shown(lines) == ["", "", "two one"]
+}
+
+test "a gene with no strand is named across the middle, or in whichever lane is clear" {
+  (forward, reverse_gene) = ("c1|0|100|.|0|+", "c1|0|100|.|0|-")
+  expect names_shown(["c1|10|60|abc"]) == ["", "abc", ""]
+  expect names_shown(["c1|10|60|abc", forward]) == ["abc", "", ""]
+  expect names_shown(["c1|10|60|abc", reverse_gene]) == ["", "", "abc"]
+  expect names_shown(["c1|10|60|abc", forward, reverse_gene]) == ["", "", ""]
+  expect names_shown(["c1|10|35|abc", "c1|10|35|def"]) == ["def", "", "abc"]
+}
