@@ -53,6 +53,8 @@ None.
   such room. It goes where the fewest other genes are. Names that need the same room are written side
   by side, and if they don't all fit, the one with the fewest other places wins, and then the shorter
   gene. A gene with no strand is named in one lane if the other is taken.
+- The legend has keys for the strands' genes if any gene is drawn, and "gene, no strand" only if
+  one of those is.
 - A contig's name that doesn't fit is shortened or left out. In any name, a character that isn't
   ASCII is drawn as `?`. No line is drawn between two contigs that are both under four pixels wide.
 - The picture replaces any file of that name, unless that's one of the inputs. It may go to a pipe.

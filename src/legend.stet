@@ -2,6 +2,7 @@
 import shading { Rgb }
 import ./canvas { Canvas, Rect }
 import ./font { Style }
+import ./genes { Gene }
 import ./palette
 import ./search { Criteria }
 
@@ -16,7 +17,7 @@ const swatch_room = 11
 const key_gap = 14
 
 // The text is large if that fits in `room`.
-pub fn Legend.new(criteria: Criteria, bases: Size, has_genes: Bool, room: Size) -> Legend {
+pub fn Legend.new(criteria: Criteria, bases: Size, genes: [Gene], room: Size) -> Legend {
   var keys: List<Key> = [
     Key { color: palette.forward_match, meaning: "forward" },
     Key { color: palette.reverse_match, meaning: "reverse complement" },
@@ -24,9 +25,13 @@ pub fn Legend.new(criteria: Criteria, bases: Size, has_genes: Bool, room: Size) 
     Key { color: palette.self_match, meaning: "self" },
   ]
 
-  if has_genes {
+  if not genes.is_empty() {
     keys.push(Key { color: palette.forward_gene, meaning: "gene on +" })
     keys.push(Key { color: palette.reverse_gene, meaning: "gene on -" })
+  }
+
+  if genes.any(gene => gene.strand is none) {
+    keys.push(Key { color: palette.unstranded_gene, meaning: "gene, no strand" })
   }
 
   shortest = criteria.shortest().with_noun("base", "bases")

@@ -1,11 +1,10 @@
-import ./genes { Gene }
 import ./samples { assembly, at }
 import ./viewer
 
 test "the caption gives the shortest run that can be shown" {
-  expect Legend(Criteria { k: 21, minimum: 0 }, 48_502, true, 1000).caption
+  expect Legend(Criteria { k: 21, minimum: 0 }, 48_502, [], 1000).caption
     == "48,502 bases, k = 21, runs of at least 21 bases"
-  expect Legend(Criteria { k: 21, minimum: 50 }, 1, true, 1000).caption
+  expect Legend(Criteria { k: 21, minimum: 50 }, 1, [], 1000).caption
     == "1 base, k = 21, runs of at least 50 bases"
 }
 
@@ -31,6 +30,16 @@ test "each key has the color that it stands for" {
   ]
 }
 
+test "a gene with no strand has a key, in a different gray from the main diagonal's" {
+  genes = [
+    Gene { name: "", start: at(0, 0), length: 1, strand: :reverse },
+    Gene { name: "", start: at(0, 0), length: 1, strand: none },
+  ]
+
+  expect keys_shown(viewer.picture_of(assembly(["N"]), genes, 16), 16, viewer.small)[3..]
+    == [('S', "self"), ('G', "gene on +"), ('Y', "gene on -"), ('U', "gene, no strand")]
+}
+
 test "a picture with no genes has no keys for them, and its caption is under the keys" {
   canvas = viewer.picture_of(assembly(["NNN", "NN"]), [], 16)
   expect keys_shown(canvas, 16, viewer.small).map(key => key.0) == ['B', 'O', 'P', 'S']
@@ -41,10 +50,10 @@ test "a picture with no genes has no keys for them, and its caption is under the
 test "a legend stays within its own size" (
   criteria: Criteria,
   bases: Size,
-  has_genes: Bool,
+  genes: List<Gene>,
   room: u16,
 ) {
-  legend = Legend(criteria, bases, has_genes, room)
+  legend = Legend(criteria, bases, genes, room)
   var canvas = Canvas(legend.width(), legend.height(), palette.paper)
   legend.draw(edit canvas, 0, 0)
   expect legend.width() <= room or legend.style.scale == 1

@@ -19,7 +19,7 @@ const legend_gap = 14
 
 pub fn draw(contigs: [Contig], genes: [Gene], criteria: Criteria, dots: Dots) -> Canvas {
   axis = dots.axis
-  legend = Legend(criteria, axis.bases, not genes.is_empty(), axis.pixels)
+  legend = Legend(criteria, axis.bases, genes, axis.pixels)
   legend_top = margin + axis.pixels + legend_gap
   width = margin + max(axis.pixels, legend.width()) + padding
   var canvas = Canvas(width, legend_top + legend.height() + legend_gap, palette.paper)
