@@ -120,6 +120,45 @@ test "refuses a gene that's outside its contig, and saves nothing" with scenario
   })
 }
 
+// c has 200 bases and p has 100.
+const two_contigs = """
+  >c
+  GTCGGTCCATAAGCGCTAAGACGGCACGCAGGTTTCTCCCTTACCCCCAG
+  TGTGATTCAGGGTGTAGTAAGTAGAGGAATGTCCTGCGGGTCTGTTTTTG
+  GGTCCAGTCAACCTACAGTAACGTAAAAAGGAACATCGTCCTTCGTCAAT
+  TCGGCTGAACCTGGAACCTGGTCGATATTTACGACCTGTCTCTATAGGAT
+  >p
+  CCACCGCGACCTTGACGAGCATTAGCCGCCCGCAGCTGGCCTGGGGGTAA
+  GGGAGAAACCTGCGTGCCGTTAAAGGACTGAAAACATCGGTTCCCACGTT
+  """
+
+const their_inversion = CommandResult {
+  stdout: """
+    # 1 run: 0 forward, 1 reverse complement
+    length  strand  x_contig  x_start  x_end  y_contig  y_start  y_end  diagonal
+        30  -       c              21     50  p              41     70       -20
+
+    """,
+}
+
+// Plots those with a file of genes, in which a | stands for a tab.
+fn with_genes(lines: [Str]) -> CommandResult {
+  write_file("x.fa", two_contigs)
+  write_file("genes", lines.join("\n").replace("|", "\t") + "\n")
+  dotplot("x.fa genes")
+}
+
+test "a gene may wrap if a later line marks its contig circular, but not another contig"
+    with scenarios {
+  with_tool(() => {
+    (version, gene) = ("##gff-version 3", "p|.|gene|91|110|.|+|.|Name=repA")
+    expect with_genes([version, gene, "p|.|region|1|100|.|+|.|ID=p;Is_circular=true"])
+      == their_inversion
+    expect with_genes([version, gene, "c|.|region|1|200|.|+|.|ID=c;Is_circular=true"])
+      == refusal(1, "genes:2: the gene goes past the end of p, which has 100 bases")
+  })
+}
+
 test "warns of genes that it can't show, and goes on" with scenarios {
   with_tool(() => {
     stdout = dotplot("in.fa").stdout
