@@ -184,6 +184,39 @@ test "a gene may cross the origin, if its contig is circular" {
   )
 }
 
+type Reach = Int where 0 <= it <= 110
+type Statement = circular(is_on_c1: Bool) | gene(is_on_c1: Bool, Reach, Reach) | sequences
+
+test "a gene is refused just if it fits neither its contig nor, if any line says so, a circle" (
+  statements: [Statement; 4],
+) {
+  var lines = List<Text>(), lengths = List<Int>(), refusals = List<Problem>()
+  for statement in statements {
+    match statement {
+      :sequences => lines.extend(["##FASTA", ">c1", "ACGT"])
+      :circular(is_on_c1) =>
+        lines.push("{if is_on_c1 { "c1" } else { "c2" }}|.|region|1|9|.|+|.|Is_circular=true")
+      :gene(is_on_c1, before_end, after_first) => {
+        (contig, size) = if is_on_c1 { ("c1", 100) } else { ("c2", 50) }
+        first = max(size + 1 - before_end, 1)
+        lines.push("{contig}|.|gene|{first}|{first + after_first}|.|+|.|")
+        lengths.push(after_first + 1)
+        may_wrap = statements.has(:circular(is_on_c1)) and first <= size and after_first < size
+        if first + after_first > size and not may_wrap {
+          refusals.push(:past_the_end(contig, size))
+        }
+      }
+    }
+  }
+
+  found = parse(lines.map(line => line[..])) catch e {
+    expect refusals.first() == e
+    return
+  }
+
+  expect refusals.is_empty() and found.genes.map(gene => gene.length) == lengths
+}
+
 test "a product that crosses the origin is kept whole, unless all of it is inside a gene" {
   (range, lengths) = each(("81|110", [30][..]), ("81|100", [20, 15][..]), ("1|9", [9, 15][..]))
   lines = ["c1|.|gene|{range}|.|+|.|Is_circular=true", "c1|.|CDS|91|105|.|+|0|"]
