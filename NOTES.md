@@ -43,8 +43,8 @@ None.
   the opposite strand doesn't count for that.
 - Sequences in the file of genes are skipped, and any genes after them are read.
 - Genes on contigs that the assembly doesn't have are left out with a warning. A gene that goes past
-  the end of its contig is an error, unless an earlier line marks the contig `Is_circular=true`, and
-  then it wraps around.
+  the end of its contig is an error, unless a line anywhere in the file marks the contig
+  `Is_circular=true`, and then it wraps around. So any other mistake in the file is reported first.
 - Genes that overlap on one strand share a lane. A gene with no strand lies across both lanes, and
   it and its marks are under the other genes, so they may show only between the lanes.
 - A gene that's at least six pixels long is marked in the pixels of its first base and its last, even

@@ -21,16 +21,21 @@ pub fn Gene.pieces(self) -> List<Piece> {
 // `unplaced` counts the genes whose contigs aren't in the assembly, by contig.
 pub data Annotation { genes: List<Gene> = [], unplaced: Map<Text, Int> = Map() }
 
-pub type Problem = not_a_feature | bad_range | bad_strand | past_the_end(contig: Text, size: Size)
+pub type Problem = not_a_feature | bad_range | bad_strand
 
 pub fn Problem.message(self) -> Text {
   match self {
     :not_a_feature => "expected a line of GFF3, GTF or BED"
     :bad_range => "the start and the end aren't a range of bases"
     :bad_strand => "the strand isn't +, -, . or ?"
-    :past_the_end(contig, size) =>
-      "the gene goes past the end of {contig}, which has {size.with_noun("base", "bases")}"
   }
+}
+
+// A gene that goes past the end of its contig, and can't wrap around it.
+pub data PastTheEnd { line_number: Size, contig: Text, size: Size }
+
+pub fn PastTheEnd.message(self) -> Text {
+  "the gene goes past the end of {@contig}, which has {@size.with_noun("base", "bases")}"
 }
 
 // Some annotators, such as Prokka, write no gene features. So coding sequences and RNAs are kept
@@ -38,11 +43,15 @@ pub fn Problem.message(self) -> Text {
 pub type Reader {
   contigs: [Contig],
   contig_by_name: Map<Text, Size>,
-  circular: Set<Text> = Set(),
+  circular: Set<Size> = Set(),
+  // These are judged at the end, since any line may say that their contig is circular.
+  overhanging: List<Overhang> = [],
   genes: Annotation = Annotation {},
   products: Annotation = Annotation {},
   is_in_sequence: Bool = false,
 }
+
+data Overhang { line_number: Size, gene: Gene }
 
 pub fn Reader.new(contigs: [Contig]) -> Reader {
   var contig_by_name = Map<Text, Size>()
@@ -50,7 +59,7 @@ pub fn Reader.new(contigs: [Contig]) -> Reader {
   Reader { contigs, contig_by_name }
 }
 
-pub fn Reader.add_line(edit self, bytes: [u8]) {
+pub fn Reader.add_line(edit self, bytes: [u8], line_number: Size) {
   // A GFF3 file may end with sequences, and another file may be joined on after them. A feature
   // always has digits, and a sequence never does.
   @is_in_sequence =
@@ -69,11 +78,13 @@ pub fn Reader.add_line(edit self, bytes: [u8]) {
   // The third field is a type in GFF, and a position in BED.
   is_gff = fields.size >= 8 and fields[2].to_int() is none
   feature = if is_gff { gff_feature(fields) } else { bed_feature(fields) }
-  if feature.is_circular { @circular.add(feature.contig) }
+  contig = @contig_by_name.get(feature.contig)
+  if feature.is_circular and contig is some(index) { @circular.add(index) }
   if feature.kind == :other { return }
-  placed = @place(feature)
   edit annotation = if feature.kind == :gene { @genes } else { @products }
-  if placed is some(gene) {
+  if contig is some(index) {
+    gene = feature.placed(index, @contigs[index].bases.size)
+    if gene.past_origin > 0 { @overhanging.push(Overhang { line_number, gene }) }
     annotation.genes.push(gene)
   } else {
     annotation.unplaced.increment(feature.contig)
@@ -81,6 +92,14 @@ pub fn Reader.add_line(edit self, bytes: [u8]) {
 }
 
 pub fn Reader.finish(take self) -> Annotation {
+  for Overhang { line_number, gene } in @overhanging {
+    contig = @contigs[gene.start.contig]
+    size = contig.bases.size
+    if not (@circular.has(gene.start.contig) and gene.start.offset < size and gene.length <= size) {
+      fail PastTheEnd { line_number, contig: contig.name, size }
+    }
+  }
+
   var annotation = take @genes
   annotation.genes.append(outside_genes(@products.genes, annotation.genes))
   for contig, count in @products.unplaced {
@@ -123,21 +142,6 @@ fn pieces_in_order(genes: [Gene]) -> List<(Piece, Size)> {
   pieces
 }
 
-// None if the assembly doesn't have the contig.
-fn Reader.place(self, feature: Feature) -> Gene? {
-  contig = try @contig_by_name.get(feature.contig)
-  size = @contigs[contig].bases.size
-  length = feature.end - feature.start
-  past_origin = max(feature.end - size, 0)
-  if past_origin > 0
-      and not (@circular.has(feature.contig) and feature.start < size and length <= size) {
-    fail Problem.past_the_end(feature.contig, size)
-  }
-
-  start = Place { contig, offset: feature.start }
-  Gene { name: feature.name, start, length, strand: feature.strand, past_origin }
-}
-
 type Kind = gene | product | other
 
 // The start counts from 0, and the end is just past the last base.
@@ -149,6 +153,16 @@ data Feature {
   end: Size,
   strand: Strand?,
   is_circular: Bool = false,  // whether it says that its contig is
+}
+
+fn Feature.placed(self, contig: Size, contig_size: Size) -> Gene {
+  Gene {
+    name: @name,
+    start: Place { contig, offset: @start },
+    length: @end - @start,
+    strand: @strand,
+    past_origin: max(@end - contig_size, 0),
+  }
 }
 
 fn gff_feature(fields: [Str]) -> Feature {

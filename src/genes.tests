@@ -4,7 +4,7 @@ import ./samples { assembly, at }
 fn parse(lines: [Str]) -> Annotation {
   contigs = assembly(["A".repeat(100), "A".repeat(50)])
   var reader = Reader(contigs)
-  for line in lines { reader.add_line(line.replace("|", "\t")) }
+  for index, line in lines { reader.add_line(line.replace("|", "\t"), index + 1) }
   reader.finish()
 }
 
@@ -176,12 +176,15 @@ test "a gene may cross the origin, if its contig is circular" {
 
   whole = parse([circular, "c1|.|gene|91|190|.|+|.|"]).genes
   expect whole.flat_map(gene => gene.pieces()).map(piece => piece.length) == [10, 90]
-  expect parse(["c1|.|gene|91|105|.|+|.|", circular]) fails :past_the_end("c1", 100)
-  expect parse([circular, "c2|.|gene|41|51|.|+|.|"]) fails :past_the_end("c2", 50)
-  expect parse([circular, "c1|.|gene|{each("101|105", "91|191")}|.|+|.|"]) fails :past_the_end(
-    "c1",
-    100,
-  )
+  expect parse(["c1|.|gene|91|105|.|+|.|Name=rep", circular]).genes == [rep]
+  expect parse([circular, "c2|.|gene|41|51|.|+|.|"]) fails PastTheEnd {
+    line_number: 2,
+    contig: "c2",
+    size: 50,
+  }
+
+  too_far = "c1|.|gene|{each("101|105", "91|191")}|.|+|.|"
+  expect parse([circular, too_far]) fails PastTheEnd { line_number: 2, contig: "c1", size: 100 }
 }
 
 type Reach = Int where 0 <= it <= 110
@@ -190,7 +193,7 @@ type Statement = circular(is_on_c1: Bool) | gene(is_on_c1: Bool, Reach, Reach) |
 test "a gene is refused just if it fits neither its contig nor, if any line says so, a circle" (
   statements: [Statement; 4],
 ) {
-  var lines = List<Text>(), lengths = List<Int>(), refusals = List<Problem>()
+  var lines = List<Text>(), lengths = List<Int>(), refusals = List<PastTheEnd>()
   for statement in statements {
     match statement {
       :sequences => lines.extend(["##FASTA", ">c1", "ACGT"])
@@ -203,13 +206,13 @@ test "a gene is refused just if it fits neither its contig nor, if any line says
         lengths.push(after_first + 1)
         may_wrap = statements.has(:circular(is_on_c1)) and first <= size and after_first < size
         if first + after_first > size and not may_wrap {
-          refusals.push(:past_the_end(contig, size))
+          refusals.push(PastTheEnd { line_number: lines.size, contig, size })
         }
       }
     }
   }
 
-  found = parse(lines.map(line => line[..])) catch e {
+  found = parse(lines.map(line => line[..])) catch PastTheEnd(e) {
     expect refusals.first() == e
     return
   }
@@ -230,5 +233,5 @@ test "refuses a line that makes no sense" {
   ]) fails :bad_range
   expect parse(["c1|0|9223372036854775807"]) fails :bad_range
   expect parse(["c1|0|9|a|0|up"]) fails :bad_strand
-  expect parse(["c1|0|101"]) fails :past_the_end("c1", 100)
+  expect parse(["c1|0|101"]) fails PastTheEnd { line_number: 1, contig: "c1", size: 100 }
 }

@@ -36,18 +36,19 @@ Options is cli.Cli {
 // Each case holds the message for the user.
 type Failure = bad_input(Text) | cannot_start(Text) | write_failed(Text)
 
-// `add_line` fails with a message, and this says where the line is.
-fn read_lines(file: cli.File, add_line: fn([u8]) fails BadLine) {
+// `add_line` gets each line and its number. It fails with a message, and this says where the line
+// is.
+fn read_lines(file: cli.File, add_line: fn([u8], Size) fails BadLine) {
   var line_number = 0
   io.reader(file.path()).each_line(lines => {
     // `each_line` knows LF and CR LF, but a CR by itself ends a line too.
     for line in lines.split('\r') {
       line_number += 1
-      add_line(line)
+      add_line(line, line_number)
     }
   }) catch e {
     fail match e {
-      BadLine(bad) => Failure.bad_input("{file}:{line_number}: {bad.message}")
+      BadLine(bad) => bad_line(file, line_number, bad.message)
       io.Error(error) => Failure.cannot_start(error.unquoted())
     }
   }
@@ -55,16 +56,26 @@ fn read_lines(file: cli.File, add_line: fn([u8]) fails BadLine) {
 
 type BadLine { message: Text }
 
+fn bad_line(file: cli.File, line_number: Size, message: Str) -> Failure {
+  :bad_input("{file}:{line_number}: {message}")
+}
+
 fn read_contigs(file: cli.File) -> List<Contig> {
   var reader = fasta.Reader()
-  read_lines(file, line => reader.add_line(line) catch e { fail BadLine { message: e.message() } })
+  read_lines(file, (line, _) => {
+    reader.add_line(line) catch e { fail BadLine { message: e.message() } }
+  })
+
   reader.finish() catch e { fail Failure.bad_input("{file}: {e.message()}") }
 }
 
 fn read_genes(file: cli.File, contigs: [Contig]) -> List<Gene> {
   var reader = genes.Reader(contigs)
-  read_lines(file, line => reader.add_line(line) catch e { fail BadLine { message: e.message() } })
-  annotation = reader.finish()
+  read_lines(file, (line, number) => {
+    reader.add_line(line, number) catch e { fail BadLine { message: e.message() } }
+  })
+
+  annotation = reader.finish() catch e { fail bad_line(file, e.line_number, e.message()) }
   if annotation.unplaced.keys().first() is some(contig) {
     count = annotation.unplaced.values().sum().with_noun("gene", "genes")
     warn("{file}: left out {count} on contigs that the assembly doesn't have, such as {contig}")

@@ -18,6 +18,6 @@ pub fn at(contig: Size, offset: Size) -> Place { Place { contig, offset } }
 // The genes in a file with these lines, where a | stands for a tab.
 pub fn genes_in(contigs: [Contig], lines: [Text]) -> List<Gene> {
   var reader = genes.Reader(contigs)
-  for line in lines { reader.add_line(line.replace("|", "\t")) }
+  for index, line in lines { reader.add_line(line.replace("|", "\t"), index + 1) }
   reader.finish().genes
 }
