@@ -159,6 +159,12 @@ test "a gene may wrap if a later line marks its contig circular, but not another
   })
 }
 
+test "in BED, a strand may be empty and a feature may have no length" with scenarios {
+  with_tool(() => {
+    expect with_genes(["c|10|50|a|0|", "c|80|80|site|0|+", "p|20|60|b|0|-"]) == their_inversion
+  })
+}
+
 test "warns of genes that it can't show, and goes on" with scenarios {
   with_tool(() => {
     stdout = dotplot("in.fa").stdout
