@@ -226,6 +226,20 @@ test "a product that crosses the origin is kept whole, unless all of it is insid
   expect parse(lines.map(line => line[..])).genes.map(gene => gene.length) == lengths
 }
 
+test "a BED line is a gene if it has a length, nothing if it has none, and wrong if it's backward" {
+  (start, end) = (each(0, 7, 100), each(0, 7, 100))
+  (field, strand) = each(("+", some(Strand.forward)), ("-", :reverse), (".", none), ("", none))
+  line = "c1|{start}|{end}|a|0|{field}{each("", "|{start}|{end}|0")}"
+  if start > end {
+    expect parse([line]) fails :bad_range
+  } else if start == end {
+    expect parse([line, line.replace("c1", "c2"), line.replace("c1", "c9")]) == Annotation {}
+  } else {
+    expect parse([line]).genes
+      == [Gene { name: "a", start: at(0, start), length: end - start, strand }]
+  }
+}
+
 test "refuses a line that makes no sense" {
   expect parse([each("LOCUS c1 100 bp", "c1|5", "c1|.|gene|a|9|.|+|.|")]) fails :not_a_feature
   expect parse([
