@@ -41,6 +41,8 @@ None.
 - In GFF3 and GTF, the genes are the features of type `gene`, `pseudogene` or `*_gene`. Prokka writes
   none, so a `CDS`, `transcript` or `*RNA` is drawn too, unless all of it is inside a gene. A gene on
   the opposite strand doesn't count for that.
+- In BED, an empty strand means no strand. A feature of zero length is skipped without a warning,
+  whatever its contig and strand. A start after the end is an error.
 - Sequences in the file of genes are skipped, and any genes after them are read.
 - Genes on contigs that the assembly doesn't have are left out with a warning. A gene that goes past
   the end of its contig is an error, unless a line anywhere in the file marks the contig

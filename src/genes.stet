@@ -77,7 +77,7 @@ pub fn Reader.add_line(edit self, bytes: [u8], line_number: Size) {
 
   // The third field is a type in GFF, and a position in BED.
   is_gff = fields.size >= 8 and fields[2].to_int() is none
-  feature = if is_gff { gff_feature(fields) } else { bed_feature(fields) }
+  feature = if is_gff { gff_feature(fields) } else { bed_feature(fields) else return }
   contig = @contig_by_name.get(feature.contig)
   if feature.is_circular and contig is some(index) { @circular.add(index) }
   if feature.kind == :other { return }
@@ -169,7 +169,7 @@ fn gff_feature(fields: [Str]) -> Feature {
   kind = kind_of(fields[2])
   first = fields[3].to_int() else fail Problem.not_a_feature
   last = fields[4].to_int() else fail Problem.not_a_feature
-  if first < 1 { fail Problem.bad_range }
+  if not (1 <= first <= last) { fail Problem.bad_range }
   (start, end) = checked_range(first - 1, last)
   entries = split_attributes(fields.get(8) else "")
   names = ["Name", "gene", "gene_name", "locus_tag", "gene_id", "ID"].filter_map(
@@ -221,18 +221,21 @@ fn split_attributes(column: Str) -> List<Str> {
 // Many files have a % that isn't an escape, which is left as it is.
 fn unescaped(text: Str) -> Text { text.percent_decode() else text }
 
-fn bed_feature(fields: [Str]) -> Feature {
+// None for a feature with no length, such as the site of an insertion.
+fn bed_feature(fields: [Str]) -> Feature? {
   [contig, from, to, ..] = fields else fail Problem.not_a_feature
   (start, end) = checked_range(
     from.to_int() else fail Problem.not_a_feature,
     to.to_int() else fail Problem.not_a_feature,
   )
+  if start == end { return none }
   name = if fields.get(3) is some(given) and given != "." { given } else { "" }
-  Feature { kind: :gene, contig, name, start, end, strand: parse_strand(fields.get(5) else ".") }
+  strand = if fields.get(5) is some(sign) and sign != "" { parse_strand(sign) } else { none }
+  Feature { kind: :gene, contig, name, start, end, strand }
 }
 
 fn checked_range(start: Int, end: Int) -> (Size, Size) {
-  if start >= end { fail Problem.bad_range }
+  if start > end { fail Problem.bad_range }
   (Size.of(start) else fail Problem.bad_range, Size.of(end) else fail Problem.bad_range)
 }
 

@@ -243,9 +243,9 @@ test "a BED line is a gene if it has a length, nothing if it has none, and wrong
 test "refuses a line that makes no sense" {
   expect parse([each("LOCUS c1 100 bp", "c1|5", "c1|.|gene|a|9|.|+|.|")]) fails :not_a_feature
   expect parse([
-    each("c1|5|5", "c1|-1|5", "c1|.|gene|0|9|.|+|.|", "c1|.|gene|9|8|.|+|.|"),
+    each("c1|6|5", "c1|-1|-1", "c1|-1|5", "c1|.|gene|0|9|.|+|.|", "c1|.|gene|9|8|.|+|.|"),
   ]) fails :bad_range
   expect parse(["c1|0|9223372036854775807"]) fails :bad_range
-  expect parse(["c1|0|9|a|0|up"]) fails :bad_strand
+  expect parse([each("c1|0|9|a|0|up", "c1|.|gene|1|9|.||.|")]) fails :bad_strand
   expect parse(["c1|0|101"]) fails PastTheEnd { line_number: 1, contig: "c1", size: 100 }
 }
