@@ -165,6 +165,18 @@ test "in BED, a strand may be empty and a feature may have no length" with scena
   })
 }
 
+test "a feature that's never drawn may have any range and strand, and still makes a circle"
+    with scenarios {
+  with_tool(() => {
+    expect with_genes([
+      "##gff-version 3",
+      "p|.|region|0|100|.|*|.|ID=p;Is_circular=true",
+      "c|.|misc_feature|90|60|.|+|.|ID=m",
+      "p|.|gene|91|110|.|+|.|Name=repA",
+    ]) == their_inversion
+  })
+}
+
 test "warns of genes that it can't show, and goes on" with scenarios {
   with_tool(() => {
     stdout = dotplot("in.fa").stdout
