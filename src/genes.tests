@@ -240,6 +240,39 @@ test "a BED line is a gene if it has a length, nothing if it has none, and wrong
   }
 }
 
+test "a bad range or strand is refused just if its type may be drawn" {
+  (range, strand) = each(
+    ("0|9", "+"),
+    ("9|2", "+"),
+    ("-5|-1", "+"),
+    (".|.", "+"),
+    ("|", "+"),
+    ("<1|99999999999999999999", "+"),
+    ("1|9", "*"),
+    ("1|9", ""),
+  )
+  attributes = each("Is_circular=true", `Is_circular "true";`)
+  wrapping = "c1|.|gene|91|105|.|+|.|"
+  for gff_type in ["region", "exon", "misc_feature"] {
+    line = "c1|.|{gff_type}|{range}|.|{strand}|.|{attributes}"
+    expect parse([line, wrapping]).genes.map(gene => gene.past_origin) == [5]
+  }
+
+  for gff_type in ["gene", "CDS", "tRNA"] {
+    expect parse(["c1|.|{gff_type}|{range}|.|{strand}|.|{attributes}"]) fails Problem(_)
+  }
+}
+
+test "a damaged gene, or another format, doesn't pass for a feature that's never drawn" {
+  line = each(
+    "c1|10|5O|a|0|+|10|50|0",
+    "c1|10|5O|a|0|+|0|0|0",
+    "c1 my tool gene 1 30 . + . ID=a",
+    "c1|10|.|A|G|50|PASS|DP=9",
+  )
+  expect parse([line]) fails :not_a_feature
+}
+
 test "refuses a line that makes no sense" {
   expect parse([each("LOCUS c1 100 bp", "c1|5", "c1|.|gene|a|9|.|+|.|")]) fails :not_a_feature
   expect parse([
