@@ -41,6 +41,8 @@ None.
 - In GFF3 and GTF, the genes are the features of type `gene`, `pseudogene` or `*_gene`. Prokka writes
   none, so a `CDS`, `transcript` or `*RNA` is drawn too, unless all of it is inside a gene. A gene on
   the opposite strand doesn't count for that.
+- A feature of any other type isn't refused for its range or strand, and its `Is_circular` counts.
+  But a line that has neither numbers for a range nor a score and a phase isn't taken to be GFF.
 - In BED, an empty strand means no strand. A feature of zero length is skipped without a warning,
   whatever its contig and strand. A start after the end is an error.
 - Sequences in the file of genes are skipped, and any genes after them are read.

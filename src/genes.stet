@@ -60,10 +60,8 @@ pub fn Reader.new(contigs: [Contig]) -> Reader {
 }
 
 pub fn Reader.add_line(edit self, bytes: [u8], line_number: Size) {
-  // A GFF3 file may end with sequences, and another file may be joined on after them. A feature
-  // always has digits, and a sequence never does.
-  @is_in_sequence =
-    bytes.starts_with(">") or (@is_in_sequence and not bytes.any(byte => byte.is_digit()))
+  // A GFF3 file may end with sequences, and another file may be joined on after them.
+  @is_in_sequence = bytes.starts_with(">") or (@is_in_sequence and may_be_sequence(bytes))
   if @is_in_sequence { return }
   line = bytes.utf8_lossy()
   first_word = line.words().first() else return
@@ -77,18 +75,27 @@ pub fn Reader.add_line(edit self, bytes: [u8], line_number: Size) {
 
   // The third field is a type in GFF, and a position in BED.
   is_gff = fields.size >= 8 and fields[2].to_int() is none
-  feature = if is_gff { gff_feature(fields) } else { bed_feature(fields) else return }
-  contig = @contig_by_name.get(feature.contig)
-  if feature.is_circular and contig is some(index) { @circular.add(index) }
-  if feature.kind == :other { return }
+  attributes: List<Str> = if is_gff { split_attributes(fields.get(8) else "") } else { [] }
+  name = if is_gff { unescaped(fields[0]) } else { fields[0] }
+  contig = @contig_by_name.get(name)
+  if contig is some(index) and attribute(attributes, "Is_circular") == "true" {
+    @circular.add(index)
+  }
+
+  feature = (if is_gff { gff_feature(fields, attributes) } else { bed_feature(fields) }) else return
   edit annotation = if feature.kind == :gene { @genes } else { @products }
   if contig is some(index) {
     gene = feature.placed(index, @contigs[index].bases.size)
     if gene.past_origin > 0 { @overhanging.push(Overhang { line_number, gene }) }
     annotation.genes.push(gene)
   } else {
-    annotation.unplaced.increment(feature.contig)
+    annotation.unplaced.increment(name)
   }
+}
+
+// A gene always has digits, but a line that only marks its contig as circular may have none.
+fn may_be_sequence(line: [u8]) -> Bool {
+  not line.any(byte => byte.is_digit()) and not line.contains("Is_circular")
 }
 
 pub fn Reader.finish(take self) -> Annotation {
@@ -142,18 +149,10 @@ fn pieces_in_order(genes: [Gene]) -> List<(Piece, Size)> {
   pieces
 }
 
-type Kind = gene | product | other
+type Kind = gene | product
 
 // The start counts from 0, and the end is just past the last base.
-data Feature {
-  kind: Kind,
-  contig: Text,
-  name: Text,
-  start: Size,
-  end: Size,
-  strand: Strand?,
-  is_circular: Bool = false,  // whether it says that its contig is
-}
+data Feature { kind: Kind, name: Text, start: Size, end: Size, strand: Strand? }
 
 fn Feature.placed(self, contig: Size, contig_size: Size) -> Gene {
   Gene {
@@ -165,30 +164,30 @@ fn Feature.placed(self, contig: Size, contig_size: Size) -> Gene {
   }
 }
 
-fn gff_feature(fields: [Str]) -> Feature {
-  kind = kind_of(fields[2])
+// None for a type that's never drawn, whatever its range and strand are.
+fn gff_feature(fields: [Str], attributes: [Str]) -> Feature? {
+  if not looks_like_gff(fields) { fail Problem.not_a_feature }
+  kind = try kind_of(fields[2])
   first = fields[3].to_int() else fail Problem.not_a_feature
   last = fields[4].to_int() else fail Problem.not_a_feature
   if not (1 <= first <= last) { fail Problem.bad_range }
   (start, end) = checked_range(first - 1, last)
-  entries = split_attributes(fields.get(8) else "")
   names = ["Name", "gene", "gene_name", "locus_tag", "gene_id", "ID"].filter_map(
-    key => attribute(entries, key)
+    key => attribute(attributes, key)
   )
-  Feature {
-    kind,
-    contig: unescaped(fields[0]),
-    name: names.first() else "",
-    start,
-    end,
-    strand: parse_strand(fields[6]),
-    is_circular: attribute(entries, "Is_circular") == "true",
-  }
+  Feature { kind, name: names.first() else "", start, end, strand: parse_strand(fields[6]) }
 }
 
-fn kind_of(gff_type: Str) -> Kind {
+// It has numbers for a range, or else a score and a phase. Without this test, a damaged gene or a
+// line of some other format would be skipped as a type that's never drawn.
+fn looks_like_gff(fields: [Str]) -> Bool {
+  if fields[3..5].all(field => field.to_int() is not none) { return true }
+  (fields[5] == "." or fields[5].to_float() is not none) and fields[7] is "." | "0" | "1" | "2"
+}
+
+fn kind_of(gff_type: Str) -> Kind? {
   if gff_type is "gene" | "pseudogene" or gff_type.ends_with("_gene") { return :gene }
-  if gff_type is "CDS" | "transcript" or gff_type.ends_with("RNA") { :product } else { :other }
+  if gff_type is "CDS" | "transcript" or gff_type.ends_with("RNA") { :product } else { none }
 }
 
 // GFF3 writes an attribute as key=value, and GTF as key "value".
@@ -223,7 +222,7 @@ fn unescaped(text: Str) -> Text { text.percent_decode() else text }
 
 // None for a feature with no length, such as the site of an insertion.
 fn bed_feature(fields: [Str]) -> Feature? {
-  [contig, from, to, ..] = fields else fail Problem.not_a_feature
+  [_, from, to, ..] = fields else fail Problem.not_a_feature
   (start, end) = checked_range(
     from.to_int() else fail Problem.not_a_feature,
     to.to_int() else fail Problem.not_a_feature,
@@ -231,7 +230,7 @@ fn bed_feature(fields: [Str]) -> Feature? {
   if start == end { return none }
   name = if fields.get(3) is some(given) and given != "." { given } else { "" }
   strand = if fields.get(5) is some(sign) and sign != "" { parse_strand(sign) } else { none }
-  Feature { kind: :gene, contig, name, start, end, strand }
+  Feature { kind: :gene, name, start, end, strand }
 }
 
 fn checked_range(start: Int, end: Int) -> (Size, Size) {

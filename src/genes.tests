@@ -1,4 +1,4 @@
-import ./samples { assembly, at }
+import ./samples { assembly, at, genes_in }
 
 // c1 has 100 bases and c2 has 50. A | stands for a tab.
 fn parse(lines: [Str]) -> Annotation {
@@ -261,6 +261,14 @@ test "a bad range or strand is refused just if its type may be drawn" {
   for gff_type in ["gene", "CDS", "tRNA"] {
     expect parse(["c1|.|{gff_type}|{range}|.|{strand}|.|{attributes}"]) fails Problem(_)
   }
+}
+
+test "a line with no digits marks its contig as circular, even just after a sequence" {
+  contigs = [Contig { name: "p", bases: List.filled(9, 0) }]
+  lines: List<Text> = [
+    "p|.|gene|8|10|.|+|.|", ">p", "AAAA", "p|.|region|.|.|.|.|.|Is_circular=true",
+  ]
+  expect genes_in(contigs, lines).map(gene => gene.past_origin) == [1]
 }
 
 test "a damaged gene, or another format, doesn't pass for a feature that's never drawn" {
