@@ -177,6 +177,15 @@ test "a feature that's never drawn may have any range and strand, and still make
   })
 }
 
+test "a gene is found on a contig whose name looks like an escape" with scenarios {
+  with_tool(() => {
+    write_file("x.fa", ">c%41\n{two_contigs.lines()[1..3].join("")}\n")
+    write_file("x.gtf", "c%41\t.\tgene\t61\t130\t.\t+\t.\tgene_id \"a\";\n")
+    expect dotplot("x.fa x.gtf")
+      == refusal(1, "x.gtf:1: the gene goes past the end of c%41, which has 100 bases")
+  })
+}
+
 test "warns of genes that it can't show, and goes on" with scenarios {
   with_tool(() => {
     stdout = dotplot("in.fa").stdout
