@@ -167,6 +167,30 @@ test "a gene on another contig isn't counted again for its products" {
   expect parse(lines).unplaced == Map.of_pairs([("c8", 1), ("c9", 1)])
 }
 
+test "a contig's name is looked up as written, and then unescaped, and is warned of as written" {
+  // The first two each unescape to the next.
+  spellings: List<Text> = ["c%2541", "c%41", "cA", "c%"]
+  names = spellings.filter(_ => each(true, false))
+  contigs = names.map(name => Contig { name, bases: List.filled(9, 0) })
+  index = each(0..4)
+  written = spellings[index]
+  (rest, is_bed) = each(
+    (".|gene|8|10|.|+|.|Is_circular=true", false),
+    (`.|gene|8|10|.|+|.|Is_circular "true";`, false),
+    ("7|9", true),
+  )
+  var reader = Reader(contigs)
+  reader.add_line("{written}|{rest}".replace("|", "\t"), 1)
+  found = reader.finish()
+  expected = names.find(written)
+    else if is_bed or index >= 2 { none } else { names.find(spellings[index + 1]) }
+  if expected is some(contig) {
+    expect found.genes.map(gene => gene.start) == [at(contig, 7)] and found.unplaced.is_empty()
+  } else {
+    expect found.genes.is_empty() and found.unplaced.keys() == [written]
+  }
+}
+
 test "a gene may cross the origin, if its contig is circular" {
   circular = "c1|.|region|1|100|.|+|.|ID=c1;Is_circular=true"
   [rep] = parse([circular, "c1|.|gene|91|105|.|+|.|Name=rep"]).genes else panic("it's one gene")
