@@ -46,6 +46,8 @@ None.
 - In BED, an empty strand means no strand. A feature of zero length is skipped without a warning,
   whatever its contig and strand. A start after the end is an error.
 - Sequences in the file of genes are skipped, and any genes after them are read.
+- A gene's contig is looked for by its name as it's written. In GFF3 and GTF, it's unescaped only if
+  the assembly has no such contig. A warning gives the name as it's written.
 - Genes on contigs that the assembly doesn't have are left out with a warning. A gene that goes past
   the end of its contig is an error, unless a line anywhere in the file marks the contig
   `Is_circular=true`, and then it wraps around. So any other mistake in the file is reported first.

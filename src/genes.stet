@@ -76,8 +76,7 @@ pub fn Reader.add_line(edit self, bytes: [u8], line_number: Size) {
   // The third field is a type in GFF, and a position in BED.
   is_gff = fields.size >= 8 and fields[2].to_int() is none
   attributes: List<Str> = if is_gff { split_attributes(fields.get(8) else "") } else { [] }
-  name = if is_gff { unescaped(fields[0]) } else { fields[0] }
-  contig = @contig_by_name.get(name)
+  contig = @contig_named(fields[0], may_be_escaped: is_gff)
   if contig is some(index) and attribute(attributes, "Is_circular") == "true" {
     @circular.add(index)
   }
@@ -89,8 +88,14 @@ pub fn Reader.add_line(edit self, bytes: [u8], line_number: Size) {
     if gene.past_origin > 0 { @overhanging.push(Overhang { line_number, gene }) }
     annotation.genes.push(gene)
   } else {
-    annotation.unplaced.increment(name)
+    annotation.unplaced.increment(fields[0])
   }
+}
+
+// The name as it's written comes first, since a contig's own name may look like an escape.
+fn Reader.contig_named(self, name: Str, may_be_escaped: Bool) -> Size? {
+  if @contig_by_name.get(name) is some(index) { return index }
+  if may_be_escaped { @contig_by_name.get(unescaped(name)) } else { none }
 }
 
 // A gene always has digits, but a line that only marks its contig as circular may have none.
