@@ -25,6 +25,13 @@ def dotplot(contigs, *arguments):
     return [summary] + [" ".join(row.split()) for row in rows]
 
 
+def pixel(x, y):
+    with open("out.ppm", "rb") as file:
+        _, size, _ = file.readline(), file.readline(), file.readline()
+        file.seek(3 * (y * int(size.split()[0]) + x), os.SEEK_CUR)
+        return tuple(file.read(3))
+
+
 def expect(found, expected):
     assert found == expected, f"expected {expected}, but got {found}"
 
@@ -47,6 +54,23 @@ expect(dotplot(genome, "in.bed", "-k", "64", "--size", "4096"), planted)
 with open("out.ppm", "rb") as file:
     magic, size, depth, pixels = file.read().split(b"\n", 3)
 expect((magic, size, depth, len(pixels)), (b"P6", b"4216 4264", b"255", 4216 * 4264 * 3))
+
+# A tandem duplication is far smaller than a pixel here, and has to be blue on the gray diagonal.
+duplicated, middles = chromosome, []
+for number, length in enumerate([500, 1300, 2000] * 3):
+    end = 400_000 + 511_111 * number
+    duplicated = duplicated[:end] + duplicated[end - length :]
+    middles.append(end)
+
+expect(dotplot({"chr": duplicated}, "-k", "31")[0], "# 9 runs: 9 forward, 0 reverse complement")
+diagonal = [pixel(88 + at, 88 + at) for at in range(1000)]
+places = [middle * 1000 // len(duplicated) for middle in middles]
+for at, (red, green, blue) in enumerate(diagonal):
+    if all(abs(at - place) > 2 for place in places):
+        expect((red, green, blue), (0xC4, 0xC4, 0xC4))
+for place in places:
+    near = [pixel(88 + x, 88 + place) for x in (place - 1, place)]
+    assert any(blue > red + 80 for red, _, blue in near), f"pixel {place} isn't blue: {near}"
 
 # Trillions of dots are suppressed here, so the search mustn't visit them.
 expect(dotplot(genome, "-k", "1", "--min-run", "50"), planted)
