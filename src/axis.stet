@@ -13,6 +13,7 @@ pub type Axis {
   pub readonly cells: Size,
   pub readonly pixels: Side,
 }
+  claim @cells <= @pixels
 
 pub fn Axis.new(contigs: [Contig], pixels: Side) -> Axis {
   var contig_starts = List<Size>(), bases = 0
@@ -48,6 +49,14 @@ pub fn Span.covers(self, other: Span) -> Bool { @start <= other.start and other.
 // The pixels that show any of these bases.
 pub fn Axis.span_of(self, start: Place, length: Size) -> Span {
   require length > 0
+
+  // A pixel is in the span just if its cell is one of those from the first base's to the last's.
+  claim every pixel in 0..@pixels {
+    (result.start <= pixel < result.end)
+      == (@cell_of(@position(start))
+        <= @cell_at_pixel(pixel)
+        <= @cell_of(@position(start) + length - 1))
+  }
 
   first = @position(start)
   Span { start: @pixel_of(first), end: @first_pixel(@cell_of(first + length - 1) + 1) }

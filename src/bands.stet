@@ -81,6 +81,17 @@ fn spans_of(axis: Axis, gene: Gene) -> List<Span> {
 
 // The pixels of its first base and its last. Where a gene wraps, the origin is neither.
 fn end_pixels(axis: Axis, gene: Gene) -> List<Int> {
+  spec first = axis.position(gene.start)
+  spec last = if gene.past_origin == 0 {
+    first + gene.length - 1
+  } else {
+    first - gene.start.offset + gene.past_origin - 1
+  }
+
+  claim result.size == 2
+  claim axis.cell_at_pixel(result[0]) == axis.cell_of(first)
+  claim axis.cell_at_pixel(result[1]) == axis.cell_of(last)
+
   spans = spans_of(axis, gene)
   [spans[0].start, spans[spans.size - 1].end - 1]
 }
