@@ -30,26 +30,27 @@ fn Room.spare_with(self, name: Str) -> Int {
   @span.size() - style.width_of(@text_with(name)) - 2 * padding
 }
 
-fn Room.suits(self, band: Band) -> Bool { @is_inside(band) and @spare_with(band.name) >= 0 }
-
 pub fn place(bands: [Band], pixels: Size) -> List<Label> {
   var rooms = Strand.all.flat_map(lane => {
     rooms_in(lane, lane, bands, pixels) + rooms_in(lane, none, bands, pixels)
   })
 
-  marked = bands.filter(band => band.is_marked)
-  genes_over = rooms.map(room => marked.count(band => room.is_inside(band)))
+  indexes = List.filled_by(rooms.size, index => index)
+  var genes_over = List.filled(rooms.size, 0), waiting = List<(Band, List<Int>)>()
+  for band in bands {
+    if not band.is_marked { continue }
+    inside = indexes.filter(index => rooms[index].is_inside(band))
+    for index in inside { genes_over[index] += 1 }
+    if band.name.is_empty() { continue }
+    waiting.push((band, inside.filter(index => rooms[index].spare_with(band.name) >= 0)))
+  }
 
   // The names with the least choice go first. Each goes where the fewest other genes are, so that
   // it's plain whose it is.
-  var named = marked
-    .filter(band => not band.name.is_empty())
-    .map(band => (rooms.count(room => room.suits(band)), band))
-  named.sort_by(((choices, band)) => (choices, band.span.size()))
-  for (_, band) in named {
-    best = List
-      .filled_by(rooms.size, index => index)
-      .filter(index => rooms[index].suits(band))
+  waiting.sort_by(((band, choices)) => (choices.size, band.span.size()))
+  for (band, choices) in waiting {
+    best = choices
+      .filter(index => rooms[index].spare_with(band.name) >= 0)
       .min_by(index => (genes_over[index], -rooms[index].spare_with(band.name)))
     if best is some(index) { rooms[index].text = rooms[index].text_with(band.name) }
   }
