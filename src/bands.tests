@@ -122,7 +122,8 @@ fn Scene.picture(self) -> Canvas {
   contigs = assembly(["N".repeat(@size), "N".repeat(@size)])
   lines = @rows.map(row => {
     range = "{row.start + 1}|{row.start + row.length}"
-    "c{row.contig + 1}|.|gene|{range}|.|{row.strand?.sign else "."}|.|Name={row.name};Is_circular=true"
+    sign = row.strand?.sign else "."
+    "c{row.contig + 1}|.|gene|{range}|.|{sign}|.|Name={row.name};Is_circular=true"
   })
 
   viewer.picture_of(contigs, genes_in(contigs, lines), @side)
