@@ -35,12 +35,13 @@ None.
   fade as the plot gets crowded.
 - The main diagonal counts for nothing in a pixel's hue or darkness, or in how crowded the plot is.
   It tints no neighbors, and its gray doesn't show through any dot or tint, so a crowded plot can
-  cover it. It breaks where a pixel has none of its dots, as at Ns or in a stretch under the minimum.
+  cover it. It breaks where a pixel has none of its dots, as at Ns or in a stretch under the
+  minimum.
 - A pixel's hue is weighed by its dots, but a strand that has any there gets at least 30% of it.
   That falls to 5% as the plot gets crowded.
-- In GFF3 and GTF, the genes are the features of type `gene`, `pseudogene` or `*_gene`. Prokka writes
-  none, so a `CDS`, `transcript` or `*RNA` is drawn too, unless all of it is inside a gene. A gene on
-  the opposite strand doesn't count for that.
+- In GFF3 and GTF, the genes are the features of type `gene`, `pseudogene` or `*_gene`. Prokka
+  writes none, so a `CDS`, `transcript` or `*RNA` is drawn too, unless all of it is inside a gene. A
+  gene on the opposite strand doesn't count for that.
 - A feature of any other type isn't refused for its range or strand, and its `Is_circular` counts.
   But a line that has neither numbers for a range nor a score and a phase isn't taken to be GFF.
 - In BED, an empty strand means no strand. A feature of zero length is skipped without a warning,
@@ -53,12 +54,12 @@ None.
   `Is_circular=true`, and then it wraps around. So any other mistake in the file is reported first.
 - Genes that overlap on one strand share a lane. A gene with no strand lies across both lanes, and
   it and its marks are under the other genes, so they may show only between the lanes.
-- A gene that's at least six pixels long is marked in the pixels of its first base and its last, even
-  inside another gene. One that wraps is measured whole, and isn't marked at the origin.
+- A gene that's at least six pixels long is marked in the pixels of its first base and its last,
+  even inside another gene. One that wraps is measured whole, and isn't marked at the origin.
 - A gene's name lies within its own gene, whole and crossed by nothing, or is left out if there's no
-  such room. It goes where the fewest other genes are. Names that need the same room are written side
-  by side, and if they don't all fit, the one with the fewest other places wins, and then the shorter
-  gene. A gene with no strand is named in one lane if the other is taken.
+  such room. It goes where the fewest other genes are. Names that need the same room are written
+  side by side, and if they don't all fit, the one with the fewest other places wins, and then the
+  shorter gene. A gene with no strand is named in one lane if the other is taken.
 - The legend has keys for the strands' genes if any gene is drawn, and "gene, no strand" only if
   one of those is.
 - A contig's name that doesn't fit is shortened or left out. In any name, a character that isn't

@@ -31,12 +31,13 @@ if the output can't be written.
 
 ## Reading the results
 The contigs lie end to end along both axes, from the top left. Forward matches are blue and slope
-down to the right. Reverse-complement matches are orange and slope up, and where there are repeats
-on both strands it's purple.
-The main diagonal, where each base matches itself, is pale gray and lies under them all. So a
-tandem duplication there is blue, and an inversion is orange.
+down to the right. Reverse-complement matches are orange and slope up, and a mixture of the two is
+purple. The main diagonal, where each base matches itself, is pale gray and lies under them all. So
+a tandem duplication there is blue, and an inversion is orange.
 
-Genes are green on the + strand, ochre on the - strand and dark gray if they have no strand.
+Genes are green on the + strand, ochre on the - strand and dark gray if they have no strand. A gene
+that's at least six pixels long has a dark mark at each end, even where it overlaps another. Its
+name is written inside it, wherever there's room between the marks.
 
 A run is an exact match, so one differing base or an N splits a repeat in two. Positions count from
 1 within each contig and include both ends, and the diagonal is `x_start - y_start`. The list leaves
@@ -61,20 +62,28 @@ Proved, for every input:
   go by x, then by y, and then forward first.
 - Raising the minimum only removes runs. The new list is the old one without its short runs, so the
   rest keep their places, their diagonals and their order.
+- The main diagonal adds nothing to the counts of dots that the repeats are colored from.
+- The two places that are worked out for a gene's marks are pixels of its first base and its last,
+  even if it wraps.
 
-Those proofs start from the contigs once they've been read. They stop before the list is turned into
-text, and before a run is turned into dots, so they don't say that a run can be seen in the picture.
-They're about a search that finishes: indexes, arithmetic that isn't proved safe, and that the
-search never starts partway along a run, are checked as the program runs, and a failed check stops
-it.
+Those proofs start from the contigs and the genes once they've been read. They stop before the list
+is turned into text. They don't cover the scale from bases to pixels, where a repeat's dots are
+counted, which genes are marked, or any painting, so they don't say that a run or a mark can be seen
+in the picture. They're about a search that finishes: indexes, arithmetic that isn't proved safe,
+and that the search never starts partway along a run, are checked as the program runs, and a failed
+check stops it.
 
 These are only tested:
 - Against a slow model on generated assemblies: the counts of runs, that each dot and its mirror
   image are counted in the right place, that the picture has them there in their strand's hue, and
   that each printed row names two stretches of the file that match.
-- By reading the finished picture back, on both axes: the genes' places, colors and names, the
-  contigs' names, the ticks and their numbers, and the legend.
-- On generated files and dots: which genes are read, their names, line endings, and that one dot
-  shows among any number of the other strand's.
+- On generated assemblies: that the main diagonal is gray, and changes no pixel that a repeat
+  colors.
+- On generated genes that overlap and wrap: that the marks in the picture are the ends of each gene
+  of six pixels and nothing else, and that a name is whole and in its own gene, or has no room.
+- By reading the finished picture back, on both axes: the genes' places and colors, which name gets
+  a room that several need, the contigs' names, the ticks and their numbers, and the legend.
+- On generated files and dots: which genes are read, skipped or refused, their names and contigs,
+  line endings, and that one dot shows among any number of the other strand's.
 - By examples: the rest of reading the files, the options, the table's layout and the shading.
 - By simulated crashes: that a half-written picture is never left.
