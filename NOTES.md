@@ -13,6 +13,9 @@ None.
 7. No repeat that's long enough is missing from the picture, and each is drawn where it lies, in
    its strand's hue or mixed with other repeats. The main diagonal never hides or recolors one.
 8. Every mark in a gene band is at a real end of a gene.
+9. Every counted run is in exactly one block, and raising `--join`'s GAP only merges blocks.
+10. A block stays inside its contigs, and each end of its stretches is an end of one of its runs.
+11. `--join` never changes the picture.
 
 ## Other rules
 - A run's length is in bases, so n shared k-mers in a row make a run of n + k - 1. A minimum of k or
@@ -29,6 +32,20 @@ None.
 - In either file, a line ends with LF, CR LF or CR.
 - No k-mer or run crosses from one contig to the next, or across a circular contig's origin.
 - Runs of equal length are listed by x, then by y, and then forward first.
+- Run B follows run A if they have the same strand and contigs, and on both axes B begins within GAP
+  bases, either way, of where A would have gone on. In reverse, that's from A's y_start downward.
+  What lies between them doesn't matter, even Ns, and a block's links may branch.
+- The runs that are joined are all those that the summary counts, whatever `--top` is. So a short
+  run that the minimum suppresses links nothing, and nor does the main diagonal or a mirror image.
+- GAP is any whole number from 0 that fits in 64 signed bits.
+- Blocks of equal length are listed by x, then by y, and then forward first. After that they go by
+  x_end, y_end, `runs` and `matched`, lowest first.
+- A block's genes are those that the picture draws, on any strand. One that wraps counts once, with
+  its bases on both sides of the origin. The columns are there even if the file has no genes.
+- Genes with as many bases in a stretch go by their start, and then by the bytes of their names as
+  printed. A gene's start is the one in the file, even if it wraps or is on the - strand.
+- In the list, a gene with no name is `?`, and each comma or Unicode white-space character in a name
+  is `_`.
 - A stretch that's its own reverse complement is listed and drawn as a reverse run with itself.
 - A dot lies at the lowest base of each of its two k-mers.
 - A pixel with more dots is darker, and tints its neighbors, under any dots of their own. Lone dots
