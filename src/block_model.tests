@@ -37,6 +37,57 @@ pub fn expected_groups(runs: [Run], gap: Int) -> List<List<Run>> {
   groups
 }
 
+// A line of the list, with the contigs as their indexes.
+pub data Row {
+  length: Int,
+  strand: Strand,
+  x_contig: Int,
+  x_start: Int,
+  x_end: Int,
+  y_contig: Int,
+  y_start: Int,
+  y_end: Int,
+  runs: Int,
+  matched: Int,
+}
+
+fn row_of(group: [Run]) -> Row {
+  var on_x = Set<Int>(), on_y = Set<Int>()
+  for run in group {
+    for base in x_start(run)..=x_end(run) { on_x.add(base) }
+    for base in y_start(run)..=y_end(run) { on_y.add(base) }
+  }
+
+  (xs, ys) = (on_x.keys().sorted(), on_y.keys().sorted())
+  (x_length, y_length) = (xs[xs.size - 1] - xs[0] + 1, ys[ys.size - 1] - ys[0] + 1)
+  Row {
+    length: max(x_length, y_length),
+    strand: group[0].strand,
+    x_contig: group[0].x.contig,
+    x_start: xs[0],
+    x_end: xs[xs.size - 1],
+    y_contig: group[0].y.contig,
+    y_start: ys[0],
+    y_end: ys[ys.size - 1],
+    runs: group.size,
+    matched: (xs.size + ys.size) * 100 / (x_length + y_length),
+  }
+}
+
+// Each sort keeps the order of its ties, so the last one counts most.
+pub fn expected_rows(runs: [Run], gap: Int) -> List<Row> {
+  expected_groups(runs, gap)
+    .map(group => row_of(group))
+    .sorted_by(row => row.matched)
+    .sorted_by(row => row.runs)
+    .sorted_by(row => row.y_end)
+    .sorted_by(row => row.x_end)
+    .sorted_by(row => row.strand == :reverse)
+    .sorted_by(row => (row.y_contig, row.y_start))
+    .sorted_by(row => (row.x_contig, row.x_start))
+    .sorted_by(row => -row.length)
+}
+
 pub type RunCount = Int where 0 <= it <= 120
 pub type Room = Int where 1 <= it <= 150
 pub type SmallGap = Int where 0 <= it <= 25
