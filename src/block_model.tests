@@ -51,6 +51,12 @@ pub data Row {
   matched: Int,
 }
 
+pub fn Row.text(self) -> Text {
+  x = "{@x_contig} {@x_start} {@x_end}"
+  y = "{@y_contig} {@y_start} {@y_end}"
+  "{@length} {if @strand == :forward { "+" } else { "-" }} {x} {y} {@runs} {@matched}%"
+}
+
 fn row_of(group: [Run]) -> Row {
   var on_x = Set<Int>(), on_y = Set<Int>()
   for run in group {

@@ -3,10 +3,12 @@ import cli
 import io
 import system
 import ./axis { Side }
+import ./blocks
 import ./contigs { Contig }
 import ./fasta
 import ./genes { Gene }
 import ./kmer
+import ./links { Gap }
 import ./picture
 import ./report
 import ./search { Criteria }
@@ -19,7 +21,8 @@ data Options {
   out: cli.File,        // where to save the picture, as a PPM
   k: kmer.Length = 21,  // the k-mer length
   min_run: Size = 0,    // suppress runs of fewer bases than this
-  top: Size = 10,       // how many runs to print
+  top: Size = 10,       // how many runs or blocks to print
+  join: Gap?,           // list blocks of runs that follow one another within this many bases
   size: Side = 1000,    // the plot's width and height, without its margins
 }
 
@@ -30,6 +33,7 @@ Options is cli.Cli {
   k as "-k --kmer K",
   min_run as "-m --min-run BASES",
   top as "-n --top RUNS",
+  join as "-j --join GAP",
   size as "-s --size PIXELS"
 }
 
@@ -106,13 +110,22 @@ fn run(options: Options) {
   contigs = read_contigs(options.contigs)
   annotated: List<Gene> = if options.genes is some(file) { read_genes(file, contigs) } else { [] }
   criteria = Criteria { k: options.k, minimum: options.min_run }
-  found = survey.of(contigs, criteria, options.top, options.size)
+
+  // Even the shortest run may link two others, so joining needs them all.
+  kept = if options.join is none { options.top } else { Size.largest() }
+  found = survey.of(contigs, criteria, kept, options.size)
   ppm = picture.draw(contigs, annotated, criteria, found.dots).to_ppm()
   io.save_or_print(options.out.path(), add => add(ppm)) catch e {
     fail Failure.write_failed(e.unquoted())
   }
 
-  io.with_stdout(add => add(report.text(contigs, found))) catch e {
+  listing = if options.join is some(gap) {
+    report.of_blocks(contigs, found, blocks.of(found.longest, gap), options.top)
+  } else {
+    report.of_runs(contigs, found)
+  }
+
+  io.with_stdout(add => add(listing)) catch e {
     fail Failure.write_failed("the list of runs is incomplete: {e.unquoted()}")
   }
 }

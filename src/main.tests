@@ -3,6 +3,7 @@ import server/scenarios {
   CommandResult, check_all_or_nothing, read_file, read_file_bytes, run_command, start_command,
   write_file,
 }
+import ./block_model
 import ./canvas { Canvas }
 import ./kmer
 import ./model
@@ -87,6 +88,146 @@ test "each printed row names two stretches of the file that match" (
       expect number_in(fields[0]) == x.size
       expect number_in(fields[8]) == number_in(fields[3]) - number_in(fields[6])
     }
+  })
+}
+
+// Bases 6 to 66 have a copy with one changed and six added, and 77 to 106 have an exact one.
+const diverged = """
+  >c
+  TTGAACAATGGGCGGTGTCAAGAGGATATTAAGGAGATGTACGGAATTCAGCGCCAACGCGGTGCAAAAAGAAGAGAATTTAGATGGGCT
+  TACGGCCTCAGCTCTCGCAGATGGGCCCAATGGGCGGTGTCAAGAGGATATTCAGGAGATGTACGGACTTGAGCTTCAGCGCCAACGCGG
+  TGCACTTTAGTGGGAGTAGGCGTTCATGTTCGCTGTAATTTAGATGGGCTTACGGCCTCAGCTCTCTAGG
+  """
+
+test "runs are one block if the gap reaches from each to the next" with scenarios {
+  with_tool(() => {
+    write_file("x.fa", diverged)
+    expect dotplot("x.fa -k 11 --join 7") == CommandResult {
+      stdout: """
+        # 4 runs: 4 forward, 0 reverse complement
+        # 2 blocks: 2 forward, 0 reverse complement
+        length  strand  x_contig  x_start  x_end  y_contig  y_start  y_end  runs  matched
+            67  +       c               6     66  c             118    184     3      92%
+            30  +       c              77    106  c             217    246     1     100%
+
+        """,
+    }
+
+    expect dotplot("x.fa -k 11 -j 6") == CommandResult {
+      stdout: """
+        # 4 runs: 4 forward, 0 reverse complement
+        # 3 blocks: 3 forward, 0 reverse complement
+        length  strand  x_contig  x_start  x_end  y_contig  y_start  y_end  runs  matched
+            40  +       c               6     45  c             118    157     2      97%
+            30  +       c              77    106  c             217    246     1     100%
+            20  +       c              47     66  c             165    184     1     100%
+
+        """,
+    }
+  })
+}
+
+test "a run that the minimum suppresses links nothing" with scenarios {
+  with_tool(() => {
+    write_file("x.fa", diverged)
+    expect dotplot("x.fa -k 11 -m 15 --join 21") == CommandResult {
+      stdout: """
+        # 3 runs: 3 forward, 0 reverse complement
+        # 3 blocks: 3 forward, 0 reverse complement
+        length  strand  x_contig  x_start  x_end  y_contig  y_start  y_end  runs  matched
+            30  +       c              77    106  c             217    246     1     100%
+            25  +       c               6     30  c             118    142     1     100%
+            20  +       c              47     66  c             165    184     1     100%
+
+        """,
+    }
+  })
+}
+
+test "at --join 0 each run is a block, and --top only leaves some unprinted" with scenarios {
+  with_tool(() => {
+    write_file("x.fa", diverged)
+    expect dotplot("x.fa -k 11 -n 2 --join 0") == CommandResult {
+      stdout: """
+        # 4 runs: 4 forward, 0 reverse complement
+        # 4 blocks: 4 forward, 0 reverse complement
+        length  strand  x_contig  x_start  x_end  y_contig  y_start  y_end  runs  matched
+            30  +       c              77    106  c             217    246     1     100%
+            25  +       c               6     30  c             118    142     1     100%
+
+        """,
+    }
+  })
+}
+
+test "neither a mirror image nor the main diagonal joins a block" with scenarios {
+  hairpin_and_tandem = """
+    >c
+    AGTTGATCTACTGACGACAAGCCCCCTAACCCTTTCATTCAAAGGGTTAGGGGGCTTGGCGTCAGTAGATCAACAGGAACCATACACCTA
+    CACCACTGTGGGGTTACACCACTGTGGGGTGTTCGT
+    """
+  with_tool(() => {
+    write_file("x.fa", hairpin_and_tandem)
+    expect dotplot("x.fa -k 11 --join 50") == CommandResult {
+      stdout: """
+        # 3 runs: 1 forward, 2 reverse complement
+        # 2 blocks: 1 forward, 1 reverse complement
+        length  strand  x_contig  x_start  x_end  y_contig  y_start  y_end  runs  matched
+            34  -       c               2     35  c              41     74     2      97%
+            16  +       c              89    104  c             105    120     1     100%
+
+        """,
+    }
+  })
+}
+
+test "with no rows there's no heading, and every block is still counted" with scenarios {
+  with_tool(() => {
+    write_file("x.fa", diverged)
+    expect dotplot("x.fa -k 11 -n 0 --join {Int.max_value()}").stdout.lines()
+      == ["# 4 runs: 4 forward, 0 reverse complement", "# 1 block: 1 forward, 0 reverse complement"]
+
+    expect dotplot("x.fa -k 64 --join 7").stdout.lines() == [
+      "# 0 runs: 0 forward, 0 reverse complement",
+      "# 0 blocks: 0 forward, 0 reverse complement",
+    ]
+  })
+}
+
+test "refuses a gap that isn't a number of bases" with scenarios {
+  with_tool(() => {
+    expect dotplot("in.fa --join -1") == refusal(2, "--join must be at least 0 (see --help)")
+    expect dotplot("in.fa -j {each("1.5", "1k")}")
+      == refusal(2, "--join has to be an integer (see --help)")
+    expect read_file("out.ppm") is none
+  })
+}
+
+type SmallTop = Int where 0 <= it <= 12
+
+test "--join lists the model's blocks, and changes neither the picture nor the count of runs" (
+  steps: [model.Step; 6],
+  seed: u8,
+  gap: block_model.SmallGap,
+  top: SmallTop,
+) with scenarios {
+  sequences = model.grown(steps, seed)
+  counted =
+    model.expected_runs(sequences, 4, 5).filter(run => run.x != run.y or run.strand == :reverse)
+  expected = block_model.expected_rows(counted, gap)
+  forward = expected.count(row => row.strand == :forward)
+  with_tool(() => {
+    write_file("x.fa", List.filled_by(sequences.size, n => ">{n}\n{sequences[n]}\n").join(""))
+    command = "x.fa -k 4 -m 5 -n {top} -s 16"
+    plain = run_command("{command} -o plain.ppm").stdout
+    printed = run_command("{command} -o out.ppm --join {gap}").stdout
+    lines = printed.lines()
+    expect read_file_bytes("out.ppm") == read_file_bytes("plain.ppm")
+    expect lines[0] == plain.lines()[0]
+    expect lines[1].replace(",", "").words().filter_map(word => word.to_int())
+      == [expected.size, forward, expected.size - forward]
+    expect lines.last_items(max(lines.size - 3, 0)).map(line => line.words().list().join(" "))
+      == expected.first_items(top).map(row => row.text())
   })
 }
 

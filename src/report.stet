@@ -1,10 +1,13 @@
 // The text that the command prints.
 import unicode { Align }
+import ./blocks { Block }
 import ./contigs { Contig, Place }
 import ./runs { Run }
 import ./survey { Survey }
 
-const columns: List<(Text, Align)> = [
+type Column = (Text, Align)
+
+const place_columns: List<Column> = [
   ("length", :right),
   ("strand", :left),
   ("x_contig", :left),
@@ -13,25 +16,49 @@ const columns: List<(Text, Align)> = [
   ("y_contig", :left),
   ("y_start", :right),
   ("y_end", :right),
-  ("diagonal", :right),
 ]
 
-pub fn text(contigs: [Contig], found: Survey) -> Text {
-  total = (found.forward_runs + found.reverse_runs).with_noun("run", "runs")
-  forward = found.forward_runs.with_commas()
-  inverted = found.reverse_runs.with_commas()
-  summary = "# {total}: {forward} forward, {inverted} reverse complement\n"
-  if found.longest.is_empty() { return summary }
-  var rows: List<List<Text>> = [columns.map(column => column.0)]
-  for run in found.longest { rows.push(row(contigs, run)) }
-  summary + unicode.format_table(rows, columns.map(column => column.1))
+const run_columns: List<Column> = [("diagonal", :right)]
+const block_columns: List<Column> = [("runs", :right), ("matched", :right)]
+
+pub fn of_runs(contigs: [Contig], found: Survey) -> Text {
+  summary("run", found.forward_runs, found.reverse_runs)
+    + laid_out(place_columns + run_columns, found.longest.map(run => run_row(contigs, run)))
 }
 
-fn row(contigs: [Contig], run: Run) -> List<Text> {
+// Counts all of the blocks, and lists the first `top`.
+pub fn of_blocks(contigs: [Contig], found: Survey, ranked: [Block], top: Size) -> Text {
+  forward = ranked.count(block => block.strand == :forward)
+  rows = ranked.first_items(top).map(block => block_row(contigs, block))
+  summary("run", found.forward_runs, found.reverse_runs)
+    + summary("block", forward, ranked.size - forward)
+    + laid_out(place_columns + block_columns, rows)
+}
+
+fn summary(noun: Str, forward: Size, inverted: Size) -> Text {
+  total = (forward + inverted).with_noun(noun, "{noun}s")
+  "# {total}: {forward.with_commas()} forward, {inverted.with_commas()} reverse complement\n"
+}
+
+fn laid_out(columns: [Column], take rows: List<List<Text>>) -> Text {
+  if rows.is_empty() { return "" }
+  rows.insert(0, columns.map(column => column.0))
+  unicode.format_table(rows, columns.map(column => column.1))
+}
+
+fn run_row(contigs: [Contig], run: Run) -> List<Text> {
   var cells: List<Text> = ["{run.length}", run.strand.sign]
   cells.append(stretch(contigs, run.x, run.length))
   cells.append(stretch(contigs, run.y, run.length))
   cells.push("{run.diagonal()}")
+  cells
+}
+
+fn block_row(contigs: [Contig], block: Block) -> List<Text> {
+  var cells: List<Text> = ["{block.length()}", block.strand.sign]
+  cells.append(stretch(contigs, block.x.start, block.x.length))
+  cells.append(stretch(contigs, block.y.start, block.y.length))
+  cells.append(["{block.runs}", "{block.matched}%"])
   cells
 }
 
