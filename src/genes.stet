@@ -9,7 +9,7 @@ pub data Gene { name: Text, start: Place, length: Size, strand: Strand?, past_or
 pub data Piece { start: Place, length: Size }
 
 // The place just past its last base.
-fn Piece.end(self) -> Place { Place { ..@start, offset: @start.offset + @length } }
+pub fn Piece.end(self) -> Place { Place { ..@start, offset: @start.offset + @length } }
 
 // From the gene's start to its end. There are two if it wraps.
 pub fn Gene.pieces(self) -> List<Piece> {
@@ -144,7 +144,7 @@ fn outside_genes(products: [Gene], genes: [Gene]) -> List<Gene> {
 }
 
 // Each piece comes with its gene's index.
-fn pieces_in_order(genes: [Gene]) -> List<(Piece, Size)> {
+pub fn pieces_in_order(genes: [Gene]) -> List<(Piece, Size)> {
   var pieces = List<(Piece, Size)>()
   for index, gene in genes {
     for piece in gene.pieces() { pieces.push((piece, index)) }
