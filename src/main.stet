@@ -6,6 +6,7 @@ import ./axis { Side }
 import ./blocks
 import ./contigs { Contig }
 import ./fasta
+import ./gene_index { GeneIndex }
 import ./genes { Gene }
 import ./kmer
 import ./links { Gap }
@@ -120,7 +121,8 @@ fn run(options: Options) {
   }
 
   listing = if options.join is some(gap) {
-    report.of_blocks(contigs, found, blocks.of(found.longest, gap), options.top)
+    index: GeneIndex? = if options.genes is none { none } else { GeneIndex(annotated) }
+    report.of_blocks(contigs, found, blocks.of(found.longest, gap), options.top, index)
   } else {
     report.of_runs(contigs, found)
   }

@@ -181,6 +181,90 @@ test "neither a mirror image nor the main diagonal joins a block" with scenarios
   })
 }
 
+test "a block names the genes that the picture draws in each of its stretches" with scenarios {
+  sequences = """
+    >chr
+    TAACACTTATGGATATCCATAGTGAGGATCATGCAGGGCAAAAAACCGGAACTTTCGACATTGTCTACTCTAAATCTCTATTTGTTTCTT
+    CATCGTCCGGCGTATTGAG
+    >pl
+    CCTCATTCCCGTAGACAATGTCGAAAGTTCCGGTTTTGCCCTGCATGATCCTCANTATGGATATCCATAAGTGTTCGTAGATCTCG
+    """
+  features = """
+    ##gff-version 3
+    chr|.|region|1|109|.|+|.|Is_circular=true
+    chr|.|gene|100|134|.|+|.|Name=dnaA
+    chr|.|gene|20|49|.|-|.|Name=IS5 tnp%2CA
+    chr|.|gene|40|51|.|.|.|Note=x
+    chr|.|gene|68|90|.|+|.|Name=last
+    chr|.|gene|69|95|.|+|.|Name=edge
+    pl|.|gene|30|41|.|+|.|Name=zeta
+    pl|.|gene|50|61|.|-|.|Name=alpha
+    chr|.|gene|70|99|.|+|.|Name=beyond
+    pl|.|CDS|30|41|.|+|0|Name=hidden
+    """
+  with_tool(() => {
+    write_file("x.fa", sequences)
+    write_file("genes", features.replace("|", "\t"))
+    expect dotplot("x.fa genes -k 15 --join 4") == CommandResult {
+      stdout: """
+        # 3 runs: 0 forward, 3 reverse complement
+        # 1 block: 0 forward, 1 reverse complement
+        length  strand  x_contig  x_start  x_end  y_contig  y_start  y_end  runs  matched  x_genes              y_genes
+            67  -       chr             2     68  pl             11     75     3      98%  IS5_tnp_A,dnaA,?,+1  zeta,alpha
+
+        """,
+    }
+  })
+}
+
+test "no block crosses from one contig to the next, and one may have no genes" with scenarios {
+  sequences = """
+    >a
+    AAACCACAGTTGTGGCATTTGATTTTATGCCCAGGATTTGCCACTTTGGGCATCCCAGATATCA
+    >b
+    CAACCACAGTTGTGGCATTTGCGGCAAATCCTGGGCATAAAA
+    >c
+    CTTTGGGCATCCCAGATATCCTTTATACACA
+    """
+  features = """
+    a|22|42|v|0|+
+    c|20|31|after|0|-
+    """
+  with_tool(() => {
+    write_file("x.fa", sequences)
+    write_file("genes", features.replace("|", "\t"))
+    expect dotplot("x.fa genes -k 11 --join 1000") == CommandResult {
+      stdout: """
+        # 3 runs: 2 forward, 1 reverse complement
+        # 3 blocks: 2 forward, 1 reverse complement
+        length  strand  x_contig  x_start  x_end  y_contig  y_start  y_end  runs  matched  x_genes  y_genes
+            20  +       a               2     21  b               2     21     1     100%  .        .
+            20  -       a              23     42  b              23     42     1     100%  v        .
+            20  +       a              44     63  c               1     20     1     100%  .        .
+
+        """,
+    }
+  })
+}
+
+test "a file with no genes still gives the blocks their two columns" with scenarios {
+  with_tool(() => {
+    write_file("x.bed", "")
+    expect dotplot("in.fa x.bed -k 6 -n 1 -j 0").stdout.lines()[2..] == [
+      "length  strand  x_contig  x_start  x_end  y_contig  y_start  y_end  runs  matched  x_genes  y_genes",
+      "     9  +       chr             2     10  plasmid         4     12     1     100%  .        .",
+    ]
+  })
+}
+
+test "--join doesn't change the genes in the picture" with scenarios {
+  with_tool(() => {
+    expect dotplot("in.fa in.gff -k 6").exit_code == 0
+    expect run_command("in.fa in.gff -k 6 -j 9 -s 48 -o joined.ppm").exit_code == 0
+    expect read_file_bytes("joined.ppm") == read_file_bytes("out.ppm")
+  })
+}
+
 test "with no rows there's no heading, and every block is still counted" with scenarios {
   with_tool(() => {
     write_file("x.fa", diverged)

@@ -2,6 +2,7 @@
 import unicode { Align }
 import ./blocks { Block }
 import ./contigs { Contig, Place }
+import ./gene_index { GeneIndex }
 import ./runs { Run }
 import ./survey { Survey }
 
@@ -20,19 +21,28 @@ const place_columns: List<Column> = [
 
 const run_columns: List<Column> = [("diagonal", :right)]
 const block_columns: List<Column> = [("runs", :right), ("matched", :right)]
+const gene_columns: List<Column> = [("x_genes", :left), ("y_genes", :left)]
 
 pub fn of_runs(contigs: [Contig], found: Survey) -> Text {
   summary("run", found.forward_runs, found.reverse_runs)
     + laid_out(place_columns + run_columns, found.longest.map(run => run_row(contigs, run)))
 }
 
-// Counts all of the blocks, and lists the first `top`.
-pub fn of_blocks(contigs: [Contig], found: Survey, ranked: [Block], top: Size) -> Text {
+// Counts all of the blocks, and lists the first `top`. `genes` is none if no file was given.
+pub fn of_blocks(
+  contigs: [Contig],
+  found: Survey,
+  ranked: [Block],
+  top: Size,
+  genes: GeneIndex?,
+) -> Text {
   forward = ranked.count(block => block.strand == :forward)
-  rows = ranked.first_items(top).map(block => block_row(contigs, block))
+  var columns = place_columns + block_columns
+  if genes is not none { columns.extend(gene_columns) }
+  rows = ranked.first_items(top).map(block => block_row(contigs, block, genes))
   summary("run", found.forward_runs, found.reverse_runs)
     + summary("block", forward, ranked.size - forward)
-    + laid_out(place_columns + block_columns, rows)
+    + laid_out(columns, rows)
 }
 
 fn summary(noun: Str, forward: Size, inverted: Size) -> Text {
@@ -54,11 +64,15 @@ fn run_row(contigs: [Contig], run: Run) -> List<Text> {
   cells
 }
 
-fn block_row(contigs: [Contig], block: Block) -> List<Text> {
+fn block_row(contigs: [Contig], block: Block, genes: GeneIndex?) -> List<Text> {
   var cells: List<Text> = ["{block.length()}", block.strand.sign]
   cells.append(stretch(contigs, block.x.start, block.x.length))
   cells.append(stretch(contigs, block.y.start, block.y.length))
   cells.append(["{block.runs}", "{block.matched}%"])
+  if genes is some(index) {
+    cells.append([index.names_in(block.x), index.names_in(block.y)])
+  }
+
   cells
 }
 
