@@ -21,8 +21,8 @@ def dotplot(contigs, *arguments):
             file.write(f">{name}\n{bases}\n")
     command = [os.environ["PROGRAM"], "in.fa", "-o", "out.ppm", *arguments]
     output = subprocess.run(command, check=True, stdout=subprocess.PIPE, text=True).stdout
-    summary, _, *rows = output.splitlines()
-    return [summary] + [" ".join(row.split()) for row in rows]
+    lines = [" ".join(line.split()) for line in output.splitlines()]
+    return [line for line in lines if not line.startswith("length ")]
 
 
 def pixel(x, y):
@@ -87,4 +87,46 @@ draft["again"] = draft["n7"]
 expect(
     dotplot(draft, "-k", "31"),
     ["# 1 run: 1 forward, 0 reverse complement", "100 + n7 1 100 again 1 100 0"],
+)
+
+
+# Changes every hundredth base, which leaves runs of 99.
+def diverged(bases):
+    changed = list(bases)
+    changed[99::100] = bases[99::100].translate(str.maketrans("ACGT", "CGTA"))
+    return "".join(changed)
+
+
+# Two haplotypes that differ by 1% are one block, which has all of the chromosome's 5,000 genes.
+expect(
+    dotplot({"chr": chromosome, "other": diverged(chromosome)}, "in.bed", "-k", "31", "-j", "1000"),
+    [
+        "# 50,000 runs: 50,000 forward, 0 reverse complement",
+        "# 1 block: 1 forward, 0 reverse complement",
+        "4999999 + chr 1 4999999 other 1 4999999 50000 99% g0,g1000,g2000,+4997 .",
+    ],
+)
+
+# So is an inverted duplication, though each of its runs is shorter than an exact repeat.
+inverted = reverse_complement(diverged(chromosome[500_500:560_500]))
+copies = {"chr": chromosome[:1_000_000], "copies": inverted + "N" + chromosome[:200]}
+expect(
+    dotplot(copies, "-m", "50", "--join", "1"),
+    [
+        "# 601 runs: 1 forward, 600 reverse complement",
+        "# 2 blocks: 1 forward, 1 reverse complement",
+        "59999 - chr 500501 560499 copies 2 60000 600 99%",
+        "200 + chr 1 200 copies 60002 60201 1 100%",
+    ],
+)
+
+# Each of these runs follows every other, so joining mustn't visit their 250 billion links.
+unit = letters(40)
+expect(
+    dotplot({"satellite": (unit + "N") * 1000}, "-k", "31", "--join", "1000000"),
+    [
+        "# 499,500 runs: 499,500 forward, 0 reverse complement",
+        "# 1 block: 1 forward, 0 reverse complement",
+        "40958 + satellite 1 40958 satellite 42 40999 499500 97%",
+    ],
 )
