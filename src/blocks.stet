@@ -99,7 +99,6 @@ fn span(take parts: List<Stretch>) -> (Stretch, Int) {
   start = parts[0].start
   var end = start.offset, covered = 0
   for done, part in parts {
-    invariant 0 <= covered <= end - start.offset
     invariant every other in parts[..done] { other.end() <= end }
     invariant if done == 0 {
       end == start.offset

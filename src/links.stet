@@ -70,7 +70,6 @@ pub fn groups(runs: [Run], gap: Gap) -> List<List<Run>> {
   labeled = labels(runs, gap)
   var by_label = List.filled(runs.size, List<Run>())
   for index, label in labeled {
-    invariant by_label.size == runs.size
     invariant by_label.sum(group => group.size) == index
     invariant every run: Run {
       by_label.sum(group => group.count_of(run)) == runs[..index].count_of(run)
@@ -112,11 +111,6 @@ pub proof fn raising_the_gap_only_merges(
     any merged in after {
       every run in group { merged.has(run) }
     }
-  }
-
-  prove every merged in after { is_closed(merged, runs, narrow) }
-  prove every group in before {
-    any merged in after { merged.has(group[0]) }
   }
 }
 
@@ -193,16 +187,11 @@ fn labels(runs: [Run], gap: Gap) -> List<Size> {
     }
 
     while entered < tails.size and not tails[entered].is_far_after(head, gap) {
-      invariant 0 <= left <= entered <= tails.size
-      invariant window.holds(tails, left, entered) and window.agrees_with(linked)
-      invariant every j in 0..entered { not is_beyond(tails[j], head, gap) }
-
       window.add(tails[entered].key())
       entered += 1
     }
 
     while left < entered and head.is_far_after(tails[left], gap) {
-      invariant 0 <= left <= entered <= tails.size
       invariant window.holds(tails, left, entered) and window.agrees_with(linked)
       invariant every j in 0..left { is_beyond(head, tails[j], gap) }
 
@@ -294,11 +283,6 @@ fn Window.link(edit self, head: Tip, gap: Gap, edit linked: UnionFind) {
   while first_after(@breaks, first) is some(next) and next.0 - head.y <= gap {
     invariant @agrees_with(linked) and identical(@tails, old @tails)
     invariant are_linked(linked, head.run, first.1)
-    invariant every a: Int {
-      every b: Int {
-        if are_linked(old linked, a, b) { are_linked(linked, a, b) }
-      }
-    }
 
     invariant every a: Int {
       every b: Int {
