@@ -161,27 +161,12 @@ fn labels(runs: [Run], gap: Gap) -> List<Size> {
 
   // The window has tails[left..entered].
   var window = Window(), linked = UnionFind.new(), left = 0, entered = 0
-  prove are_heads_of(heads, runs)
-  prove are_tails_of(tails, runs)
-  prove is_in_order(heads)
-  prove is_in_order(tails)
+  prove are_heads_of(heads, runs) and is_in_order(heads)
+  prove are_tails_of(tails, runs) and is_in_order(tails)
   for done, head in heads {
-    invariant 0 <= left <= entered <= tails.size
     invariant window.holds(tails, left, entered) and window.agrees_with(linked)
-    invariant every i in done..heads.size {
-      every j in 0..left { is_beyond(heads[i], tails[j], gap) }
-    }
-
-    invariant every i in done..heads.size {
-      every j in 0..entered { not is_beyond(tails[j], heads[i], gap) }
-    }
-
-    invariant every i in 0..done {
-      every j in 0..tails.size {
-        if is_near(heads[i], tails[j], gap) { are_linked(linked, heads[i].run, tails[j].run) }
-      }
-    }
-
+    invariant is_not_past(heads, done, tails, left, entered, gap)
+    invariant has_links(linked, heads, done, tails, gap)
     invariant every part: List<Run> {
       if is_closed(part, runs, gap) { stays_within(linked, part, runs) }
     }
@@ -268,13 +253,7 @@ fn Window.link(edit self, head: Tip, gap: Gap, edit linked: UnionFind) {
     }
   }
 
-  claim every a: Int {
-    every b: Int {
-      if are_linked(linked, a, b) and not are_linked(old linked, a, b) {
-        (old self).reaches(old linked, head, a, gap)
-      }
-    }
-  }
+  claim (old self).explains(old linked, linked, head, gap)
 
   // No run has the index -1, so this is the first tail whose y isn't too low.
   first = first_after(@tails, (head.y - gap, -1)) else return
@@ -283,14 +262,7 @@ fn Window.link(edit self, head: Tip, gap: Gap, edit linked: UnionFind) {
   while first_after(@breaks, first) is some(next) and next.0 - head.y <= gap {
     invariant @agrees_with(linked) and identical(@tails, old @tails)
     invariant are_linked(linked, head.run, first.1)
-
-    invariant every a: Int {
-      every b: Int {
-        if are_linked(linked, a, b) and not are_linked(old linked, a, b) {
-          (old self).reaches(old linked, head, a, gap)
-        }
-      }
-    }
+    invariant (old self).explains(old linked, linked, head, gap)
 
     _ = linked.union(head.run, next.1)
     _ = @breaks.remove(next)

@@ -49,6 +49,34 @@ spec fn is_near(head: Tip, tail: Tip, gap: Int) -> Bool {
   head.track == tail.track and -gap <= head.x - tail.x <= gap and -gap <= head.y - tail.y <= gap
 }
 
+// Whether neither end of the window has gone too far for any head that's still to come.
+spec fn is_not_past(
+  heads: [Tip],
+  done: Size,
+  tails: [Tip],
+  left: Int,
+  entered: Int,
+  gap: Int,
+) -> Bool {
+  0 <= left <= entered <= tails.size
+    and (every i in done..heads.size {
+      every j in 0..left { is_beyond(heads[i], tails[j], gap) }
+    })
+    and every i in done..heads.size {
+      every j in 0..entered { not is_beyond(tails[j], heads[i], gap) }
+    }
+}
+
+// Whether the first `done` heads are linked to all of the tails that are near them.
+spec fn has_links(linked: UnionFind, heads: [Tip], done: Size, tails: [Tip], gap: Int) -> Bool {
+  done <= heads.size and every i in 0..done {
+    every j in 0..tails.size {
+      if is_near(heads[i], tails[j], gap) { are_linked(linked, heads[i].run, tails[j].run) }
+    }
+  }
+}
+
+// Whether it has just tails[left..entered].
 spec fn Window.holds(self, tails: [Tip], left: Int, entered: Int) -> Bool {
   0 <= left <= entered <= tails.size
     and (every j in left..entered { @tails.has(tails[j].key()) })
@@ -67,6 +95,15 @@ spec fn Window.has_near(self, head: Tip, key: TailKey, gap: Int) -> Bool {
 spec fn Window.reaches(self, linked: UnionFind, head: Tip, run: Int, gap: Int) -> Bool {
   are_linked(linked, run, head.run)
     or any key: TailKey { @has_near(head, key, gap) and are_linked(linked, run, key.1) }
+}
+
+// Whether each new link goes through the head and the tails that are near it.
+spec fn Window.explains(self, before: UnionFind, after: UnionFind, head: Tip, gap: Int) -> Bool {
+  every a: Int {
+    every b: Int {
+      if are_linked(after, a, b) and not are_linked(before, a, b) { @reaches(before, head, a, gap) }
+    }
+  }
 }
 
 // Whether there's a break between any two tails that aren't linked.
