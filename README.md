@@ -23,7 +23,8 @@ The contigs are in FASTA. The genes are in GFF3, GTF or BED, and may be left out
 | `-o`, `--out` | where to save the picture | required |
 | `-k`, `--kmer` | the k-mer length, from 1 to 64 | 21 |
 | `-m`, `--min-run` | runs of fewer bases are neither drawn nor listed | 0 |
-| `-n`, `--top` | how many runs to print | 10 |
+| `-n`, `--top` | how many runs, or blocks, to print | 10 |
+| `-j`, `--join` | list blocks of runs that follow one another within this many bases | off |
 | `-s`, `--size` | the plot's side in pixels, from 16 to 4096, without its margins | 1000 |
 
 It exits with 1 for a mistake in a file, 2 for a wrong option or a file that can't be read, and 3
@@ -49,6 +50,44 @@ and 0.5 GB. Each million bases that are in repeats add about 80 MB, as do those 
 has both haplotypes. Time grows with the number of matches, so for a large or repetitive genome,
 raise `-k` or `--min-run`.
 
+## Joining runs into blocks
+Real copies of a repeat differ, so one repeat may be hundreds of short runs. `--join GAP` lists
+blocks of them in place of runs, and leaves the picture as it is.
+
+    tmp/dotplot example/contigs.fa example/genes.gff -k 11 -m 30 -n 4 --join 100 -o tmp/plot.ppm
+
+prints
+
+    # 46 runs: 38 forward, 8 reverse complement
+    # 6 blocks: 2 forward, 4 reverse complement
+    length  strand  x_contig    x_start  x_end  y_contig    y_start  y_end  runs  matched  x_genes    y_genes
+      1350  -       chromosome     1981   3330  plasmid        1151   2500     4      98%  arsB,arsR  arsB,arsR
+       651  +       chromosome     3630   4280  chromosome     3744   4386    36      99%  sdrC       sdrC
+       622  -       chromosome     4866   5487  plasmid        2640   3261     2      99%  tnpA       tnpA
+       620  -       chromosome     1111   1730  chromosome     4867   5486     1     100%  tnpA       tnpA
+
+Two runs with the same strand and contigs are linked if, on both axes, one begins within GAP bases
+of where the other would have gone on. A block is all the runs that are linked, directly or through
+others. Its two stretches go from their lowest start to their highest end, and its length is the
+longer one's.
+
+Start with `--join 1000`. GAP has to reach across insertions, and across the runs that are too short
+for `-k` or `--min-run`, since those link nothing. Raise it if a line in the picture is still listed
+in pieces. Lower it, or raise `--min-run`, if separate repeats or chance matches are joined.
+
+`matched` is the share of the two stretches' bases that are in any of the block's runs, rounded
+down. **It isn't an alignment's identity.** It misses matching bases that aren't in a long enough
+run, so copies that are 99% the same show about 90% at `-m 50`. And in a tandem repeat, it counts a
+base that matches any of the units.
+
+With a file of genes, `x_genes` and `y_genes` name the three that have the most bases in each
+stretch, and then `+N` counts any others. `.` means no genes and `?` a gene with no name. Commas and
+white space in a name are printed as `_`.
+
+Joining keeps every run that's counted, however small `--top` is. Each million runs add 1 to 3
+seconds and about 200 MB. Two 5 Mb haplotypes that differ by 1% have about 40,000, which take about
+a fifth of a second. A small `-k` or a long satellite can give millions, so raise `--min-run` there.
+
 ## What's proved, and what's tested
 Proved, for every input:
 - Taking the reverse complement of a packed k-mer twice gives back the original.
@@ -62,6 +101,10 @@ Proved, for every input:
   go by x, then by y, and then forward first.
 - Raising the minimum only removes runs. The new list is the old one without its short runs, so the
   rest keep their places, their diagonals and their order.
+- Of the runs that are handed over for joining, each is in exactly one block, with all the runs that
+  it's linked to, directly or through others, and no more. Raising GAP only merges blocks.
+- A block has its runs' strand and their count. On each axis it goes from their lowest start to
+  their highest end, so it stays inside its contigs. `matched` is from 0 to 100.
 - The main diagonal adds nothing to the counts of dots that the repeats are colored from.
 - The two places that are worked out for a gene's marks are pixels of its first base and its last,
   even if it wraps.
@@ -77,6 +120,10 @@ These are only tested:
 - Against a slow model on generated assemblies: the counts of runs, that each dot and its mirror
   image are counted in the right place, that the picture has them there in their strand's hue, and
   that each printed row names two stretches of the file that match.
+- Against a slow model of blocks: that `--join` hands over every counted run, the value of
+  `matched`, the blocks' order and counts, and the printed rows. Also that it leaves the picture as
+  it is, byte for byte.
+- On generated genes that overlap and wrap: which ones a stretch names, and in what order.
 - On generated assemblies: that the main diagonal is gray, and changes no pixel that a repeat
   colors.
 - On generated genes that overlap and wrap: that the marks in the picture are the ends of each gene
