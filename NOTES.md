@@ -1,7 +1,8 @@
 # Notes
 
 ## Open questions about the spec
-None.
+- Should a run that crosses the edge of a `--region` be listed whole, or cut at the edge? The ticket
+  doesn't say. It's listed whole, as rule 6 asks, so its positions may be outside the region.
 
 ## Rules that must always hold
 1. Taking the reverse complement of a packed k-mer twice gives back the original k-mer.
@@ -12,10 +13,13 @@ None.
 6. A reported run is a real repeat or inversion, base for base, and is reported at its full length.
 7. No repeat that's long enough is missing from the picture, and each is drawn where it lies, in
    its strand's hue or mixed with other repeats. The main diagonal never hides or recolors one.
+   With `--region`, that's as much of each as lies in the region on both axes.
 8. Every mark in a gene band is at a real end of a gene.
 9. Every counted run is in exactly one block, and raising `--join`'s GAP only merges blocks.
 10. A block stays inside its contigs, and each end of its stretches is an end of one of its runs.
 11. `--join` never changes the picture.
+12. Positions, in the list and on the axes, are those of the contig, wherever a region starts.
+13. Without `--region`, the list and the picture are of the whole assembly, with no sign of a region.
 
 ## Other rules
 - A run's length is in bases, so n shared k-mers in a row make a run of n + k - 1. A minimum of k or
@@ -40,14 +44,19 @@ None.
 - GAP is any whole number from 0 that fits in 64 signed bits.
 - Blocks of equal length are listed by x, then by y, and then forward first. After that they go by
   x_end, y_end, `runs` and `matched`, lowest first.
-- A block's genes are those that the picture draws, on any strand. One that wraps counts once, with
-  its bases on both sides of the origin. The columns are there even if the file has no genes.
+- A block's genes are those that the whole assembly's picture draws, on any strand, even outside a
+  region. One that wraps counts once, with its bases on both sides of the origin. The columns are
+  there even if the file has no genes.
 - Genes with as many bases in a stretch go by their start, and then by the bytes of their names as
   printed. A gene's start is the one in the file, even if it wraps or is on the - strand.
 - In the list, a gene with no name is `?`, and each comma or Unicode white-space character in a name
   is `_`.
 - A stretch that's its own reverse complement is listed and drawn as a reverse run with itself.
 - A dot lies at the lowest base of each of its two k-mers.
+- A region shows a dot if both of those bases are in it, even if the k-mers go on past its end. It
+  counts a run if it shows any of its dots. The minimum and the order go by the run's full length.
+- A region's START and END are digits and commas, with no sign, space or unit. A comma in its
+  contig's name counts. A mistake in either file is reported before one in the region.
 - A pixel with more dots is darker, and tints its neighbors, under any dots of their own. Lone dots
   fade as the plot gets crowded.
 - The main diagonal counts for nothing in a pixel's hue or darkness, or in how crowded the plot is.
@@ -73,12 +82,15 @@ None.
   it and its marks are under the other genes, so they may show only between the lanes.
 - A gene that's at least six pixels long is marked in the pixels of its first base and its last,
   even inside another gene. One that wraps is measured whole, and isn't marked at the origin.
+- A gene that a region cuts is measured whole too, and isn't marked at the cut. Its name goes in the
+  part that's shown.
 - A gene's name lies within its own gene, whole and crossed by nothing, or is left out if there's no
   such room. It goes where the fewest other genes are. Names that need the same room are written
   side by side, and if they don't all fit, the one with the fewest other places wins, and then the
   shorter gene. A gene with no strand is named in one lane if the other is taken.
 - The legend has keys for the strands' genes if any gene is drawn, and "gene, no strand" only if
   one of those is.
-- A contig's name that doesn't fit is shortened or left out. In any name, a character that isn't
-  ASCII is drawn as `?`. No line is drawn between two contigs that are both under four pixels wide.
+- A contig's name that doesn't fit on an axis is shortened or left out. A region's caption has all
+  of it, and widens the picture if it has to. In any name, a character that isn't ASCII is drawn as
+  `?`. No line is drawn between two contigs that are both under four pixels wide.
 - The picture replaces any file of that name, unless that's one of the inputs. It may go to a pipe.
