@@ -91,6 +91,27 @@ pub fn starting_at(contigs: [Contig], x: Place, y: Place, strand: Strand) -> Run
   }
 }
 
+// The whole run that this is a part of.
+pub fn Run.extended(self, contigs: [Contig]) -> Run {
+  xs = contigs[@x.contig].bases
+  ys = contigs[@y.contig].bases
+  (x_before, x_after) = (xs[..@x.offset], xs[@x.offset + @length..])
+  (y_before, y_after) = (ys[..@y.offset], ys[@y.offset + @length..])
+
+  // These are the bases that x gains on each side.
+  (low, high) = match @strand {
+    :forward => (repeated_length_back(x_before, y_before), repeated_length(x_after, y_after))
+    :reverse => (inverted_length(y_after, x_before), inverted_length(x_after, y_before))
+  }
+
+  Run {
+    x: Place { ..@x, offset: @x.offset - low },
+    y: Place { ..@y, offset: @y.offset - if @strand == :forward { low } else { high } },
+    length: low + @length + high,
+    strand: @strand,
+  }
+}
+
 fn is_same(x: Base, y: Base) -> Bool { (x == y) & (x != unknown) }
 
 fn is_complement(x: Base, y: Base) -> Bool { x + y == 3 }
@@ -116,6 +137,26 @@ simd fn repeated_length(xs: [Base], ys: [Base]) -> Size {
   }
 
   while length < limit and is_same(xs[length], ys[length]) { length += 1 }
+  length
+}
+
+// How far the two agree, from their ends.
+simd fn repeated_length_back(xs: [Base], ys: [Base]) -> Size {
+  limit = min(xs.size, ys.size)
+  var length = 0
+  while length + block <= limit {
+    these = xs[xs.size - length - block..xs.size - length]
+    those = ys[ys.size - length - block..ys.size - length]
+    var differences: u8 = 0
+    for i in 0..block { differences |= u8(not is_same(these[i], those[i])) }
+    if differences != 0 { break }
+    length += block
+  }
+
+  while length < limit and is_same(xs[xs.size - 1 - length], ys[ys.size - 1 - length]) {
+    length += 1
+  }
+
   length
 }
 

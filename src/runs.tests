@@ -39,3 +39,29 @@ test "a long run stops at a difference anywhere in a block" {
     }
   }
 }
+
+test "any part of a run extends to all of it" {
+  contigs = assembly(["CGATTACAC", "TTGATTACAG", "AAATGTAATCC"])
+  repeat = Run { x: at(0, 1), y: at(1, 2), length: 7, strand: :forward }
+  inversion = Run { x: at(0, 1), y: at(2, 3), length: 7, strand: :reverse }
+  for from in 0..7 {
+    for length in 1..=7 - from {
+      x = at(0, 1 + from)
+      expect Run { ..repeat, x, y: at(1, 2 + from), length }.extended(contigs) == repeat
+      expect Run { ..inversion, x, y: at(2, 10 - from - length), length }.extended(contigs)
+        == inversion
+    }
+  }
+}
+
+test "a run is extended back to a difference anywhere in a block, or to its contig's start" {
+  for length in 1..3 * block {
+    for other in ["", "C", "N"] {
+      lead = if other == "" { "" } else { "A".repeat(2 * block) + other }
+      contigs = assembly([lead + "A".repeat(length), "A".repeat(400)])
+      last = Run { x: at(0, lead.size + length - 1), y: at(1, 399), length: 1, strand: :forward }
+      expect last.extended(contigs)
+        == Run { x: at(0, lead.size), y: at(1, 400 - length), length, strand: :forward }
+    }
+  }
+}
