@@ -1,6 +1,7 @@
 // The dotplot as SPEC.md words it, worked out slowly on letters, and input to compare it on.
 import random
 import ./contigs { Place, Strand }
+import ./regions { Region }
 import ./runs { Run }
 
 pub fn reverse_complement(letters: Str) -> Text {
@@ -22,6 +23,12 @@ pub data Dot { x: Place, y: Place, strand: Strand }
 
 // Whether it's on the main diagonal, where each base matches itself.
 pub fn Dot.is_self(self) -> Bool { @x == @y and @strand == :forward }
+
+// A picture has every dot, unless it's of just one region on both axes.
+pub fn Dot.is_shown(self, region: Region?) -> Bool {
+  some(Region { contig, start, end }) = region else return true
+  [@x, @y].all(place => place.contig == contig and start <= place.offset < end)
+}
 
 // A dot for every two places that share a k-mer.
 fn all_dots(sequences: [Text], k: Size) -> Set<Dot> {
@@ -67,9 +74,15 @@ pub fn lines_of_dots(sequences: [Text], k: Size, minimum: Size) -> List<List<Dot
   lines
 }
 
-// Those lines as runs, without their mirror images.
-pub fn expected_runs(sequences: [Text], k: Size, minimum: Size) -> List<Run> {
+// Those lines as runs, without their mirror images or any that the picture doesn't show.
+pub fn expected_runs(
+  sequences: [Text],
+  k: Size,
+  minimum: Size,
+  region: Region? = none,
+) -> List<Run> {
   lines_of_dots(sequences, k, minimum).filter_map(line => {
+    if not line.any(dot => dot.is_shown(region)) { return none }
     first = line[0]
     y = min(first.y, line[line.size - 1].y)
     if y < first.x { return none }
@@ -117,6 +130,16 @@ pub fn grown(steps: [Step; 6], seed: u8) -> List<Text> {
   }
 
   sequences
+}
+
+// Most of these are wide enough to have both copies of a repeat, and to cut some.
+pub fn some_region(sequences: [Text], seed: u8) -> Region {
+  var rng = random.new(1000 + u64(seed))
+  contigs = List.filled_by(sequences.size, n => n).filter(n => not sequences[n].is_empty())
+  contig = contigs[rng.below(contigs.size)]
+  size = sequences[contig].size
+  start = rng.below(1 + rng.below(size))
+  Region { contig, start, end: size - rng.below(1 + rng.below(size - start)) }
 }
 
 pub fn random_letters(edit rng: random.Rng, count: Size) -> Text {

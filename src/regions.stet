@@ -1,5 +1,7 @@
 // The part of one contig that a zoom shows.
 import ./contigs { Contig }
+import ./kmer
+import ./runs { Run }
 
 // The offsets from `start` up to `end`, which count from 0.
 pub data Region { contig: Size, start: Size, end: Size } where start < end
@@ -8,6 +10,19 @@ pub fn Region.size(self) -> Size { @end - @start }
 
 pub spec fn Region.is_inside(self, contigs: [Contig]) -> Bool {
   @contig < contigs.size and @end <= contigs[@contig].bases.size
+}
+
+// Which of the run's dots are in the region on both axes, counting along x from 0. They go from the
+// first number up to the second, so there are none unless that's the greater.
+pub fn Region.dots_of(self, run: Run, k: kmer.Length) -> (Int, Int) {
+  if run.x.contig != @contig or run.y.contig != @contig { return (0, 0) }
+  count = run.length - k + 1
+  (y_from, y_to) = match run.strand {
+    :forward => (@start - run.y.offset, @end - run.y.offset)
+    :reverse => (run.y.offset + count - @end, run.y.offset + count - @start)
+  }
+
+  (max(0, max(@start - run.x.offset, y_from)), min(count, min(@end - run.x.offset, y_to)))
 }
 
 pub type Problem =
