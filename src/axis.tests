@@ -18,3 +18,10 @@ test "every base is in a cell, and every cell has a pixel" (bases: Bases, pixels
     expect axis.cell_at_pixel(axis.pixel_of(position)) == cell
   }
 }
+
+test "a region fills the axis, and the scale goes on past its ends" {
+  axis = Axis(assembly(["ACG", "A".repeat(100)]), 20, Region { contig: 1, start: 30, end: 70 })
+  expect axis.bases == 40
+  expect [27, 29, 30, 31, 32, 69, 70].map(offset => axis.pixel_of(axis.position(at(1, offset))))
+    == [-2, -1, 0, 0, 1, 19, 20]
+}

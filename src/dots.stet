@@ -25,7 +25,7 @@ pub fn Dots.crowding(self) -> F32 {
   F32(@cells.count(counts => counts != Counts {})) / F32(@cells.size)
 }
 
-// Adds the run and its mirror image, a cell at a time.
+// Adds as much of the run and its mirror image as is in the plot, a cell at a time.
 pub fn Dots.add_run(edit self, run: Run, k: kmer.Length) {
   require run.length >= k
 
@@ -33,8 +33,10 @@ pub fn Dots.add_run(edit self, run: Run, k: kmer.Length) {
   claim if run.strand == :forward and run.x == run.y { @cells == old @cells }
 
   is_forward = run.strand == :forward
-  var left = run.length - k + 1
-  var x = @axis.position(run.x), y = @axis.position(run.y) + if is_forward { 0 } else { left - 1 }
+  dots = run.length - k + 1
+  (from, to) = if @axis.region is some(region) { region.dots_of(run, k) } else { (0, dots) }
+  var left = to - from, x = @axis.position(run.x) + from
+  var y = @axis.position(run.y) + if is_forward { from } else { dots - 1 - from }
   while left > 0 {
     column = @axis.cell_of(x)
     row = @axis.cell_of(y)

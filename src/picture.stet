@@ -34,12 +34,12 @@ pub fn draw(contigs: [Contig], genes: [Gene], criteria: Criteria, dots: Dots) ->
 // Lines between contigs that are narrower than this would merge, and turn the plot gray.
 const ruled_pixels = 4
 
-// Draws a frame around the plot, and a line where each contig starts.
+// Draws a frame around the plot, and a line where each contig starts, unless it shows a region.
 fn draw_grid(edit canvas: Canvas, contigs: [Contig], dots: Dots) {
   axis = dots.axis
   for contig in 1..contigs.size {
     wider = max(contigs[contig - 1].bases.size, contigs[contig].bases.size)
-    if wider * axis.pixels < ruled_pixels * axis.bases { continue }
+    if axis.region is not none or wider * axis.pixels < ruled_pixels * axis.bases { continue }
     at = margin + axis.pixel_of(axis.position(Place { contig, offset: 0 }))
     canvas.fill(Rect { left: at, top: margin, width: 1, height: axis.pixels }, palette.rule)
     canvas.fill(Rect { left: margin, top: at, width: axis.pixels, height: 1 }, palette.rule)

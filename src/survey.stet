@@ -4,8 +4,10 @@ import ./axis { Axis, Side }
 import ./contigs { Contig }
 import ./dots { Dots }
 import ./kmer
+import ./regions { Region }
 import ./runs { Run }
 import ./search { Criteria }
+import ./zoom
 
 pub data Survey { dots: Dots, longest: List<Run>, forward_runs: Size, reverse_runs: Size }
 
@@ -37,9 +39,15 @@ spec fn is_the_top(listed: [Run], contigs: [Contig], shortest: Int, top: Int) ->
     }
 }
 
-// Plots every run. Those that are off the main diagonal are counted too, and the `top` longest of
-// them are listed.
-pub fn of(contigs: [Contig], criteria: Criteria, top: Size, side: Side) -> Survey {
+// Plots every run, or those that a region shows. Those that are off the main diagonal are counted
+// too, and the `top` longest of them are listed.
+pub fn of(
+  contigs: [Contig],
+  criteria: Criteria,
+  top: Size,
+  side: Side,
+  region: Region? = none,
+) -> Survey {
   claim every run in result.longest { run.length >= criteria.minimum and run.length >= criteria.k }
   claim every run in result.longest { run.is_inside(contigs) and run.is_whole_match(contigs) }
 
@@ -55,18 +63,18 @@ pub fn of(contigs: [Contig], criteria: Criteria, top: Size, side: Side) -> Surve
   claim before Dots.add_run(_, _, k) { k == criteria.k }
 
   var found = Survey {
-    dots: Dots(Axis(contigs, side)),
+    dots: Dots(Axis(contigs, side, region)),
     longest: [],
     forward_runs: 0,
     reverse_runs: 0,
   }
 
-  found.add_all(contigs, criteria, top)
+  found.add_all(contigs, region, criteria, top)
   keep_longest(edit found.longest, top)
   found
 }
 
-fn Survey.add_all(edit self, contigs: [Contig], criteria: Criteria, top: Size) {
+fn Survey.add_all(edit self, contigs: [Contig], region: Region?, criteria: Criteria, top: Size) {
   proved require @longest.is_empty()
 
   spec shortest = max(criteria.k, criteria.minimum)
@@ -88,7 +96,11 @@ fn Survey.add_all(edit self, contigs: [Contig], criteria: Criteria, top: Size) {
     search.pass_run(run).calls.size == Int(search.is_due(run, contigs, shortest))
   }
 
-  search.each_run(contigs, criteria, run => @add(run, criteria.k, top))
+  if region is some(shown) {
+    zoom.each_run(contigs, shown, criteria, run => @add(run, criteria.k, top))
+  } else {
+    search.each_run(contigs, criteria, run => @add(run, criteria.k, top))
+  }
 }
 
 fn Survey.add(edit self, run: Run, k: kmer.Length, top: Size) {

@@ -1,3 +1,4 @@
+import arrays
 import ./dots { Counts }
 import ./model
 import ./samples { assembly, at }
@@ -78,4 +79,47 @@ test "each cell has just the model's dots" (
     expect List.filled_by(cells, column => found.dots.in_cell(column, row)) == expected[row]
     expect found.dots.on_diagonal(row) == on_diagonal[row]
   }
+}
+
+type ShortKmer = Int where 2 <= it <= 16
+
+test "a region's cells have just the model's dots, and its list is the top of their runs" (
+  steps: [model.Step; 6],
+  seed: u8,
+  k: ShortKmer,
+  minimum: Minimum,
+  side: SmallSide,
+  top: Top,
+) {
+  sequences = model.grown(steps, seed)
+  region = model.some_region(sequences, seed)
+  size = region.end - region.start
+  cells = min(side, size)
+  var expected = List.filled(cells, List.filled(cells, Counts {}))
+  var on_diagonal = List.filled(cells, 0)
+  for line in model.lines_of_dots(sequences, k, minimum / 3) {
+    for dot in line.filter(dot => dot.is_shown(region)) {
+      [column, row] =
+        arrays.map([dot.x, dot.y], place => (place.offset - region.start) * cells / size)
+      if dot.is_self() {
+        on_diagonal[column] += 1
+      } else if dot.strand == :forward {
+        expected[row][column].forward += 1
+      } else {
+        expected[row][column].reverse += 1
+      }
+    }
+  }
+
+  found = of(assembly(sequences), Criteria { k, minimum: minimum / 3 }, top, side, region)
+  for row in 0..cells {
+    expect List.filled_by(cells, column => found.dots.in_cell(column, row)) == expected[row]
+    expect found.dots.on_diagonal(row) == on_diagonal[row]
+  }
+
+  repeats = model.expected_runs(sequences, k, minimum / 3, region)
+    .filter(run => run.x != run.y or run.strand == :reverse)
+  expect found.longest == ranked(repeats).first_items(top)
+  expect found.forward_runs == repeats.count(run => run.strand == :forward)
+  expect found.reverse_runs == repeats.count(run => run.strand == :reverse)
 }
