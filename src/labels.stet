@@ -5,6 +5,7 @@ import ./contigs { Contig, Place }
 import ./font { Style }
 import ./margins { Edge, Lane }
 import ./palette
+import ./regions { Region }
 
 const small = Style { color: palette.ink, scale: 1 }
 const large = Style { color: palette.ink, scale: 2 }
@@ -14,26 +15,48 @@ const position_lane = Lane { gap: 40, thickness: 11 }
 const bar_lane = Lane { gap: 55, thickness: 3 }
 const name_lane = Lane { gap: 60, thickness: 20 }
 
-// The fewest pixels between two ticks, which leaves room for any position's label.
-const tick_spacing = 70
+// The clear pixels between two positions' labels.
+const label_gap = 5
+
+// The most pixels that a position's label may need. Only a region's are ever wider than nine
+// digits, since its ticks may be close together however far along its contig they are.
+pub fn position_width(axis: Axis) -> Size {
+  small.width_of(max(axis.region?.end else 0, 999_999_999).with_commas())
+}
+
+// The fewest pixels between two ticks.
+fn tick_spacing(axis: Axis) -> Size { position_width(axis) + label_gap }
 
 pub fn draw(edit canvas: Canvas, axis: Axis, contigs: [Contig]) {
   step = tick_step(axis)
+  reach = tick_spacing(axis) / 2
   for edge in Edge.all {
-    for index, contig in contigs {
-      first = axis.position(Place { contig: index, offset: 0 })
-      start = axis.pixel_of(first)
-      end = axis.pixel_of(first + contig.bases.size)
-      draw_name(edit canvas, edge, contig.name, start, end)
-      for number in step..=contig.bases.size by step {
+    for part in parts_of(axis, contigs) {
+      first = axis.position(Place { contig: part.contig, offset: 0 })
+      start = axis.pixel_of(first + part.start)
+      end = axis.pixel_of(first + part.end)
+      draw_name(edit canvas, edge, contigs[part.contig].name, start, end)
+      for number in (part.start + 1).round_up(step)..=part.end by step {
         // Positions count from 1, and a tick points at the middle of its base.
         at = (axis.pixel_of(first + number - 1) + axis.pixel_of(first + number)) / 2
         canvas.fill(edge.area(tick_lane, at, at + 1), palette.ink)
-        area = edge.area(position_lane, at - tick_spacing / 2, at + tick_spacing / 2)
+        area = edge.area(position_lane, at - reach, at + reach)
         font.write(edit canvas, position_text(number, step), small, area, edge.direction())
       }
     }
   }
+}
+
+// What the axis shows: its region, or else all of each contig that has any bases.
+fn parts_of(axis: Axis, contigs: [Contig]) -> List<Region> {
+  if axis.region is some(region) { return [region] }
+  var parts = List<Region>()
+  for index, contig in contigs {
+    if contig.bases.is_empty() { continue }
+    parts.push(Region { contig: index, start: 0, end: contig.bases.size })
+  }
+
+  parts
 }
 
 // Draws a bar along the contig, with as much of its name as there's room for.
@@ -51,7 +74,7 @@ fn tick_step(axis: Axis) -> Size {
   var power = 1
   loop {
     for step in [power, 2 * power, 5 * power] {
-      if step * axis.pixels >= tick_spacing * axis.bases { return step }
+      if step * axis.pixels >= tick_spacing(axis) * axis.bases { return step }
     }
 
     power *= 10

@@ -1,4 +1,7 @@
+import ./dots { Dots }
+import ./picture
 import ./samples { assembly }
+import ./search { Criteria }
 import ./viewer { expect_labels, labels_beside }
 
 test "ticks are at round positions" {
@@ -53,4 +56,73 @@ test "a name that's too long for its contig is shortened, or left out" {
     ("scaffo..", 25),
     ("?1", 80),
   ])
+}
+
+// A picture of these positions of c2, which count from 1. Its bases are never looked at, so it can
+// be longer than a test could hold.
+fn zoomed(first: Size, last: Size, side: Size) -> Canvas {
+  contigs = assembly(["NNNNNNN", "N", "NNN"])
+  axis = Axis(contigs, side, Region { contig: 1, start: first - 1, end: last })
+  picture.draw(contigs, [], Criteria { k: 8, minimum: 0 }, Dots(axis))
+}
+
+test "a region's ticks are at its contig's round positions, and only its contig is named" {
+  canvas = zoomed(690_000, 920_000, 400)
+  edge = each(Edge.all)
+  expect_labels(labels_beside(canvas, edge, 41, viewer.small), [
+    ("700 kb", 17),
+    ("750 kb", 104),
+    ("800 kb", 191),
+    ("850 kb", 278),
+    ("900 kb", 365),
+  ])
+
+  expect viewer.beside(canvas, edge, 56, -10, 410)
+    == "{".".repeat(11)}{"#".repeat(398)}{".".repeat(11)}"
+  expect_labels(labels_beside(canvas, edge, 61, viewer.large), [("c2", 200)])
+}
+
+test "a region's first and last bases may have ticks, and those just outside it don't" {
+  edge = each(Edge.all)
+  expect_labels(labels_beside(zoomed(1100, 1300, 201), edge, 41, viewer.small), [
+    ("1,100", 0),
+    ("1,200", 100),
+    ("1,300", 200),
+  ])
+
+  expect_labels(labels_beside(zoomed(1101, 1299, 199), edge, 41, viewer.small), [("1,200", 99)])
+  expect_labels(labels_beside(zoomed(80, 80, 100), edge, 41, viewer.small), [("80", 50)])
+}
+
+test "positions of ten digits are whole and apart, even at the picture's edge" {
+  canvas = zoomed(1_234_567_001, 1_234_568_000, 700)
+  expect_labels(labels_beside(canvas, each(Edge.all), 41, viewer.small), [
+    ("1,234,567,200", 139),
+    ("1,234,567,400", 279),
+    ("1,234,567,600", 419),
+    ("1,234,567,800", 559),
+    ("1,234,568,000", 699),
+  ])
+}
+
+type RegionBases = Int where 1 <= it <= 30_000
+
+test "wherever a region starts, each tick is at the position that its label gives" (
+  start: u32,
+  size: RegionBases,
+) {
+  side = 300
+  canvas = zoomed(Int(start) + 1, Int(start) + size, side)
+  edge = each(Edge.all)
+  marks = viewer.beside(canvas, edge, 37, 0, side)
+  ticks = List.filled_by(side, at => at).filter(at => marks[at] != '.')
+  labels = labels_beside(canvas, edge, 41, viewer.small)
+  expect ticks.size == labels.size and not ticks.is_empty()
+  for index, label in labels {
+    digits = label.text.replace(",", "").replace(" kb", "000")
+    offset = (digits.to_int() else panic("{label.text} isn't a position")) - 1 - start
+    expect 0 <= offset < size
+    expect offset * side / size <= ticks[index] <= ((offset + 1) * side).ceil_div(size)
+    expect (label.middle - ticks[index]).abs() <= 1
+  }
 }

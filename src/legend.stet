@@ -16,8 +16,14 @@ const swatch_side = 7
 const swatch_room = 11
 const key_gap = 14
 
-// The text is large if that fits in `room`.
-pub fn Legend.new(criteria: Criteria, bases: Size, genes: [Gene], room: Size) -> Legend {
+// The text is large if that fits in `room`. `range` is the region, if the plot is of one.
+pub fn Legend.new(
+  criteria: Criteria,
+  bases: Size,
+  genes: [Gene],
+  room: Size,
+  range: Text? = none,
+) -> Legend {
   var keys: List<Key> = [
     Key { color: palette.forward_match, meaning: "forward" },
     Key { color: palette.reverse_match, meaning: "reverse complement" },
@@ -35,7 +41,8 @@ pub fn Legend.new(criteria: Criteria, bases: Size, genes: [Gene], room: Size) ->
   }
 
   shortest = criteria.shortest().with_noun("base", "bases")
-  caption = "{bases.with_noun("base", "bases")}, k = {criteria.k}, runs of at least {shortest}"
+  var caption = "{bases.with_noun("base", "bases")}, k = {criteria.k}, runs of at least {shortest}"
+  if range is some(text) { caption = "{text}, {caption}" }
   var legend = Legend { keys, caption, style: Style { color: palette.ink, scale: 2 } }
   if legend.width() > room { legend.style.scale = 1 }
   legend

@@ -1,3 +1,5 @@
+import ./contigs { Contig }
+import ./regions { Region }
 import ./samples { assembly, at }
 import ./viewer
 
@@ -45,6 +47,14 @@ test "a picture with no genes has no keys for them, and its caption is under the
   expect keys_shown(canvas, 16, viewer.small).map(key => key.0) == ['B', 'O', 'P', 'S']
   expect viewer.labels_across(canvas, viewer.corner + 45, viewer.small).map(label => label.text)
     == ["5 bases, k = 8, runs of at least 8 bases"]
+}
+
+test "a region's caption gives its range and its length, and all of its contig's name" {
+  name = each(Text("chr"), "scaffold_".repeat(20))
+  contigs = [Contig { name, bases: List.filled(3000, 4) }]
+  canvas = viewer.picture_of(contigs, [], 16, Region { contig: 0, start: 999, end: 2500 })
+  expect viewer.labels_across(canvas, viewer.corner + 45, viewer.small).map(label => label.text)
+    == ["{name}:1,000-2,500, 1,501 bases, k = 8, runs of at least 8 bases"]
 }
 
 test "a legend stays within its own size" (

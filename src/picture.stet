@@ -12,15 +12,16 @@ import ./palette
 import ./search { Criteria }
 
 const margin = margins.size
-
-// The room to the right of the plot, which the last position's label may reach into.
-const padding = 32
 const legend_gap = 14
 
 pub fn draw(contigs: [Contig], genes: [Gene], criteria: Criteria, dots: Dots) -> Canvas {
   axis = dots.axis
-  legend = Legend(criteria, axis.bases, genes, axis.pixels)
+  range = axis.region.map(region => region.text_in(contigs))
+  legend = Legend(criteria, axis.bases, genes, axis.pixels, range)
   legend_top = margin + axis.pixels + legend_gap
+
+  // The last position's label may reach past the plot's right side.
+  padding = labels.position_width(axis) / 2
   width = margin + max(axis.pixels, legend.width()) + padding
   var canvas = Canvas(width, legend_top + legend.height() + legend_gap, palette.paper)
   draw_grid(edit canvas, contigs, dots)

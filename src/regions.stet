@@ -8,6 +8,11 @@ pub data Region { contig: Size, start: Size, end: Size } where start < end
 
 pub fn Region.size(self) -> Size { @end - @start }
 
+// As a user would write it, such as "chr:690,000-920,000".
+pub fn Region.text_in(self, contigs: [Contig]) -> Text {
+  "{contigs[@contig].name}:{(@start + 1).with_commas()}-{@end.with_commas()}"
+}
+
 pub spec fn Region.is_inside(self, contigs: [Contig]) -> Bool {
   @contig < contigs.size and @end <= contigs[@contig].bases.size
 }

@@ -8,15 +8,16 @@ import ./font
 import ./genes { Gene }
 import ./margins { Edge }
 import ./picture
+import ./regions { Region }
 import ./search { Criteria }
 import ./survey
 
 // The x and the y of the plot's top left pixel.
 pub const corner = 88
 
-pub fn picture_of(contigs: [Contig], genes: [Gene], side: Side) -> Canvas {
+pub fn picture_of(contigs: [Contig], genes: [Gene], side: Side, region: Region? = none) -> Canvas {
   criteria = Criteria { k: 8, minimum: 0 }
-  picture.draw(contigs, genes, criteria, survey.of(contigs, criteria, 0, side).dots)
+  picture.draw(contigs, genes, criteria, survey.of(contigs, criteria, 0, side, region).dots)
 }
 
 // Opens a PPM that the command saved.
