@@ -36,6 +36,9 @@ pub fn Axis.new(contigs: [Contig], pixels: Side, region: Region? = none) -> Axis
 
 pub fn Axis.position(self, place: Place) -> Int { @contig_starts[place.contig] + place.offset }
 
+// Whether any of these bases are on the axis.
+pub fn Axis.shows(self, start: Place, length: Size) -> Bool { -length < @position(start) < @bases }
+
 pub fn Axis.cell_of(self, position: Int) -> Int { (position * @cells).floor_div(@bases) }
 
 // The first position that's in this cell.
@@ -55,7 +58,7 @@ pub fn Span.size(self) -> Int { @end - @start }
 
 pub fn Span.covers(self, other: Span) -> Bool { @start <= other.start and other.end <= @end }
 
-// The pixels that show any of these bases.
+// The pixels of these bases, including any that are past the ends of the axis.
 pub fn Axis.span_of(self, start: Place, length: Size) -> Span {
   require length > 0
 

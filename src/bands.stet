@@ -28,7 +28,7 @@ pub fn draw(edit canvas: Canvas, axis: Axis, genes: [Gene]) {
   for track in tracks {
     on_track = genes.filter(gene => gene.strand == track.strand)
     covered = covered_bases(axis, on_track)
-    ends = on_track.filter(gene => is_marked(axis, gene)).flat_map(gene => end_pixels(axis, gene))
+    ends = on_track.filter(gene => is_marked(axis, gene)).flat_map(gene => marks_of(axis, gene))
     end_color = track.color.mix(palette.ink, 0.6)
     for edge in Edge.all {
       for pixel in 0..axis.pixels {
@@ -58,8 +58,9 @@ pub fn draw(edit canvas: Canvas, axis: Axis, genes: [Gene]) {
 fn covered_bases(axis: Axis, genes: [Gene]) -> List<Int> {
   var covered = List.filled(axis.cells, 0)
   for piece in genes.flat_map(gene => gene.pieces()) {
-    start = axis.position(piece.start)
-    end = start + piece.length
+    if not axis.shows(piece.start, piece.length) { continue }
+    start = max(axis.position(piece.start), 0)
+    end = min(axis.position(piece.start) + piece.length, axis.bases)
     for cell in axis.cell_of(start)..=axis.cell_of(end - 1) {
       covered[cell] += min(end, axis.cell_start(cell + 1)) - max(start, axis.cell_start(cell))
     }
@@ -68,6 +69,7 @@ fn covered_bases(axis: Axis, genes: [Gene]) -> List<Int> {
   covered
 }
 
+// All of the gene counts, even what's outside a region.
 fn is_marked(axis: Axis, gene: Gene) -> Bool {
   marked_pixels <= gene.pieces().sum(piece => {
     start = axis.position(piece.start)
@@ -94,6 +96,12 @@ fn end_pixels(axis: Axis, gene: Gene) -> List<Int> {
 
   spans = spans_of(axis, gene)
   [spans[0].start, spans[spans.size - 1].end - 1]
+}
+
+// An end that's outside a region has no mark, and nor does the place where the region cuts the
+// gene.
+fn marks_of(axis: Axis, gene: Gene) -> List<Int> {
+  end_pixels(axis, gene).filter(pixel => 0 <= pixel < axis.pixels)
 }
 
 fn bands_of(axis: Axis, gene: Gene) -> List<Band> {

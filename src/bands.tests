@@ -1,4 +1,5 @@
 import random
+import ./regions { Region }
 import ./samples { assembly, at, genes_in }
 import ./viewer
 
@@ -101,9 +102,9 @@ data Row { contig: Size, start: Size, length: Size, strand: Strand?, name: Text 
 type ContigBases = Int where 1 <= it <= 900
 type SmallSide = Int where 16 <= it <= 200
 
-data Scene { size: ContigBases, side: SmallSide, rows: List<Row> }
+data Scene { size: ContigBases, side: SmallSide, rows: List<Row>, region: Region? }
 
-fn Scene.new(size: ContigBases, side: SmallSide, seed: u16) -> Scene {
+fn Scene.new(size: ContigBases, side: SmallSide, seed: u16, is_zoomed: Bool) -> Scene {
   var rng = random.new(seed), rows = List<Row>()
   strands: List<Strand?> = [none, :forward, :reverse]
   for _ in 0..1 + rng.below(8) {
@@ -115,7 +116,14 @@ fn Scene.new(size: ContigBases, side: SmallSide, seed: u16) -> Scene {
     })
   }
 
-  Scene { size, side, rows }
+  start = rng.below(1 + rng.below(size))
+  region = Region {
+    contig: rng.below(2),
+    start,
+    end: size - rng.below(1 + rng.below(size - start)),
+  }
+
+  Scene { size, side, rows, region: if is_zoomed { region } else { none } }
 }
 
 fn Scene.picture(self) -> Canvas {
@@ -126,15 +134,25 @@ fn Scene.picture(self) -> Canvas {
     "c{row.contig + 1}|.|gene|{range}|.|{sign}|.|Name={row.name};Is_circular=true"
   })
 
-  viewer.picture_of(contigs, genes_in(contigs, lines), @side)
+  viewer.picture_of(contigs, genes_in(contigs, lines), @side, @region)
 }
 
-// The pixels that show a base. The one after the last base would begin at `side`.
+// The pixels that show a base, or that would if the plot went on past its edges.
 fn Scene.pixels_of(self, position: Size) -> List<Int> {
-  cells = min(@side, 2 * @size)
+  (first, bases) = match @region {
+    some(region) => (region.contig * @size + region.start, region.end - region.start)
+    none => (0, 2 * @size)
+  }
+
+  cells = min(@side, bases)
+  cell = ((position - first) * cells).floor_div(bases)
   List
-    .filled_by(@side + 1, pixel => pixel)
-    .filter(pixel => pixel * cells / @side == position * cells / (2 * @size))
+    .filled_by(@side / cells + 4, step => cell * @side / cells - 1 + step)
+    .filter(pixel => (pixel * cells).floor_div(@side) == cell)
+}
+
+fn Scene.in_plot(self, pixels: [Int]) -> Set<Int> {
+  Set.of(pixels.filter(pixel => 0 <= pixel < @side))
 }
 
 // The positions of a gene's bases, from its start.
@@ -151,12 +169,12 @@ fn Scene.marked(self, strand: Strand?) -> Set<Int> {
     marked.add(@pixels_of(bases[bases.size - 1]).reversed()[0])
   }
 
-  marked
+  @in_plot(marked.keys())
 }
 
 fn Scene.covered(self, strand: Strand?) -> Set<Int> {
   on_strand = @rows.filter(row => row.strand == strand)
-  Set.of(on_strand.flat_map(row => @bases_of(row)).flat_map(base => @pixels_of(base)))
+  @in_plot(on_strand.flat_map(row => @bases_of(row)).flat_map(base => @pixels_of(base)))
 }
 
 test "the marks are the two ends of each gene of six pixels, and nothing else" (
@@ -164,7 +182,7 @@ test "the marks are the two ends of each gene of six pixels, and nothing else" (
   side: SmallSide,
   seed: u16,
 ) {
-  scene = Scene(size, side, seed)
+  scene = Scene(size, side, seed, is_zoomed: each(false, true))
   canvas = scene.picture()
   unstranded = scene.marked(none)
   for edge in Edge.all {
@@ -175,6 +193,41 @@ test "the marks are the two ends of each gene of six pixels, and nothing else" (
       expect Set.of(pixels_with('u', lane)) == unstranded.difference(scene.covered(strand))
     }
   }
+}
+
+test "a region's bands are beside the genes' bases that are in it, and nowhere else" (
+  size: ContigBases,
+  side: SmallSide,
+  seed: u16,
+) {
+  scene = Scene(size, side, seed, is_zoomed: true)
+  canvas = scene.picture()
+  for edge in Edge.all {
+    for (strand, gap) in [(Strand.forward, 25), (Strand.reverse, 10)] {
+      blank = Set.of(pixels_with('.', viewer.beside(canvas, edge, gap, 0, side)))
+      expect Set.of(List.filled_by(side, pixel => pixel)).difference(blank)
+        == scene.covered(strand).union(scene.covered(none))
+      expect viewer.beside(canvas, edge, gap, -3, 0) == "..."
+      expect viewer.beside(canvas, edge, gap, side, side + 3) == "..."
+    }
+  }
+}
+
+test "a gene that a region cuts is marked just at its own ends, however little of it shows" {
+  contigs = assembly(["N".repeat(100), "N".repeat(100)])
+  (range, expected) = each(
+    ("31|42", "Gg.................."),
+    ("58|70", ".................gGG"),
+    ("11|90", "GGGGGGGGGGGGGGGGGGGG"),
+    ("41|60", "gGGGGGGGGGGGGGGGGGGg"),
+    ("40|61", "GGGGGGGGGGGGGGGGGGGG"),
+    ("11|40", "...................."),
+    ("61|90", "...................."),
+    ("56|143", "GGg............gGGGG"),
+  )
+  genes = genes_in(contigs, ["c2|.|gene|{range}|.|+|.|Is_circular=true", "c1|0|100|other|0|+"])
+  canvas = viewer.picture_of(contigs, genes, 20, Region { contig: 1, start: 40, end: 60 })
+  expect viewer.beside(canvas, each(Edge.all), 25, 0, 20) == expected
 }
 
 test "a gene that's much smaller than a pixel still shows" {
@@ -259,12 +312,13 @@ fn Row.is_clear(self, canvas: Canvas, edge: Edge, gap: Size, start: Int, end: In
     .all(marks => marks.bytes.all(mark => mark == @color()))
 }
 
-// The pixels of each piece of a gene, without its first and its last.
+// The pixels of each piece of a gene that are in the plot, without the piece's first and its last.
 fn Scene.insides_of(self, row: Row) -> List<(Int, Int)> {
   bases = @bases_of(row)
   turn = min(row.length, @size - row.start)
   [bases[..turn], bases[turn..]].filter(piece => not piece.is_empty()).map(piece => {
-    (@pixels_of(piece[0])[0] + 1, @pixels_of(piece[piece.size - 1]).reversed()[0])
+    (first, last) = (@pixels_of(piece[0])[0], @pixels_of(piece[piece.size - 1]).reversed()[0])
+    (max(first + 1, 0), min(last, @side))
   })
 }
 
@@ -274,7 +328,7 @@ test "a name is whole, in its own gene and crossed by nothing, or else there's n
   seed: u16,
   are_all_named: Bool,
 ) {
-  var scene = Scene(size, side, seed)
+  var scene = Scene(size, side, seed, is_zoomed: each(false, true))
   unnamed = scene.picture()
   named = if are_all_named { scene.rows.size } else { 1 }
   for index in 0..named {
@@ -347,4 +401,14 @@ test "a gene with no strand is named across the middle, or in whichever lane is 
   expect names_shown(["c1|10|60|abc", reverse_gene]) == ["", "", "abc"]
   expect names_shown(["c1|10|60|abc", forward, reverse_gene]) == ["", "", ""]
   expect names_shown(["c1|10|35|abc", "c1|10|35|def"]) == ["def", "", "abc"]
+}
+
+test "a region names the genes that now have room, in the part of each that it shows" {
+  contigs = assembly(["N".repeat(10_000)])
+  genes =
+    genes_in(contigs, ["c1|4900|5030|cut|0|+", "c1|5040|5080|whole|0|+", "c1|5090|5900|late|0|+"])
+  edge = each(Edge.all)
+  expect words_beside(viewer.picture_of(contigs, genes, 100), edge).is_empty()
+  canvas = viewer.picture_of(contigs, genes, 100, Region { contig: 0, start: 5000, end: 5100 })
+  viewer.expect_labels(viewer.labels_beside(canvas, edge, 21, white), [("cut", 14), ("whole", 60)])
 }

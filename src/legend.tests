@@ -49,6 +49,18 @@ test "a picture with no genes has no keys for them, and its caption is under the
     == ["5 bases, k = 8, runs of at least 8 bases"]
 }
 
+test "a region's keys are just for the genes that it shows" {
+  contigs = assembly(["N".repeat(30)])
+  genes = [
+    Gene { name: "", start: at(0, 0), length: 10, strand: :reverse },
+    Gene { name: "", start: at(0, 20), length: 10, strand: none },
+  ]
+
+  (start, end, expected) = each((10, 20, "BOPS"), (9, 20, "BOPSGY"), (10, 21, "BOPSGYU"))
+  canvas = viewer.picture_of(contigs, genes, 16, Region { contig: 0, start, end })
+  expect keys_shown(canvas, 16, viewer.small).map(key => key.0) == expected.char_list()
+}
+
 test "a region's caption gives its range and its length, and all of its contig's name" {
   name = each(Text("chr"), "scaffold_".repeat(20))
   contigs = [Contig { name, bases: List.filled(3000, 4) }]

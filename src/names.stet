@@ -10,6 +10,7 @@ pub const style = font.Style { color: palette.paper, scale: 1 }
 const padding = 1
 
 // A piece of a gene as it's drawn. `is_marked` is whether the gene is long enough to show its ends.
+// The span goes past the plot's edge if a region cuts the gene there.
 pub data Band { name: Text, strand: Strand?, span: Span, is_marked: Bool }
 
 // The lane is none for a label that's across the middle of both.
@@ -63,10 +64,11 @@ fn rooms_in(lane: Strand, strand: Strand?, bands: [Band], pixels: Size) -> List<
   var is_crossed = List.filled(pixels, false)
   for band in bands {
     if band.strand == strand and band.is_marked {
-      is_crossed[band.span.start] = true
-      is_crossed[band.span.end - 1] = true
+      for mark in [band.span.start, band.span.end - 1] {
+        if 0 <= mark < pixels { is_crossed[mark] = true }
+      }
     } else if strand is none and band.strand == lane {
-      for pixel in band.span.start..band.span.end { is_crossed[pixel] = true }
+      for pixel in max(band.span.start, 0)..min(band.span.end, pixels) { is_crossed[pixel] = true }
     }
   }
 

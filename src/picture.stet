@@ -16,8 +16,9 @@ const legend_gap = 14
 
 pub fn draw(contigs: [Contig], genes: [Gene], criteria: Criteria, dots: Dots) -> Canvas {
   axis = dots.axis
+  shown = genes.filter(gene => gene.pieces().any(piece => axis.shows(piece.start, piece.length)))
   range = axis.region.map(region => region.text_in(contigs))
-  legend = Legend(criteria, axis.bases, genes, axis.pixels, range)
+  legend = Legend(criteria, axis.bases, shown, axis.pixels, range)
   legend_top = margin + axis.pixels + legend_gap
 
   // The last position's label may reach past the plot's right side.
@@ -26,7 +27,7 @@ pub fn draw(contigs: [Contig], genes: [Gene], criteria: Criteria, dots: Dots) ->
   var canvas = Canvas(width, legend_top + legend.height() + legend_gap, palette.paper)
   draw_grid(edit canvas, contigs, dots)
   draw_dots(edit canvas, dots)
-  bands.draw(edit canvas, axis, genes)
+  bands.draw(edit canvas, axis, shown)
   labels.draw(edit canvas, axis, contigs)
   legend.draw(edit canvas, margin, legend_top)
   canvas
