@@ -11,6 +11,7 @@ import ./genes { Gene }
 import ./kmer
 import ./links { Gap }
 import ./picture
+import ./regions { Region }
 import ./report
 import ./search { Criteria }
 import ./survey
@@ -24,6 +25,7 @@ data Options {
   min_run: Size = 0,    // suppress runs of fewer bases than this
   top: Size = 10,       // how many runs or blocks to print
   join: Gap?,           // list blocks of runs that follow one another within this many bases
+  region: Text?,        // show just this CONTIG, or CONTIG:START-END
   size: Side = 1000,    // the plot's width and height, without its margins
 }
 
@@ -35,6 +37,7 @@ Options is cli.Cli {
   min_run as "-m --min-run BASES",
   top as "-n --top RUNS",
   join as "-j --join GAP",
+  region as "-r --region REGION",
   size as "-s --size PIXELS"
 }
 
@@ -91,6 +94,12 @@ fn read_genes(file: cli.File, contigs: [Contig]) -> List<Gene> {
   take annotation.genes
 }
 
+fn read_region(text: Str, contigs: [Contig]) -> Region {
+  regions.parse(text, contigs) catch e {
+    fail Failure.cannot_start("--region \"{text}\": {e.message()}")
+  }
+}
+
 fn warn(message: Str) {
   Log.line("dotplot: warning: {system.unquoted_line(message)}")
 }
@@ -110,11 +119,12 @@ fn run(options: Options) {
   if options.genes is some(file) { refuse_to_replace(file, options.out) }
   contigs = read_contigs(options.contigs)
   annotated: List<Gene> = if options.genes is some(file) { read_genes(file, contigs) } else { [] }
+  region: Region? = if options.region is some(text) { read_region(text, contigs) } else { none }
   criteria = Criteria { k: options.k, minimum: options.min_run }
 
   // Even the shortest run may link two others, so joining needs them all.
   kept = if options.join is none { options.top } else { Size.largest() }
-  found = survey.of(contigs, criteria, kept, options.size)
+  found = survey.of(contigs, criteria, kept, options.size, region)
   ppm = picture.draw(contigs, annotated, criteria, found.dots).to_ppm()
   io.save_or_print(options.out.path(), add => add(ppm)) catch e {
     fail Failure.write_failed(e.unquoted())
