@@ -7,12 +7,19 @@ import ./runs { Run }
 pub data Counts { forward: Size = 0, reverse: Size = 0 }
 
 // The dots where a base just matches itself aren't repeats, so they're kept apart, in `diagonal`.
-pub type Dots { pub readonly axis: Axis, cells: List<Counts>, diagonal: List<Size> }
+// A zoomed run crosses many more cells, so where each starts is worked out once, in `cell_starts`.
+pub type Dots {
+  pub readonly axis: Axis,
+  cells: List<Counts>,
+  diagonal: List<Size>,
+  cell_starts: List<Size>,
+}
 
 pub fn Dots.new(take axis: Axis) -> Dots {
   cells = List.filled(axis.cells * axis.cells, Counts {})
   diagonal = List<Size>.filled(axis.cells, 0)
-  Dots { axis, cells, diagonal }
+  cell_starts = List.filled_by(axis.cells + 1, cell => axis.cell_start(cell))
+  Dots { axis, cells, diagonal, cell_starts }
 }
 
 pub fn Dots.in_cell(self, column: Size, row: Size) -> Counts { @cells[row * @axis.cells + column] }
@@ -37,11 +44,10 @@ pub fn Dots.add_run(edit self, run: Run, k: kmer.Length) {
   (from, to) = if @axis.region is some(region) { region.dots_of(run, k) } else { (0, dots) }
   var left = to - from, x = @axis.position(run.x) + from
   var y = @axis.position(run.y) + if is_forward { from } else { dots - 1 - from }
+  var column = @axis.cell_of(x), row = @axis.cell_of(y)
   while left > 0 {
-    column = @axis.cell_of(x)
-    row = @axis.cell_of(y)
-    x_room = @axis.cell_start(column + 1) - x
-    y_room = if is_forward { @axis.cell_start(row + 1) - y } else { y - @axis.cell_start(row) + 1 }
+    x_room = @cell_starts[column + 1] - x
+    y_room = if is_forward { @cell_starts[row + 1] - y } else { y - @cell_starts[row] + 1 }
     count = min(left, min(x_room, y_room))
     if run.is_trivial() {
       @diagonal[column] += count
@@ -53,6 +59,10 @@ pub fn Dots.add_run(edit self, run: Run, k: kmer.Length) {
     left -= count
     x += count
     y += if is_forward { count } else { -count }
+    if count == x_room { column += 1 }
+    if count == y_room {
+      row += if is_forward { 1 } else { -1 }
+    }
   }
 }
 
