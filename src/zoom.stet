@@ -21,6 +21,10 @@ pub fn each_run(contigs: [Contig], region: Region, criteria: Criteria, visit: fn
     }
 
     (from, to) = region.dots_of(part, criteria.k)
-    if from < to { visit(part.extended(contigs)) }
+    if from >= to { return }
+
+    // Only a run that reaches an end of the excerpt can go further, and few do.
+    may_be_cut = part.x.offset == start or part.y.offset + part.length == end
+    visit(if may_be_cut { part.extended(contigs) } else { part })
   })
 }
