@@ -130,3 +130,33 @@ expect(
         "40958 + satellite 1 40958 satellite 42 40999 499500 97%",
     ],
 )
+
+# A zoom far along a contig, with a repeat inside it and an inversion that crosses both of its edges.
+inversion = "N" + reverse_complement(chromosome[4_000_000:4_100_000]) + "N"
+repeat = "N" + chromosome[4_120_000:4_125_000] + "N"
+far = {"plasmid": plasmid, "chr": chromosome[:4_150_000] + repeat + inversion}
+region = ["--region", "chr:4,020,001-4,220,000", "-k", "31", "-m", "5000"]
+expect(
+    dotplot(far, *region),
+    [
+        "# 2 runs: 1 forward, 1 reverse complement",
+        "100000 - chr 4000001 4100000 chr 4155004 4255003 -155003",
+        "5000 + chr 4120001 4125000 chr 4150002 4155001 -30001",
+    ],
+)
+
+# A pixel is 200 bases wide.
+red, _, blue = pixel(88 + 510, 88 + 660)
+assert blue > red + 80, "the repeat isn't blue"
+red, _, blue = pixel(88 + 75, 88 + 999)
+assert red > blue + 80, "the inversion isn't orange where it leaves the plot"
+
+# The whole assembly has tens of billions of runs at this k, so a zoom mustn't search it.
+found = dotplot(genome, "in.bed", "-k", "4", "-r", "chr:2,500,001-2,501,000")
+expect(len(found), 11)
+
+# Each of these runs goes on for far more than the region's length.
+expect(
+    dotplot({"tel": "TTAGGG" * 50_000}, "-k", "24", "--top", "1", "-r", "tel:150,001-150,600"),
+    ["# 99 runs: 99 forward, 0 reverse complement", "299994 + tel 1 299994 tel 7 300000 -6"],
+)
