@@ -70,6 +70,9 @@ pub fn Axis.span_of(self, start: Place, length: Size) -> Span {
         <= @cell_of(@position(start) + length - 1))
   }
 
+  claim @cell_at_pixel(result.start) == @cell_of(@position(start))
+  claim @cell_at_pixel(result.end - 1) == @cell_of(@position(start) + length - 1)
+
   first = @position(start)
   Span { start: @pixel_of(first), end: @first_pixel(@cell_of(first + length - 1) + 1) }
 }

@@ -17,9 +17,30 @@ pub spec fn Region.is_inside(self, contigs: [Contig]) -> Bool {
   @contig < contigs.size and @end <= contigs[@contig].bases.size
 }
 
+// Whether the run has a dot this many steps along x, and it's in the region on both axes. A dot
+// lies at the lowest base of each of its k-mers.
+pub spec fn Region.has_dot(self, run: Run, k: Int, step: Int) -> Bool {
+  x = run.x.offset + step
+  y = min(run.opposite(x), run.opposite(x + k - 1))
+  0 <= step <= run.length - k
+    and run.x.contig == @contig
+    and run.y.contig == @contig
+    and @start <= x < @end
+    and @start <= y < @end
+}
+
+pub spec fn Region.shows(self, run: Run, k: Int) -> Bool {
+  any step in 0..run.length { @has_dot(run, k, step) }
+}
+
 // Which of the run's dots are in the region on both axes, counting along x from 0. They go from the
 // first number up to the second, so there are none unless that's the greater.
 pub fn Region.dots_of(self, run: Run, k: kmer.Length) -> (Int, Int) {
+  claim every step: Int { (result.0 <= step < result.1) == @has_dot(run, k, step) }
+  claim (result.0 < result.1) == @shows(run, k) by {
+    prove (result.0 < result.1) == @has_dot(run, k, result.0)
+  }
+
   if run.x.contig != @contig or run.y.contig != @contig { return (0, 0) }
   count = run.length - k + 1
   (y_from, y_to) = match run.strand {

@@ -45,6 +45,20 @@ pub spec fn Run.matches_at(self, contigs: [Contig], x_offset: Int) -> Bool {
     and is_pair(xs[x_offset], ys[y_offset], @strand)
 }
 
+pub spec fn Run.is_match(self, contigs: [Contig]) -> Bool {
+  @is_inside(contigs) and every at in @x.offset..@x.offset + @length { @matches_at(contigs, at) }
+}
+
+// Whether `part` pairs some of the bases that this run pairs, and no others.
+pub spec fn Run.has_part(self, part: Run) -> Bool {
+  part.strand == @strand
+    and part.x.contig == @x.contig
+    and part.y.contig == @y.contig
+    and @x.offset <= part.x.offset
+    and part.x.offset + part.length <= @x.offset + @length
+    and part.opposite(part.x.offset) == @opposite(part.x.offset)
+}
+
 // Every base matches, and neither end could go any further.
 pub spec fn Run.is_whole_match(self, contigs: [Contig]) -> Bool {
   @is_inside(contigs)
@@ -93,6 +107,9 @@ pub fn starting_at(contigs: [Contig], x: Place, y: Place, strand: Strand) -> Run
 
 // The whole run that this is a part of.
 pub fn Run.extended(self, contigs: [Contig]) -> Run {
+  claim result.has_part(self)
+  claim if @is_match(contigs) { result.is_whole_match(contigs) }
+
   xs = contigs[@x.contig].bases
   ys = contigs[@y.contig].bases
   (x_before, x_after) = (xs[..@x.offset], xs[@x.offset + @length..])
@@ -142,6 +159,11 @@ simd fn repeated_length(xs: [Base], ys: [Base]) -> Size {
 
 // How far the two agree, from their ends.
 simd fn repeated_length_back(xs: [Base], ys: [Base]) -> Size {
+  claim result <= min(xs.size, ys.size)
+  claim every i in 0..result { is_same(xs[xs.size - 1 - i], ys[ys.size - 1 - i]) }
+  claim result == min(xs.size, ys.size)
+    or not is_same(xs[xs.size - 1 - result], ys[ys.size - 1 - result])
+
   limit = min(xs.size, ys.size)
   var length = 0
   while length + block <= limit {

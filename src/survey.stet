@@ -7,7 +7,7 @@ import ./kmer
 import ./regions { Region }
 import ./runs { Run }
 import ./search { Criteria }
-import ./zoom
+import ./zoom { Zoom }
 
 pub data Survey { dots: Dots, longest: List<Run>, forward_runs: Size, reverse_runs: Size }
 
@@ -19,21 +19,33 @@ spec fn outranks(a: Run, b: Run) -> Bool {
   a.strand == :forward and b.strand == :reverse
 }
 
+// Whether the run has to be plotted. A region needs only those that have a dot in it.
+spec fn is_plotted(run: Run, contigs: [Contig], criteria: Criteria, region: Region?) -> Bool {
+  search.is_due(run, contigs, max(criteria.k, criteria.minimum))
+    and if region is some(shown) { shown.shows(run, criteria.k) }
+}
+
 // Whether the run may be listed. A stretch's match with itself counts only on the other strand.
-spec fn is_repeat(run: Run, contigs: [Contig], shortest: Int) -> Bool {
-  search.is_due(run, contigs, shortest) and (run.x != run.y or run.strand == :reverse)
+spec fn is_repeat(run: Run, contigs: [Contig], criteria: Criteria, region: Region?) -> Bool {
+  is_plotted(run, contigs, criteria, region) and (run.x != run.y or run.strand == :reverse)
 }
 
 // Whether the list is the `top` highest-ranking repeats, in order, or all of them if there are
 // fewer.
-spec fn is_the_top(listed: [Run], contigs: [Contig], shortest: Int, top: Int) -> Bool {
+spec fn is_the_top(
+  listed: [Run],
+  contigs: [Contig],
+  criteria: Criteria,
+  region: Region?,
+  top: Int,
+) -> Bool {
   listed.size <= top
-    and (every run in listed { is_repeat(run, contigs, shortest) })
+    and (every run in listed { is_repeat(run, contigs, criteria, region) })
     and (every later in 0..listed.size {
       every earlier in 0..later { outranks(listed[earlier], listed[later]) }
     })
     and every run: Run {
-      if is_repeat(run, contigs, shortest) and not listed.has(run) {
+      if is_repeat(run, contigs, criteria, region) and not listed.has(run) {
         listed.size == top and every other in listed { outranks(other, run) }
       }
     }
@@ -52,11 +64,10 @@ pub fn of(
   claim every run in result.longest { run.is_inside(contigs) and run.is_whole_match(contigs) }
 
   // No run that's long enough is missing, whatever the minimum is.
-  spec shortest = max(criteria.k, criteria.minimum)
-  claim is_the_top(result.longest, contigs, shortest, top)
+  claim is_the_top(result.longest, contigs, criteria, region, top)
   claim if succeeds {
     every run: Run {
-      Dots.add_run(run: run).calls.size == Int(search.is_due(run, contigs, shortest))
+      Dots.add_run(run: run).calls.size == Int(is_plotted(run, contigs, criteria, region))
     }
   }
 
@@ -69,12 +80,31 @@ pub fn of(
     reverse_runs: 0,
   }
 
-  found.add_all(contigs, region, criteria, top)
+  if region is some(shown) {
+    view = Zoom(contigs, shown, criteria)
+    prove every run: Run {
+      view.is_due(run) == is_plotted(run, contigs, criteria, region)
+    }
+
+    found.add_shown(view, criteria.k, top)
+    prove every run: Run {
+      if view.is_due(run) {
+        any part: Run { view.is_cut_to(run, part) and view.is_found(part) }
+      }
+    } by {
+      zoom.each_is_found(view, run)
+    }
+
+    prove every run: Run { view.times_met(run) == Int(view.is_due(run)) }
+  } else {
+    found.add_all(contigs, criteria, top)
+  }
+
   keep_longest(edit found.longest, top)
   found
 }
 
-fn Survey.add_all(edit self, contigs: [Contig], region: Region?, criteria: Criteria, top: Size) {
+fn Survey.add_all(edit self, contigs: [Contig], criteria: Criteria, top: Size) {
   proved require @longest.is_empty()
 
   spec shortest = max(criteria.k, criteria.minimum)
@@ -96,11 +126,25 @@ fn Survey.add_all(edit self, contigs: [Contig], region: Region?, criteria: Crite
     search.pass_run(run).calls.size == Int(search.is_due(run, contigs, shortest))
   }
 
-  if region is some(shown) {
-    zoom.each_run(contigs, shown, criteria, run => @add(run, criteria.k, top))
-  } else {
-    search.each_run(contigs, criteria, run => @add(run, criteria.k, top))
+  search.each_run(contigs, criteria, run => @add(run, criteria.k, top))
+}
+
+// The same, for the runs that a region shows.
+fn Survey.add_shown(edit self, view: Zoom, k: kmer.Length, top: Size) {
+  proved require @longest.is_empty()
+
+  claim every run: Run { Dots.add_run(run: run).calls.size == view.times_met(run) }
+  claim every run: Run {
+    @longest.count_of(run) <= if run.is_trivial() { 0 } else { view.times_met(run) }
   }
+
+  claim every run: Run {
+    view.times_met(run) == 0 or run.is_trivial() or is_accounted_for(run, @longest, top)
+  }
+
+  claim every run: Run { search.pass_run(run).calls.size == Int(view.is_found(run)) }
+
+  view.each_run(run => @add(run, k, top))
 }
 
 fn Survey.add(edit self, run: Run, k: kmer.Length, top: Size) {
@@ -157,11 +201,12 @@ pub proof fn raising_the_minimum_only_removes_runs(
   contigs: [Contig],
   low: Criteria,
   high: Criteria,
+  region: Region?,
   top: Size,
 ) {
   require low.k == high.k, low.minimum <= high.minimum
-  require is_the_top(all, contigs, max(low.k, low.minimum), top)
-  require is_the_top(long, contigs, max(high.k, high.minimum), top)
+  require is_the_top(all, contigs, low, region, top)
+  require is_the_top(long, contigs, high, region, top)
 
   claim long == all.filter(run => run.length >= high.minimum)
 

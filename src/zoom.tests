@@ -10,7 +10,8 @@ fn in_order(found: [Run]) -> List<Run> {
 
 fn shown(sequences: [Text], region: Region, k: kmer.Length, minimum: Size) -> List<Run> {
   var found = List<Run>()
-  each_run(assembly(sequences), region, Criteria { k, minimum }, run => found.push(run))
+  contigs = assembly(sequences)
+  Zoom(contigs, region, Criteria { k, minimum }).each_run(run => found.push(run))
   in_order(found)
 }
 
