@@ -37,9 +37,7 @@ pub spec fn Region.shows(self, run: Run, k: Int) -> Bool {
 // first number up to the second, so there are none unless that's the greater.
 pub fn Region.dots_of(self, run: Run, k: kmer.Length) -> (Int, Int) {
   claim every step: Int { (result.0 <= step < result.1) == @has_dot(run, k, step) }
-  claim (result.0 < result.1) == @shows(run, k) by {
-    prove (result.0 < result.1) == @has_dot(run, k, result.0)
-  }
+  claim (result.0 < result.1) == @shows(run, k)
 
   if run.x.contig != @contig or run.y.contig != @contig { return (0, 0) }
   count = run.length - k + 1

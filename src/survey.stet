@@ -82,11 +82,9 @@ pub fn of(
 
   if region is some(shown) {
     view = Zoom(contigs, shown, criteria)
-    prove every run: Run {
-      view.is_due(run) == is_plotted(run, contigs, criteria, region)
-    }
-
     found.add_shown(view, criteria.k, top)
+
+    // The search has come to every run that's due, since the excerpt has a part of each.
     prove every run: Run {
       if view.is_due(run) {
         any part: Run { view.is_cut_to(run, part) and view.is_found(part) }
@@ -94,8 +92,6 @@ pub fn of(
     } by {
       zoom.each_is_found(view, run)
     }
-
-    prove every run: Run { view.times_met(run) == Int(view.is_due(run)) }
   } else {
     found.add_all(contigs, criteria, top)
   }

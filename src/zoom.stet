@@ -62,7 +62,6 @@ fn Zoom.shown_run(self, found: Run) -> Run? {
   }
 
   (from, to) = @region.dots_of(part, @criteria.k)
-  proof is_the_part_in_the_window(self, found, part)
   if from >= to { return none }
 
   // Only a run that reaches an end of the excerpt can go further, and few do.

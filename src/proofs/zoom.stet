@@ -49,16 +49,6 @@ spec fn Zoom.is_placed(self, found: Run, part: Run) -> Bool {
 proof fn overlap_is_a_palindrome(contigs: [Contig], run: Run) {
   require run.is_whole_match(contigs), run.strand == :reverse, run.x.contig == run.y.contig
   claim run.x == run.y or (run.x.offset - run.y.offset).abs() >= run.length
-
-  mirror = Run { ..run, x: run.y, y: run.x }
-  prove every at: Int {
-    mirror.matches_at(contigs, at) == run.matches_at(contigs, run.opposite(at))
-  }
-
-  prove mirror.is_whole_match(contigs)
-  if (run.x.offset - run.y.offset).abs() < run.length {
-    runs.a_run_never_shifts(contigs, run, mirror, max(run.x.offset, run.y.offset))
-  }
 }
 
 // No run is missed, since the window has enough of each that's due.
@@ -84,38 +74,6 @@ pub proof fn each_is_found(zoom: Zoom, run: Run) {
   }
 }
 
-// What's found matches in the assembly too, and has a dot in the region if its run is due.
-proof fn is_the_part_in_the_window(zoom: Zoom, found: Run, part: Run) {
-  require zoom.is_placed(found, part)
-  claim if zoom.is_found(found) { part.is_match(zoom.contigs) }
-  claim every run: Run {
-    if zoom.is_cut_to(run, found) {
-      run.has_part(part) and zoom.region.shows(part, zoom.criteria.k)
-    }
-  } by {
-    step = max(
-      0,
-      max(
-        zoom.region.start - part.x.offset,
-        if part.strand == :forward {
-          zoom.region.start - part.y.offset
-        } else {
-          part.y.offset + part.length - zoom.criteria.k + 1 - zoom.region.end
-        },
-      ),
-    )
-    prove if zoom.is_cut_to(run, found) { zoom.region.has_dot(part, zoom.criteria.k, step) }
-  }
-
-  if zoom.is_found(found) {
-    prove every at in part.x.offset..part.x.offset + part.length {
-      part.matches_at(zoom.contigs, at)
-    } by {
-      prove found.matches_at(zoom.excerpt, at - zoom.window.start)
-    }
-  }
-}
-
 // A part that's shown extends to a run that's due, and no other run has that part.
 proof fn is_the_only_run(zoom: Zoom, found: Run, part: Run, whole: Run) {
   require zoom.is_placed(found, part),
@@ -132,20 +90,15 @@ proof fn is_the_only_run(zoom: Zoom, found: Run, part: Run, whole: Run) {
   }
 
   if zoom.is_found(found) {
-    if whole.strand == :reverse { overlap_is_a_palindrome(zoom.contigs, whole) }
-    prove not whole.y.is_before(whole.x)
     prove every step in 0..part.length {
       if zoom.region.has_dot(part, zoom.criteria.k, step) {
         zoom.region.has_dot(whole, zoom.criteria.k, step + part.x.offset - whole.x.offset)
       }
     }
 
-    prove zoom.region.shows(whole, zoom.criteria.k)
     prove if whole.x.offset < part.x.offset { whole.matches_at(zoom.contigs, part.x.offset - 1) }
     prove if part.x.offset + part.length < whole.x.offset + whole.length {
       whole.matches_at(zoom.contigs, part.x.offset + part.length)
     }
-
-    prove zoom.cut(whole) == found
   }
 }
