@@ -25,6 +25,7 @@ The contigs are in FASTA. The genes are in GFF3, GTF or BED, and may be left out
 | `-m`, `--min-run` | runs of fewer bases are neither drawn nor listed | 0 |
 | `-n`, `--top` | how many runs, or blocks, to print | 10 |
 | `-j`, `--join` | list blocks of runs that follow one another within this many bases | off |
+| `-r`, `--region` | show just `CONTIG`, or `CONTIG:START-END` | everything |
 | `-s`, `--size` | the plot's side in pixels, from 16 to 4096, without its margins | 1000 |
 
 It exits with 1 for a mistake in a file, 2 for a wrong option or a file that can't be read, and 3
@@ -88,6 +89,35 @@ Joining keeps every run that's counted, however small `--top` is. Each million r
 seconds and about 200 MB. Two 5 Mb haplotypes that differ by 1% have about 40,000, which take about
 a fifth of a second. A small `-k` or a long satellite can give millions, so raise `--min-run` there.
 
+## Zooming in on a region
+`--region` fills the plot with one contig, or a part of one, on both axes. The genes are at the same
+scale, and the ticks and the list still give the contig's own positions.
+
+    tmp/dotplot example/contigs.fa example/genes.gff -k 11 -m 30 -n 3 \
+      --region chromosome:1,300-5,400 -o tmp/plot.ppm
+
+prints
+
+    # 37 runs: 36 forward, 1 reverse complement
+    length  strand  x_contig    x_start  x_end  y_contig    y_start  y_end  diagonal
+       620  -       chromosome     1111   1730  chromosome     4867   5486     -3756
+       146  +       chromosome     3744   3889  chromosome     3996   4141      -252
+       122  +       chromosome     3991   4112  chromosome     4159   4280      -168
+
+Positions count from 1 and include both ends, and commas in them are ignored. `--region plasmid`
+shows all of that contig. If all of REGION is a contig's name, it means that contig, and otherwise
+the range follows the last colon. A range has to be inside its contig, even a circular one.
+
+The summary, `--top` and `--join` have just the runs that have a dot in this picture, so a repeat
+whose other copy is elsewhere isn't counted. **A run that crosses the region's edge is listed
+whole,** as the first one above is, and `--min-run` goes by that full length. A gene that crosses
+the edge has no mark there.
+
+Both files are read and checked in full, but only the region and its surroundings are searched. A
+230 kb region of 100 million bases takes under a second. A zoom that has nearly all of the work in
+it takes about as long as the whole assembly. It can take a little longer on a long, exact tandem
+repeat, whose runs each cross more pixels: 1.0 seconds against 0.9 for a 300 kb telomere in 1 Mb.
+
 ## What's proved, and what's tested
 Proved, for every input:
 - Taking the reverse complement of a packed k-mer twice gives back the original.
@@ -99,6 +129,9 @@ Proved, for every input:
   nothing else is. A match and its mirror image count as one.
 - The list is exactly the `--top` longest of those that are off the main diagonal, each once. Ties
   go by x, then by y, and then forward first.
+- With `--region`, those four hold for just the runs that have a dot in the region. They're the
+  whole assembly's runs, at their full length and at their places in the contig.
+- A region that's accepted is inside its contig.
 - Raising the minimum only removes runs. The new list is the old one without its short runs, so the
   rest keep their places, their diagonals and their order.
 - Of the runs that are handed over for joining, each is in exactly one block, with all the runs that
@@ -120,6 +153,10 @@ These are only tested:
 - Against a slow model on generated assemblies: the counts of runs, that each dot and its mirror
   image are counted in the right place, that the picture has them there in their strand's hue, and
   that each printed row names two stretches of the file that match.
+- Against that model on generated regions: the counts of runs, that just the dots inside the region
+  are counted, each in the right place, and the blocks that `--join` makes of its runs.
+- By reading a region's picture back: that each tick is at the position that it names, the caption,
+  and the genes' bands, marks, names and keys. A whole contig is drawn as if it were the only one.
 - Against a slow model of blocks: that `--join` hands over every counted run, the value of
   `matched`, the blocks' order and counts, and the printed rows. Also that it leaves the picture as
   it is, byte for byte.
@@ -132,5 +169,6 @@ These are only tested:
   a room that several need, the contigs' names, the ticks and their numbers, and the legend.
 - On generated files and dots: which genes are read, skipped or refused, their names and contigs,
   line endings, and that one dot shows among any number of the other strand's.
-- By examples: the rest of reading the files, the options, the table's layout and the shading.
+- By examples: the rest of reading the files, the options, what a REGION means, the table's layout
+  and the shading.
 - By simulated crashes: that a half-written picture is never left.
