@@ -19,7 +19,7 @@
 10. A block stays inside its contigs, and each end of its stretches is an end of one of its runs.
 11. `--join` never changes the picture.
 12. Positions, in the list and on the axes, are those of the contig, wherever a region starts.
-13. Without `--region`, the list and the picture are of the whole assembly, with no sign of a region.
+13. Without `--region`, the list and the picture are of the whole assembly, with no sign of a zoom.
 
 ## Other rules
 - A run's length is in bases, so n shared k-mers in a row make a run of n + k - 1. A minimum of k or

@@ -15,17 +15,14 @@ const position_lane = Lane { gap: 40, thickness: 11 }
 const bar_lane = Lane { gap: 55, thickness: 3 }
 const name_lane = Lane { gap: 60, thickness: 20 }
 
-// The clear pixels between two positions' labels.
-const label_gap = 5
-
-// The most pixels that a position's label may need. Only a region's are ever wider than nine
-// digits, since its ticks may be close together however far along its contig they are.
+// The most pixels that a region's position may need. Its labels can be far longer than a whole
+// assembly's, since its ticks may be close together however far along its contig they are.
 pub fn position_width(axis: Axis) -> Size {
-  small.width_of(max(axis.region?.end else 0, 999_999_999).with_commas())
+  if axis.region is some(region) { small.width_of(region.end.with_commas()) } else { 0 }
 }
 
-// The fewest pixels between two ticks.
-fn tick_spacing(axis: Axis) -> Size { position_width(axis) + label_gap }
+// The fewest pixels between two ticks, which leaves more than a space between any two labels.
+fn tick_spacing(axis: Axis) -> Size { max(70, position_width(axis) + 12) }
 
 pub fn draw(edit canvas: Canvas, axis: Axis, contigs: [Contig]) {
   step = tick_step(axis)

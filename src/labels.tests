@@ -105,6 +105,16 @@ test "positions of ten digits are whole and apart, even at the picture's edge" {
   ])
 }
 
+test "long positions are more than a space apart, so that two don't read as one" {
+  (first, last, expected) = each(
+    (999_999_993, 1_000_000_010, "1,000,000,000|1,000,000,010"),
+    (123_456_001, 123_456_125, "123,456,050|123,456,100"),
+    (123_456_001, 123_456_083, "123,456,050"),
+  )
+  labels = labels_beside(zoomed(first, last, 300), each(Edge.all), 41, viewer.small)
+  expect labels.map(label => label.text).join("|") == expected
+}
+
 type RegionBases = Int where 1 <= it <= 30_000
 
 test "wherever a region starts, each tick is at the position that its label gives" (

@@ -22,7 +22,7 @@ pub fn draw(contigs: [Contig], genes: [Gene], criteria: Criteria, dots: Dots) ->
   legend_top = margin + axis.pixels + legend_gap
 
   // The last position's label may reach past the plot's right side.
-  padding = labels.position_width(axis) / 2
+  padding = max(32, labels.position_width(axis) / 2)
   width = margin + max(axis.pixels, legend.width()) + padding
   var canvas = Canvas(width, legend_top + legend.height() + legend_gap, palette.paper)
   draw_grid(edit canvas, contigs, dots)
