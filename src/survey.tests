@@ -1,4 +1,3 @@
-import arrays
 import ./dots { Counts }
 import ./model
 import ./samples { assembly, at }
@@ -99,8 +98,8 @@ test "a region's cells have just the model's dots, and its list is the top of th
   var on_diagonal = List.filled(cells, 0)
   for line in model.lines_of_dots(sequences, k, minimum / 3) {
     for dot in line.filter(dot => dot.is_shown(region)) {
-      [column, row] =
-        arrays.map([dot.x, dot.y], place => (place.offset - region.start) * cells / size)
+      column = (dot.x.offset - region.start) * cells / size
+      row = (dot.y.offset - region.start) * cells / size
       if dot.is_self() {
         on_diagonal[column] += 1
       } else if dot.strand == :forward {
