@@ -125,29 +125,35 @@ Proved, for every input:
   length has.
 - No listed run is shorter than the minimum or than k, and each stays inside both of its contigs.
 - Each listed run matches base for base, has no N, and couldn't be made longer at either end.
-- No run is missed. Every such match that's long enough is handed to the plot exactly once, and
-  nothing else is. A match and its mirror image count as one.
-- The list is exactly the `--top` longest of those that are off the main diagonal, each once. Ties
-  go by x, then by y, and then forward first.
-- With `--region`, those four hold for just the runs that have a dot in the region. They're the
-  whole assembly's runs, at their full length and at their places in the contig.
-- A region that's accepted is inside its contig.
-- Raising the minimum only removes runs. The new list is the old one without its short runs, so the
-  rest keep their places, their diagonals and their order.
-- Of the runs that are handed over for joining, each is in exactly one block, with all the runs that
-  it's linked to, directly or through others, and no more. Raising GAP only merges blocks.
+- The search misses no run. It passes each one that's long enough to the plot once, and nothing
+  else. A run and its mirror image count as one.
+- Without `--join`, the list is exactly the `--top` longest runs off the main diagonal, each once.
+  Ties go by x, then by y, and then forward first.
+- With `--region`, the plot and the list get just the runs that have a dot in the region on both
+  axes. Each keeps its full length and its positions in the contig.
+- The region that's shown is inside its contig. That it's the one you asked for, and that a wrong
+  one is refused, is only tested.
+- Raising the minimum only removes runs from the list. The rest keep their positions, their
+  diagonals and their order.
+- Joining puts each run in exactly one block, with just the runs that it's linked to, directly or
+  through others. Raising GAP only merges blocks. That every counted run is joined, and which blocks
+  are listed, is only tested.
 - A block has its runs' strand and their count. On each axis it goes from their lowest start to
-  their highest end, so it stays inside its contigs. `matched` is from 0 to 100.
+  their highest end, so it stays inside its contigs. `matched` is from 0 to 100, but its value is
+  only tested.
 - The main diagonal adds nothing to the counts of dots that the repeats are colored from.
-- The two places that are worked out for a gene's marks are pixels of its first base and its last,
-  even if it wraps.
+- A gene's marks are placed at its first base and its last, even if it wraps. Which marks are drawn
+  is only tested.
 
-Those proofs start from the contigs and the genes once they've been read. They stop before the list
-is turned into text. They don't cover the scale from bases to pixels, where a repeat's dots are
-counted, which genes are marked, or any painting, so they don't say that a run or a mark can be seen
-in the picture. They're about a search that finishes: indexes, arithmetic that isn't proved safe,
-and that the search never starts partway along a run, are checked as the program runs, and a failed
-check stops it.
+The proofs have these limits:
+- They treat every contig as linear. **A repeat that crosses a circular contig's origin is two
+  runs,** and either is left out if it's under the minimum.
+- They don't cover reading the files and the options, the counts in the summary, or printing the
+  list.
+- They don't cover turning bases into pixels, or any drawing. So they don't say that a run or a mark
+  can be seen in the picture, or is in the right place there.
+- They don't say that the program always finishes. Some things, such as indexes and arithmetic, are
+  checked as it runs, and a failed check stops it.
 
 These are only tested:
 - Against a slow model on generated assemblies: the counts of runs, that each dot and its mirror
@@ -157,7 +163,7 @@ These are only tested:
   are counted, each in the right place, and the blocks that `--join` makes of its runs.
 - By reading a region's picture back: that each tick is at the position that it names, the caption,
   and the genes' bands, marks, names and keys. A whole contig is drawn as if it were the only one.
-- Against a slow model of blocks: that `--join` hands over every counted run, the value of
+- Against a slow model of blocks: that `--join` joins every counted run, the value of
   `matched`, the blocks' order and counts, and the printed rows. Also that it leaves the picture as
   it is, byte for byte.
 - On generated genes that overlap and wrap: which ones a stretch names, and in what order.
