@@ -624,6 +624,50 @@ test "a gene is found on a contig whose name looks like an escape" with scenario
   })
 }
 
+// Bases 101 to 200 of these 500 are repeated at 301 to 400.
+const one_repeat = """
+  >c
+  ATTCGAGCATCCTCGATCATATTGAAACGTCAGAAGGACGTCTAGTTCAAGAGATAAACGCACTGTATTGGGTAGGCGGAGCCGAGCTAT
+  GGTAGGGCAACCATAGTAGGACGCGAAAGTGTCGACGGCACACTATTACCACTAGAGTAAAGAACTCCGAGAGTAGGACTTAGTAGACGG
+  TACTGCCTGATCCACCAGATAAGAACCGATCTATGTTTACATAAAATTCGCGCGACGACTAATACTGAACCTTTTTTTTACAGCCTCACC
+  GGCACCAGAGGAGCCGTTGAGCAGCTCTGCCCATAGTAGGACGCGAAAGTGTCGACGGCACACTATTACCACTAGAGTAAAGAACTCCGA
+  GAGTAGGACTTAGTAGACGGTACTGCCTGATCCACCAGATCAGCGAATAAAATTGCTGAGCCCCAGTGAGACTGTTCACGACGCGGTAAT
+  GAAAGTAAGCTTTGCATCCGTGTTACTTTAGTGGTAATGATCACACTCTA
+  """
+
+// Lists that repeat as a block, with a file of genes in which a | stands for a tab.
+fn joined_with_genes(lines: [Str]) -> CommandResult {
+  write_file("x.fa", one_repeat)
+  write_file("genes", lines.join("\n").replace("|", "\t") + "\n")
+  dotplot("x.fa genes -j 0")
+}
+
+// The listing that has these genes in the repeat's two stretches.
+fn naming(x_genes: Str, y_genes: Str) -> CommandResult {
+  width = max(x_genes.size, "x_genes".size)
+  CommandResult {
+    stdout: """
+      # 1 run: 1 forward, 0 reverse complement
+      # 1 block: 1 forward, 0 reverse complement
+      length  strand  x_contig  x_start  x_end  y_contig  y_start  y_end  runs  matched  {"x_genes".pad_end(width)}  y_genes
+         100  +       c             101    200  c             301    400     1     100%  {x_genes.pad_end(width)}  {y_genes}
+
+      """,
+  }
+}
+
+test "on a circular contig, a line may lie wholly after the origin" with scenarios {
+  with_tool(() => {
+    expect joined_with_genes([
+      "c|.|region|1|500|.|+|.|Is_circular=true",
+      "c|.|gene|481|620|.|+|.|ID=g;Name=A",
+      "c|.|CDS|481|495|.|+|0|Parent=g",
+      "c|.|CDS|511|620|.|+|0|Parent=g",
+      "c|.|gene|811|850|.|-|.|ID=h;Name=B",
+    ]) == naming("A", "B")
+  })
+}
+
 test "warns of genes that it can't show, and goes on" with scenarios {
   with_tool(() => {
     stdout = dotplot("in.fa").stdout
