@@ -207,28 +207,30 @@ test "a gene may cross the origin, if its contig is circular" {
     size: 50,
   }
 
-  too_far = "c1|.|gene|{each("101|105", "91|191")}|.|+|.|"
+  too_far = "c1|.|gene|{each("201|205", "91|191", "101|201")}|.|+|.|"
   expect parse([circular, too_far]) fails PastTheEnd { line_number: 2, contig: "c1", size: 100 }
 }
 
+// How many times a line has gone all the way around its contig before it starts.
+type Lap = Int where 0 <= it <= 2
 type Reach = Int where 0 <= it <= 110
-type Statement = circular(is_on_c1: Bool) | gene(is_on_c1: Bool, Reach, Reach) | sequences
+type Statement = circular(is_on_c1: Bool) | gene(is_on_c1: Bool, Lap, Reach, Reach) | sequences
 
-test "a gene is refused just if it fits neither its contig nor, if any line says so, a circle" (
+test "a gene has just its own bases, or is refused if it fits neither its contig nor a circle" (
   statements: [Statement; 4],
 ) {
-  var lines = List<Text>(), lengths = List<Int>(), refusals = List<PastTheEnd>()
+  var lines = List<Text>(), expected = List<List<Int>>(), refusals = List<PastTheEnd>()
   for statement in statements {
     match statement {
       :sequences => lines.extend(["##FASTA", ">c1", "ACGT"])
       :circular(is_on_c1) =>
         lines.push("{if is_on_c1 { "c1" } else { "c2" }}|.|region|1|9|.|+|.|Is_circular=true")
-      :gene(is_on_c1, before_end, after_first) => {
+      :gene(is_on_c1, lap, before_end, after_first) => {
         (contig, size) = if is_on_c1 { ("c1", 100) } else { ("c2", 50) }
-        first = max(size + 1 - before_end, 1)
+        first = lap * size + max(size + 1 - before_end, 1)
         lines.push("{contig}|.|gene|{first}|{first + after_first}|.|+|.|")
-        lengths.push(after_first + 1)
-        may_wrap = statements.has(:circular(is_on_c1)) and first <= size and after_first < size
+        expected.push(List.filled_by(after_first + 1, step => (first - 1 + step) % size))
+        may_wrap = statements.has(:circular(is_on_c1)) and first <= 2 * size and after_first < size
         if first + after_first > size and not may_wrap {
           refusals.push(PastTheEnd { line_number: lines.size, contig, size })
         }
@@ -241,7 +243,22 @@ test "a gene is refused just if it fits neither its contig nor, if any line says
     return
   }
 
-  expect refusals.is_empty() and found.genes.map(gene => gene.length) == lengths
+  expect refusals.is_empty() and found.genes.map(gene => offsets_in(gene)) == expected
+}
+
+// From the gene's first base to its last.
+fn offsets_in(gene: Gene) -> List<Int> {
+  gene.pieces().flat_map(piece => List.filled_by(piece.length, step => piece.start.offset + step))
+}
+
+test "a line after the origin is read as if it had been written from the origin" {
+  (first, last) = each((1, 1), (1, 100), (11, 30), (91, 105), (100, 199))
+  kind = each("gene", "CDS")
+  circular = "c1|.|gene|5|35|.|+|.|Is_circular=true"
+  expect parse(["c1|.|{kind}|{first + 100}|{last + 100}|.|+|.|", circular])
+    == parse(["c1|.|{kind}|{first}|{last}|.|+|.|", circular])
+  expect parse(["c1|{first + 99}|{last + 100}", circular])
+    == parse(["c1|{first - 1}|{last}", circular])
 }
 
 test "a product that crosses the origin is kept whole, unless all of it is inside a gene" {
