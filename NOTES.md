@@ -48,7 +48,7 @@
   region. One that wraps counts once, with its bases on both sides of the origin. The columns are
   there even if the file has no genes.
 - Genes with as many bases in a stretch go by their start, and then by the bytes of their names as
-  printed. A gene's start is the one in the file, even if it wraps or is on the - strand.
+  printed. A gene's start is its position in the contig, even if it wraps or is on the - strand.
 - In the list, a gene with no name is `?`, and each comma or Unicode white-space character in a name
   is `_`.
 - A stretch that's its own reverse complement is listed and drawn as a reverse run with itself.
@@ -78,6 +78,8 @@
 - Genes on contigs that the assembly doesn't have are left out with a warning. A gene that goes past
   the end of its contig is an error, unless a line anywhere in the file marks the contig
   `Is_circular=true`, and then it wraps around. So any other mistake in the file is reported first.
+- On a circular contig, a line that starts past the end has the contig's length taken off both of
+  its positions. It's an error if it starts past the end even then, or is longer than its contig.
 - Genes that overlap on one strand share a lane. A gene with no strand lies across both lanes, and
   it and its marks are under the other genes, so they may show only between the lanes.
 - A gene that's at least six pixels long is marked in the pixels of its first base and its last,

@@ -51,7 +51,8 @@ pub type Reader {
   is_in_sequence: Bool = false,
 }
 
-data Overhang { line_number: Size, gene: Gene }
+// A line that goes past the end of its contig, at the place where it's written.
+data Overhang { line_number: Size, start: Place, length: Size }
 
 pub fn Reader.new(contigs: [Contig]) -> Reader {
   var contig_by_name = Map<Text, Size>()
@@ -84,9 +85,13 @@ pub fn Reader.add_line(edit self, bytes: [u8], line_number: Size) {
   feature = (if is_gff { gff_feature(fields, attributes) } else { bed_feature(fields) }) else return
   edit annotation = if feature.kind == :gene { @genes } else { @products }
   if contig is some(index) {
-    gene = feature.placed(index, @contigs[index].bases.size)
-    if gene.past_origin > 0 { @overhanging.push(Overhang { line_number, gene }) }
-    annotation.genes.push(gene)
+    size = @contigs[index].bases.size
+    if feature.end > size {
+      start = Place { contig: index, offset: feature.start }
+      @overhanging.push(Overhang { line_number, start, length: feature.end - feature.start })
+    }
+
+    annotation.genes.push(feature.placed(index, size))
   } else {
     annotation.unplaced.increment(fields[0])
   }
@@ -104,10 +109,10 @@ fn may_be_sequence(line: [u8]) -> Bool {
 }
 
 pub fn Reader.finish(take self) -> Annotation {
-  for Overhang { line_number, gene } in @overhanging {
-    contig = @contigs[gene.start.contig]
+  for Overhang { line_number, start, length } in @overhanging {
+    contig = @contigs[start.contig]
     size = contig.bases.size
-    if not (@circular.has(gene.start.contig) and gene.start.offset < size and gene.length <= size) {
+    if not (@circular.has(start.contig) and start.offset < 2 * size and length <= size) {
       fail PastTheEnd { line_number, contig: contig.name, size }
     }
   }
@@ -159,13 +164,16 @@ type Kind = gene | product
 // The start counts from 0, and the end is just past the last base.
 data Feature { kind: Kind, name: Text, start: Size, end: Size, strand: Strand? }
 
+// GFF3 writes a position after a circular contig's origin as the contig's length plus the position.
 fn Feature.placed(self, contig: Size, contig_size: Size) -> Gene {
+  offset = if @start < contig_size { @start } else { @start - contig_size }
+  length = @end - @start
   Gene {
     name: @name,
-    start: Place { contig, offset: @start },
-    length: @end - @start,
+    start: Place { contig, offset },
+    length,
     strand: @strand,
-    past_origin: max(@end - contig_size, 0),
+    past_origin: max(offset + length - contig_size, 0),
   }
 }
 
