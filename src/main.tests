@@ -668,6 +668,15 @@ test "on a circular contig, a line may lie wholly after the origin" with scenari
   })
 }
 
+test "a BED gene with a damaged end is refused, even if its name is a number" with scenarios {
+  with_tool(() => {
+    expect joined_with_genes([
+      "c|300|350|672|0|+|300|350|0|1|50,|0,",
+      "c|100|2e+02|{each("TP53", "7157")}|0|+|100|150|0|1|100,|0,",
+    ]) == refusal(1, "genes:2: expected a line of GFF3, GTF or BED")
+  })
+}
+
 test "warns of genes that it can't show, and goes on" with scenarios {
   with_tool(() => {
     stdout = dotplot("in.fa").stdout
