@@ -322,6 +322,50 @@ test "a damaged gene, or another format, doesn't pass for a feature that's never
   expect parse([line]) fails :not_a_feature
 }
 
+const damaged_positions = ["2e+01", "20.0", "1,020", "2O", "-2e1", "NA", ".", ""]
+
+test "a BED gene with a damaged position is refused, whatever its other columns are" {
+  (name, score) = each(("TP53", "0"), ("7157", "0"), ("672", "1000"), (".", "."))
+  strand = each("+", "-", ".", "")
+  rest = each("10|20|0|1|10,|0,", "0|0|0|1|10,|0,", "NA|NA", "5.3|-1|-1|5", "gene|coding")
+  for damaged in damaged_positions {
+    for range in ["10|{damaged}", "{damaged}|20", "{damaged}|{damaged}"] {
+      columns = "c1|{range}|{name}|{score}|{strand}|{rest}".split('|').list()
+      for count in 3..=columns.size {
+        expect parse([columns[..count].join("|")]) fails :not_a_feature
+      }
+    }
+  }
+}
+
+test "a damaged gene is refused in each format, even just after a sequence" {
+  contigs = [Contig { name: "p", bases: List.filled(99, 0) }]
+  line = each(
+    "p|NA|NA|a",
+    "q|NA|NA|a",
+    "p NA NA a",
+    "p|10|NA|7157|0|.|.|.",
+    "p|.|gene|NA|NA|.|+|.|ID=a",
+    "p . gene NA NA . + . ID=a",
+    "p my tool gene 1 30 . . . ID=a",
+  )
+  var reader = Reader(contigs)
+  if each(false, true) { reader.add_line(">p", 1) }
+  expect reader.add_line(line.replace("|", "\t"), 2) fails :not_a_feature
+}
+
+test "a sound line is read in its own format, even if it has columns like the other's" {
+  expected = [Gene { name: "7", start: at(0, 10), length: 10, strand: none }]
+  expect parse(["c1|10|20|7|9|.|{each("+|0", ".|.", "0|0")}"]).genes == expected
+  source = each("454", "1.0", "1000G")
+  expect parse([
+    "c1|{source}|region|1|100|.|.|.|ID=c1",
+    "c1|{source}|gene|11|20|.|.|.|ID=7",
+    "c1|{source}|5UTR|11|12|0.5|+|0|Parent=7",
+    "c1|tool|exon|11|20|{each("NA|+|NA", ".|-1|.", "|+|")}|Parent=7",
+  ]).genes == expected
+}
+
 test "refuses a line that makes no sense" {
   expect parse([each("LOCUS c1 100 bp", "c1|5", "c1|.|gene|a|9|.|+|.|")]) fails :not_a_feature
   expect parse([
