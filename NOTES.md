@@ -20,6 +20,7 @@
 11. `--join` never changes the picture.
 12. Positions, in the list and on the axes, are those of the contig, wherever a region starts.
 13. Without `--region`, the list and the picture are of the whole assembly, with no sign of a zoom.
+14. A damaged gene is never dropped in silence.
 
 ## Other rules
 - A run's length is in bases, so n shared k-mers in a row make a run of n + k - 1. A minimum of k or
@@ -69,10 +70,13 @@
   writes none, so a `CDS`, `transcript` or `*RNA` is drawn too, unless all of it is inside a gene. A
   gene on the opposite strand doesn't count for that.
 - A feature of any other type isn't refused for its range or strand, and its `Is_circular` counts.
-  But a line that has neither numbers for a range nor a score and a phase isn't taken to be GFF.
+  But it's refused if it may be a damaged gene. So it needs numbers for a range and a strand, or
+  else a score and a phase. It can't have a drawn type in column 4, BED's + or - in column 6, or
+  numbers in both 7 and 8.
 - In BED, an empty strand means no strand. A feature of zero length is skipped without a warning,
   whatever its contig and strand. A start after the end is an error.
-- Sequences in the file of genes are skipped, and any genes after them are read.
+- Sequences in the file of genes are skipped, and any genes after them are read. A sequence ends at
+  a line that has a digit, a tab between words, or a contig's name and then more words.
 - A gene's contig is looked for by its name as it's written. In GFF3 and GTF, it's unescaped only if
   the assembly has no such contig. A warning gives the name as it's written.
 - Genes on contigs that the assembly doesn't have are left out with a warning. A gene that goes past

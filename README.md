@@ -51,6 +51,11 @@ and 0.5 GB. Each million bases that are in repeats add about 80 MB, as do those 
 has both haplotypes. Time grows with the number of matches, so for a large or repetitive genome,
 raise `-k` or `--min-run`.
 
+## How genes are read
+**BED or GFF.** A line is BED if it has fewer than eight columns, or a number in its third. One
+whose second column starts with a digit could be either, and is BED unless columns 4 to 8 are a
+valid GFF range, score, strand and phase. Any other line is GFF3 or GTF.
+
 ## Joining runs into blocks
 Real copies of a repeat differ, so one repeat may be hundreds of short runs. `--join GAP` lists
 blocks of them in place of runs, and leaves the picture as it is.

@@ -62,7 +62,7 @@ pub fn Reader.new(contigs: [Contig]) -> Reader {
 
 pub fn Reader.add_line(edit self, bytes: [u8], line_number: Size) {
   // A GFF3 file may end with sequences, and another file may be joined on after them.
-  @is_in_sequence = bytes.starts_with(">") or (@is_in_sequence and may_be_sequence(bytes))
+  @is_in_sequence = bytes.starts_with(">") or (@is_in_sequence and @may_be_sequence(bytes))
   if @is_in_sequence { return }
   line = bytes.utf8_lossy()
   first_word = line.words().first() else return
@@ -74,8 +74,7 @@ pub fn Reader.add_line(edit self, bytes: [u8], line_number: Size) {
     line.words().list()
   }
 
-  // The third field is a type in GFF, and a position in BED.
-  is_gff = fields.size >= 8 and fields[2].to_int() is none
+  is_gff = is_read_as_gff(fields)
   attributes: List<Str> = if is_gff { split_attributes(fields.get(8) else "") } else { [] }
   contig = @contig_named(fields[0], may_be_escaped: is_gff)
   if contig is some(index) and attribute(attributes, "Is_circular") == "true" {
@@ -103,9 +102,28 @@ fn Reader.contig_named(self, name: Str, may_be_escaped: Bool) -> Size? {
   if may_be_escaped { @contig_by_name.get(unescaped(name)) } else { none }
 }
 
-// A gene always has digits, but a line that only marks its contig as circular may have none.
-fn may_be_sequence(line: [u8]) -> Bool {
-  not line.any(byte => byte.is_digit()) and not line.contains("Is_circular")
+// A damaged gene may have no digits, and so may a line that only marks its contig as circular.
+fn Reader.may_be_sequence(self, line: [u8]) -> Bool {
+  if line.any(byte => byte.is_digit()) or line.trim().has('\t') { return false }
+  (first_word, some(_)) = line.trim().cut(' ') else return true
+  @contig_named(first_word.utf8_lossy(), may_be_escaped: true) is none
+}
+
+// BED has positions in its second and third columns, where GFF has a source and a type. A line that
+// could be either is BED unless it's sound GFF, since a damaged BED line is always refused.
+fn is_read_as_gff(fields: [Str]) -> Bool {
+  if fields.size < 8 or fields[2].to_float() is not none { return false }
+  if not starts_with_digit(fields[1]) { return true }
+  (some(first), some(last)) = (fields[3].to_int(), fields[4].to_int()) else return false
+  1 <= first <= last and is_strand(fields[6]) and has_score_and_phase(fields)
+}
+
+fn starts_with_digit(field: Str) -> Bool { field.get(0) is some(byte) and byte.is_digit() }
+
+fn is_strand(field: Str) -> Bool { field is "+" | "-" | "." | "?" }
+
+fn has_score_and_phase(fields: [Str]) -> Bool {
+  (fields[5] == "." or fields[5].to_float() is not none) and fields[7] is "." | "0" | "1" | "2"
 }
 
 pub fn Reader.finish(take self) -> Annotation {
@@ -179,8 +197,11 @@ fn Feature.placed(self, contig: Size, contig_size: Size) -> Gene {
 
 // None for a type that's never drawn, whatever its range and strand are.
 fn gff_feature(fields: [Str], attributes: [Str]) -> Feature? {
-  if not looks_like_gff(fields) { fail Problem.not_a_feature }
-  kind = try kind_of(fields[2])
+  kind = kind_of(fields[2]) else {
+    if looks_like_gff(fields) { return none }
+    fail Problem.not_a_feature
+  }
+
   first = fields[3].to_int() else fail Problem.not_a_feature
   last = fields[4].to_int() else fail Problem.not_a_feature
   if not (1 <= first <= last) { fail Problem.bad_range }
@@ -191,11 +212,14 @@ fn gff_feature(fields: [Str], attributes: [Str]) -> Feature? {
   Feature { kind, name: names.first() else "", start, end, strand: parse_strand(fields[6]) }
 }
 
-// It has numbers for a range, or else a score and a phase. Without this test, a damaged gene or a
-// line of some other format would be skipped as a type that's never drawn.
+// Without this test, a damaged gene or a line of some other format would be skipped as a type
+// that's never drawn.
 fn looks_like_gff(fields: [Str]) -> Bool {
-  if fields[3..5].all(field => field.to_int() is not none) { return true }
-  (fields[5] == "." or fields[5].to_float() is not none) and fields[7] is "." | "0" | "1" | "2"
+  ends_like_bed = fields[5] is "+" | "-" or fields[6..8].all(field => starts_with_digit(field))
+  has_extra_column = kind_of(fields[3]) is not none
+  if ends_like_bed or has_extra_column { return false }
+  has_range = fields[3..5].all(field => field.to_int() is not none)
+  (has_range and is_strand(fields[6])) or has_score_and_phase(fields)
 }
 
 fn kind_of(gff_type: Str) -> Kind? {
