@@ -677,6 +677,20 @@ test "a BED gene with a damaged end is refused, even if its name is a number" wi
   })
 }
 
+test "a gene keeps its name, however its annotator spaces it, and falls back on its ID"
+    with scenarios {
+  with_tool(() => {
+    expect joined_with_genes([
+      `c . gene 101 150 . + . gene_id "x"; gene_name "abc 1";`,
+      `c|.|gene|151|180|.|+|.|gene_id  "A";`,
+      `c|.|gene|181|200|.|+|.|gene_id "B"; gene_name "";`,
+      "c|AUGUSTUS|gene|301|350|.|+|.|g1",
+      "c|.|gene|351|380|.|+|.|ID=C;Name=",
+      "c|.|gene|381|400|.|+|.|.",
+    ]) == naming("abc_1,A,B", "g1,C,?")
+  })
+}
+
 test "warns of genes that it can't show, and goes on" with scenarios {
   with_tool(() => {
     stdout = dotplot("in.fa").stdout
