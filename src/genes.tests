@@ -1,3 +1,4 @@
+import random
 import ./samples { assembly, at, genes_in }
 
 // c1 has 100 bases and c2 has 50. A | stands for a tab.
@@ -40,6 +41,51 @@ test "no other attribute's value changes a gene's name" (before: List<Token>, af
   )
 
   expect parse(["c1|.|gene|1|30|.|+|.|{attributes}"]).genes.map(gene => gene.name) == ["b1"]
+}
+
+type Value = missing | empty | given
+type Spaces = Int where 0 <= it <= 3
+
+test "a gene has the first name that isn't empty, however its line is laid out" (
+  values: [Value; 6],
+  spaces: Spaces,
+  seed: u8,
+) {
+  is_gtf = each(false, true)
+  var entries = List<Text>(), names = List<Text>(), rng = random.new(seed)
+  for rank, key in ["Name", "gene", "gene_name", "locus_tag", "gene_id", "ID"] {
+    if values[rank] == :missing { continue }
+    name = if values[rank] == :given { "a{" ".repeat(spaces)}{rank}" } else { "" }
+    entries.push(if is_gtf { "{key}{" ".repeat(spaces)}\"{name}\"" } else { "{key}={name}" })
+    if values[rank] == :given { names.push(name) }
+  }
+
+  rng.shuffle(edit entries)
+  columns = "c1 . gene 1 30 . + . ".replace(" ", each("|", " ", "   "))
+  found = parse(["{columns}{entries.join(each(";", "; "))}{each("", ";")}"])
+  expect found.genes.map(gene => gene.name) == [names.first() else ""]
+}
+
+test "one bare word is a gene's ID, unless it's a dot" {
+  (attributes, name) = each(
+    ("g1", "g1"),
+    ("g1.t1;", "g1.t1"),
+    ("gene", "gene"),
+    (".", ""),
+    ("", ""),
+    ("two words", ""),
+    ("two;words", ""),
+    ("Note=g1", ""),
+    (`note"g1"`, ""),
+  )
+  line = "c1|.|gene|1|30|.|+|.|{attributes} ".replace("|", each("|", " "))
+  expect parse([line]).genes.map(gene => gene.name) == [name]
+}
+
+test "with spaces for tabs, any attribute may mark a contig as circular" {
+  line =
+    "c1 . gene 91 105 . + . {each(`note "a b"; Is_circular  "true";`, "Note=a b;Is_circular=true")}"
+  expect parse([line]).genes.map(gene => gene.past_origin) == [5]
 }
 
 test "a gene needs no name or strand" {
