@@ -73,6 +73,8 @@
   But it's refused if it may be a damaged gene. So it needs numbers for a range and a strand, or
   else a score and a phase. It can't have a drawn type in column 4, BED's + or - in column 6, or
   numbers in both 7 and 8.
+- An attribute with an empty value counts as missing. Any number of spaces may follow a GTF key,
+  even none before a quote. A bare word has no space, `=` or quote, and may end with a `;`.
 - In BED, an empty strand means no strand. A feature of zero length is skipped without a warning,
   whatever its contig and strand. A start after the end is an error.
 - Sequences in the file of genes are skipped, and any genes after them are read. A sequence ends at

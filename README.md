@@ -56,6 +56,11 @@ raise `-k` or `--min-run`.
 whose second column starts with a digit could be either, and is BED unless columns 4 to 8 are a
 valid GFF range, score, strand and phase. Any other line is GFF3 or GTF.
 
+**Names.** In BED, a gene's name is its fourth column. In GFF3 and GTF, it's the first of `Name`,
+`gene`, `gene_name`, `locus_tag`, `gene_id` and `ID` that isn't empty. If the attributes are one
+bare word other than `.`, as AUGUSTUS writes, that's the ID. A line may have spaces for its tabs,
+and then everything after the eighth column is the attributes.
+
 ## Joining runs into blocks
 Real copies of a repeat differ, so one repeat may be hundreds of short runs. `--join GAP` lists
 blocks of them in place of runs, and leaves the picture as it is.

@@ -1,4 +1,5 @@
 // Reads genes from a GFF3, GTF or BED file, a line at a time.
+import ./attributes { Attributes, unescaped }
 import ./contigs { Contig, Place, Strand }
 
 // The name may be empty. On a circular contig, the last `past_origin` of a gene's bases wrap around
@@ -68,20 +69,13 @@ pub fn Reader.add_line(edit self, bytes: [u8], line_number: Size) {
   first_word = line.words().first() else return
   if first_word.starts_with("#") { return }
   if first_word is "track" | "browser" and not @contig_by_name.has(first_word) { return }
-  fields: List<Str> = if line.has('\t') {
-    line.split('\t').map(field => field.trim())
-  } else {
-    line.words().list()
-  }
-
+  fields = fields_of(line)
   is_gff = is_read_as_gff(fields)
-  attributes: List<Str> = if is_gff { split_attributes(fields.get(8) else "") } else { [] }
+  details = Attributes(if is_gff { fields.get(8) else "" } else { "" })
   contig = @contig_named(fields[0], may_be_escaped: is_gff)
-  if contig is some(index) and attribute(attributes, "Is_circular") == "true" {
-    @circular.add(index)
-  }
+  if contig is some(index) and details.get("Is_circular") == "true" { @circular.add(index) }
 
-  feature = (if is_gff { gff_feature(fields, attributes) } else { bed_feature(fields) }) else return
+  feature = (if is_gff { gff_feature(fields, details) } else { bed_feature(fields) }) else return
   edit annotation = if feature.kind == :gene { @genes } else { @products }
   if contig is some(index) {
     size = @contigs[index].bases.size
@@ -94,6 +88,19 @@ pub fn Reader.add_line(edit self, bytes: [u8], line_number: Size) {
   } else {
     annotation.unplaced.increment(fields[0])
   }
+}
+
+// With spaces for tabs, everything after the eighth column is one field, as GFF's attributes are.
+fn fields_of(line: Str) -> List<Str> {
+  if line.has('\t') { return line.split('\t').map(field => field.trim()) }
+  var fields = List<Str>(), rest = line.trim()
+  while fields.size < 8 and rest.words().first() is some(word) {
+    fields.push(word)
+    rest = rest[word.size..].trim_start()
+  }
+
+  if not rest.is_empty() { fields.push(rest) }
+  fields
 }
 
 // The name as it's written comes first, since a contig's own name may look like an escape.
@@ -196,7 +203,7 @@ fn Feature.placed(self, contig: Size, contig_size: Size) -> Gene {
 }
 
 // None for a type that's never drawn, whatever its range and strand are.
-fn gff_feature(fields: [Str], attributes: [Str]) -> Feature? {
+fn gff_feature(fields: [Str], details: Attributes) -> Feature? {
   kind = kind_of(fields[2]) else {
     if looks_like_gff(fields) { return none }
     fail Problem.not_a_feature
@@ -206,10 +213,7 @@ fn gff_feature(fields: [Str], attributes: [Str]) -> Feature? {
   last = fields[4].to_int() else fail Problem.not_a_feature
   if not (1 <= first <= last) { fail Problem.bad_range }
   (start, end) = checked_range(first - 1, last)
-  names = ["Name", "gene", "gene_name", "locus_tag", "gene_id", "ID"].filter_map(
-    key => attribute(attributes, key)
-  )
-  Feature { kind, name: names.first() else "", start, end, strand: parse_strand(fields[6]) }
+  Feature { kind, name: details.name() else "", start, end, strand: parse_strand(fields[6]) }
 }
 
 // Without this test, a damaged gene or a line of some other format would be skipped as a type
@@ -226,36 +230,6 @@ fn kind_of(gff_type: Str) -> Kind? {
   if gff_type is "gene" | "pseudogene" or gff_type.ends_with("_gene") { return :gene }
   if gff_type is "CDS" | "transcript" or gff_type.ends_with("RNA") { :product } else { none }
 }
-
-// GFF3 writes an attribute as key=value, and GTF as key "value".
-fn attribute(entries: [Str], key: Str) -> Text? {
-  for entry in entries {
-    rest = entry.trim().strip_prefix(key) else continue
-    if rest.strip_prefix("=") is some(value) { return unescaped(value) }
-    if rest.strip_prefix(" ") is some(value) { return value.trim_chars("\"") }
-  }
-
-  none
-}
-
-// A semicolon inside GTF's quotes doesn't end an attribute. In GFF3, a quote means nothing.
-fn split_attributes(column: Str) -> List<Str> {
-  if column.cut('"').0.has('=') { return column.split(';').list() }
-  var entries = List<Str>(), start = 0, is_quoted = false
-  for at, byte in column.bytes {
-    if byte == '"' { is_quoted = not is_quoted }
-    if byte == ';' and not is_quoted {
-      entries.push(column[start..at])
-      start = at + 1
-    }
-  }
-
-  entries.push(column[start..])
-  entries
-}
-
-// Many files have a % that isn't an escape, which is left as it is.
-fn unescaped(text: Str) -> Text { text.percent_decode() else text }
 
 // None for a feature with no length, such as the site of an insertion.
 fn bed_feature(fields: [Str]) -> Feature? {
