@@ -691,6 +691,68 @@ test "a gene keeps its name, however its annotator spaces it, and falls back on 
   })
 }
 
+const spliced_genes = [
+  `c|.|transcript|101|190|.|+|.|gene_id "A";`,
+  `c|.|CDS|111|120|.|+|0|gene_id "A";`,
+  `c|.|CDS|131|140|.|+|0|gene_id "A";`,
+  `c|.|CDS|151|160|.|+|0|gene_id "A";`,
+  `c|.|transcript|193|199|.|+|.|gene_id "B";`,
+  `c|.|transcript|301|330|.|-|.|gene_id "C"; transcript_id "C.1";`,
+  `c|.|transcript|321|350|.|-|.|gene_id "C"; transcript_id "C.2"; gene_name "late";`,
+  `c|.|transcript|341|380|.|-|.|gene_id "D"; transcript_id "D.1";`,
+]
+
+test "with no gene lines, a gene's parts are listed and drawn as that one gene" with scenarios {
+  with_tool(() => {
+    expect joined_with_genes(spliced_genes) == naming("A,B", "C,D")
+    write_file("x.bed", "c 100 190 A 0 +\nc 192 199 B 0 +\nc 300 350 C 0 -\nc 340 380 D 0 -\n")
+    for file in ["genes", "x.bed"] {
+      expect run_command("x.fa {file} -s 250 -o {file}.ppm").exit_code == 0
+    }
+
+    expect read_file_bytes("genes.ppm") == read_file_bytes("x.bed.ppm")
+  })
+}
+
+test "in GFF3, a gene's parts go by their ID and Parent, and not by their name" with scenarios {
+  with_tool(() => {
+    expect joined_with_genes([
+      "##gff-version 3",
+      "c|.|CDS|111|120|.|+|0|Parent=t1",
+      "c|.|mRNA|101|160|.|+|.|ID=t1;Parent=g",
+      "c|.|CDS|141|150|.|+|0|Parent=t1",
+      "c|.|mRNA|131|170|.|+|.|ID=t2;Parent=g",
+      "c|.|CDS|175|180|.|-|0|ID=e",
+      "c|.|CDS|191|196|.|-|0|ID=e",
+      "c|.|CDS|301|340|.|+|0|ID=p1;gene=tnp",
+      "c|.|CDS|337|370|.|+|0|ID=p2;gene=tnp",
+    ]) == naming("t1,e", "tnp,tnp")
+  })
+}
+
+test "a gene has its introns, and copies that share no base or no strand stay apart"
+    with scenarios {
+  with_tool(() => {
+    expect joined_with_genes([
+      `c|.|CDS|51|80|.|+|0|gene_id "long"; transcript_id "L";`,
+      `c|.|CDS|221|250|.|+|0|gene_id "long"; transcript_id "L";`,
+      `c|.|CDS|301|320|.|+|0|gene_id "dup"; transcript_id "d1";`,
+      `c|.|CDS|321|340|.|+|0|gene_id "dup"; transcript_id "d2";`,
+      `c|.|CDS|311|330|.|-|0|gene_id "dup"; transcript_id "d1";`,
+    ]) == naming("long", "dup,dup,dup")
+  })
+}
+
+test "on a circular contig, a transcript goes the shorter way around" with scenarios {
+  with_tool(() => {
+    expect joined_with_genes([
+      "c|.|region|1|500|.|+|.|Is_circular=true",
+      "c|.|CDS|451|500|.|+|0|ID=rep",
+      "c|.|CDS|21|130|.|+|0|ID=rep",
+    ]) == naming("rep", ".")
+  })
+}
+
 test "warns of genes that it can't show, and goes on" with scenarios {
   with_tool(() => {
     stdout = dotplot("in.fa").stdout
