@@ -1,4 +1,5 @@
 import random
+import ./gene_model { Stretch, contig_size }
 import ./samples { assembly, at, genes_in }
 
 // c1 has 100 bases and c2 has 50. A | stands for a tab.
@@ -182,6 +183,84 @@ test "each gene or product is drawn or warned of, unless it's a product that's p
   found = parse(text.lines())
   expect found.genes.sorted_by(gene => gene.name[..]) == expected.sorted_by(gene => gene.name[..])
   expect found.unplaced.has("c3") == rows.any(row => row.contig == 3)
+}
+
+fn parse_small(lines: [Text]) -> List<Gene> {
+  genes_in(assembly(["A".repeat(contig_size), "A".repeat(contig_size)]), lines)
+}
+
+fn in_order(all: [Gene]) -> List<Gene> {
+  all.sorted_by(gene => (gene.start, gene.length, gene.strand?.sign else "", gene.name[..]))
+}
+
+type LineCount = Int where 1 <= it <= 14
+
+test "with no gene lines, the genes are the model's" (count: LineCount, seed: u16, is_gtf: Bool) {
+  lines = gene_model.some_lines(count, seed)
+  expect in_order(parse_small(lines.map(line => line.written(is_gtf))))
+    == in_order(gene_model.expected_genes(lines))
+}
+
+test "a gene line hides the lines inside it, and only the rest are put together" (
+  count: LineCount,
+  seed: u16,
+) {
+  hiding = Stretch { contig: 0, strand: :forward, start: 4, length: 10 }
+  gene_lines = List<Text>.filled(2, "c1|.|gene|5|14|.|+|.|ID=a;gene_id=a")
+  lines = gene_model.some_lines(count, seed)
+  drawn = lines.filter(line => {
+    not hiding.holds(Stretch { ..line.stretch, strand: line.stretch.strand else :forward })
+  })
+
+  own = Gene { name: "a", start: at(0, 4), length: 10, strand: :forward }
+  expect in_order(parse_small(lines.map(line => line.written(false)) + gene_lines))
+    == in_order(gene_model.expected_genes(drawn) + [own, own])
+}
+
+// This asks only what a user relies on, and so doesn't share the model's reading of the rules.
+test "no line is lost, and each end of a gene is an end of one of its lines" (
+  count: LineCount,
+  seed: u16,
+) {
+  lines = gene_model.some_lines(count, seed)
+  found = parse_small(lines.map(line => line.written(false))).map(gene_model.stretch_of)
+  parts = lines.map(line => line.stretch)
+  for part in parts {
+    expect found.any(gene => gene.holds(part) or (gene.is_beside(part) and gene.is_whole_circle()))
+  }
+
+  for gene in found.filter(gene => not gene.is_whole_circle()) {
+    own = parts.filter(part => gene.holds(part))
+    expect own.any(part => part.start == gene.start)
+    expect own.any(part => part.bases().last() == gene.bases().last())
+  }
+}
+
+test "a transcript on a circle has the lowest start of those that make it shortest" {
+  (ranges, start, length) = each(
+    (["61|70", "11|20"], 10, 60),
+    (["62|70", "11|19"], 10, 60),
+    (["62|70", "11|20"], 61, 59),
+    (["161|170", "96|105"], 60, 45),
+    (["91|140", "41|90"], 40, 100),
+    (["91|150", "41|90"], 90, 100),
+    (["91|150", "41|95"], 40, 100),
+  )
+  lines = ranges.map(range => "c1|.|CDS|{range}|.|+|0|ID=a;Is_circular=true")
+  expect parse(lines.map(line => line[..])).genes.map(gene => (gene.start.offset, gene.length))
+    == [(start, length)]
+}
+
+test "a line's transcript is read as each annotator writes it" {
+  (transcript, cds, count) = each(
+    ("g1.t1", `transcript_id "g1.t1"; gene_id "g1";`, 1),
+    (`gene_id "a"; transcript_id "";`, `gene_id "b"; transcript_id "";`, 2),
+    ("ID=t%2C1", "Parent=t%2C1,t2", 1),
+    ("ID=t", "Parent=t%2C1", 2),
+    ("ID=t2", "Parent=t1,t2", 2),
+  )
+  expect parse(["c1|.|transcript|1|50|.|+|.|{transcript}", "c1|.|CDS|11|20|.|+|0|{cds}"]).genes.size
+    == count
 }
 
 test "each type of gene and of product is drawn, and no other feature is" {
