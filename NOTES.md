@@ -3,6 +3,9 @@
 ## Open questions about the spec
 - Should a run that crosses the edge of a `--region` be listed whole, or cut at the edge? The ticket
   doesn't say. It's listed whole, as rule 6 asks, so its positions may be outside the region.
+- Should a CDS join the mRNA that its `Parent` names, if only the mRNA has a `transcript_id`, and
+  that isn't its `ID`? RefSeq's and Ensembl's GFF3 are written so. The ticket's rule makes them two
+  transcripts with different parents, so they're two genes if the `gene` lines have been removed.
 
 ## Rules that must always hold
 1. Taking the reverse complement of a packed k-mer twice gives back the original k-mer.
@@ -21,6 +24,8 @@
 12. Positions, in the list and on the axes, are those of the contig, wherever a region starts.
 13. Without `--region`, the list and the picture are of the whole assembly, with no sign of a zoom.
 14. A damaged gene is never dropped in silence.
+15. In a file with no `gene` lines, each transcript and CDS is in exactly one gene, which is marked
+    only at its ends.
 
 ## Other rules
 - A run's length is in bases, so n shared k-mers in a row make a run of n + k - 1. A minimum of k or
@@ -67,8 +72,12 @@
 - A pixel's hue is weighed by its dots, but a strand that has any there gets at least 30% of it.
   That falls to 5% as the plot gets crowded.
 - In GFF3 and GTF, the genes are the features of type `gene`, `pseudogene` or `*_gene`. Prokka
-  writes none, so a `CDS`, `transcript` or `*RNA` is drawn too, unless all of it is inside a gene. A
-  gene on the opposite strand doesn't count for that.
+  writes none, so genes are also made of each `CDS`, `transcript` or `*RNA` line, unless all of it
+  is inside a gene. A gene on the opposite strand doesn't count for that.
+- A transcript has every `gene_id` and first `Parent` that its lines give, and a `gene_id` is never
+  compared with a `Parent`. Lines with no strand are put together only with one another.
+- A transcript or a gene that goes all around a circular contig starts where it cuts none of its
+  parts. If they overlap all the way, it's the whole contig from their lowest start.
 - A feature of any other type isn't refused for its range or strand, and its `Is_circular` counts.
   But it's refused if it may be a damaged gene. So it needs numbers for a range and a strand, or
   else a score and a phase. It can't have a drawn type in column 4, BED's + or - in column 6, or

@@ -61,6 +61,19 @@ valid GFF range, score, strand and phase. Any other line is GFF3 or GTF.
 bare word other than `.`, as AUGUSTUS writes, that's the ID. A line may have spaces for its tabs,
 and then everything after the eighth column is the attributes.
 
+**Files with no `gene` lines.** The `CDS`, `transcript` and `*RNA` lines that aren't inside a gene
+are put together into genes, on each contig and strand:
+- A line's transcript is its `transcript_id`, else a CDS's first `Parent`, else its `ID`. A line
+  with none stands alone.
+- A transcript is the shortest stretch that holds all its lines, introns included. On a circular
+  contig that may wrap, and the lowest start wins a tie.
+- Transcripts that share a base and have the same `gene_id` or first `Parent` are one gene, directly
+  or through others. Copies that don't overlap stay apart.
+- That gene covers its transcripts, and has the first name that its lines give in the file.
+
+This has two limits. Each `gene` line is its own gene, even if two share an `ID`. And the warning
+about contigs that the assembly doesn't have counts lines, so it may count one gene many times.
+
 ## Joining runs into blocks
 Real copies of a repeat differ, so one repeat may be hundreds of short runs. `--join GAP` lists
 blocks of them in place of runs, and leaves the picture as it is.

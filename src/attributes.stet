@@ -19,24 +19,38 @@ pub fn Attributes.new(column: Str) -> Attributes {
   Attributes { entries }
 }
 
+pub fn Attributes.get(self, key: Str) -> Text? { (try @find(key)).decoded() }
+
+// A line may have several parents, with commas between them.
+pub fn Attributes.first_parent(self) -> Text? {
+  parents = try @find("Parent")
+  Value { ..parents, written: parents.written.cut(',').0 }.decoded()
+}
+
+data Value { written: Str, is_escaped: Bool }
+
+fn Value.decoded(self) -> Text? {
+  if @written.is_empty() { none } else if @is_escaped { unescaped(@written) } else { @written }
+}
+
 // GFF3 writes an attribute as key=value, and GTF as key "value". An empty value counts as none.
-pub fn Attributes.get(self, key: Str) -> Text? {
+fn Attributes.find(self, key: Str) -> Value? {
   for entry in @entries {
     rest = entry.strip_prefix(key) else continue
-    value: Text = match rest.get(0) else continue {
-      '=' => unescaped(rest[1..])
-      ' ' | '"' => rest.trim_start().trim_chars("\"")
+    value = match rest.get(0) else continue {
+      '=' => Value { written: rest[1..], is_escaped: true }
+      ' ' | '"' => Value { written: rest.trim_start().trim_chars("\""), is_escaped: false }
       else => continue
     }
 
-    if not value.is_empty() { return value }
+    if not value.written.is_empty() { return value }
   }
 
   none
 }
 
 // AUGUSTUS writes a gene's ID as one bare word.
-fn Attributes.id(self) -> Text? {
+pub fn Attributes.id(self) -> Text? {
   if @entries is [word] and word != "." and word.find_in(not_in_a_word) is none { return word }
   @get("ID")
 }

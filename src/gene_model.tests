@@ -115,7 +115,9 @@ fn linked(count: Size, is_link: fn(Size, Size) -> Bool) -> List<List<Size>> {
   for a in 0..count {
     for b in 0..a {
       (from, to) = (labels[a], labels[b])
-      if is_link(a, b) { labels = labels.map(label => if label == from { to } else { label }) }
+      if is_link(a, b) {
+        labels = labels.map(label => if label == from { to } else { label })
+      }
     }
   }
 

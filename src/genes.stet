@@ -1,6 +1,7 @@
 // Reads genes from a GFF3, GTF or BED file, a line at a time.
 import ./attributes { Attributes, unescaped }
 import ./contigs { Contig, Place, Strand }
+import ./transcripts { Lineage, Product }
 
 // The name may be empty. On a circular contig, the last `past_origin` of a gene's bases wrap around
 // to the contig's start.
@@ -48,7 +49,8 @@ pub type Reader {
   // These are judged at the end, since any line may say that their contig is circular.
   overhanging: List<Overhang> = [],
   genes: Annotation = Annotation {},
-  products: Annotation = Annotation {},
+  products: List<Product> = [],
+  unplaced_products: Map<Text, Int> = Map(),
   is_in_sequence: Bool = false,
 }
 
@@ -76,18 +78,31 @@ pub fn Reader.add_line(edit self, bytes: [u8], line_number: Size) {
   if contig is some(index) and details.get("Is_circular") == "true" { @circular.add(index) }
 
   feature = (if is_gff { gff_feature(fields, details) } else { bed_feature(fields) }) else return
-  edit annotation = if feature.kind == :gene { @genes } else { @products }
-  if contig is some(index) {
-    size = @contigs[index].bases.size
-    if feature.end > size {
-      start = Place { contig: index, offset: feature.start }
-      @overhanging.push(Overhang { line_number, start, length: feature.end - feature.start })
-    }
-
-    annotation.genes.push(feature.placed(index, size))
-  } else {
-    annotation.unplaced.increment(fields[0])
+  index = contig else {
+    edit unplaced = if feature.kind == :gene { @genes.unplaced } else { @unplaced_products }
+    unplaced.increment(fields[0])
+    return
   }
+
+  size = @contigs[index].bases.size
+  if feature.end > size {
+    start = Place { contig: index, offset: feature.start }
+    @overhanging.push(Overhang { line_number, start, length: feature.end - feature.start })
+  }
+
+  gene = feature.placed(index, size)
+  if feature.kind == :gene {
+    @genes.genes.push(gene)
+  } else {
+    @products.push(Product { gene, lineage: lineage_of(feature.kind, details), line_number })
+  }
+}
+
+fn lineage_of(kind: Kind, details: Attributes) -> Lineage {
+  parent = details.first_parent()
+  transcript = details.get("transcript_id")
+    else if kind == :cds and parent is not none { parent } else { details.id() }
+  Lineage { transcript, gene_id: details.get("gene_id"), parent }
 }
 
 // With spaces for tabs, everything after the eighth column is one field, as GFF's attributes are.
@@ -143,8 +158,9 @@ pub fn Reader.finish(take self) -> Annotation {
   }
 
   var annotation = take @genes
-  annotation.genes.append(outside_genes(@products.genes, annotation.genes))
-  for contig, count in @products.unplaced {
+  circles = Map.of(@circular.keys(), index => (index, Size(@contigs[index].bases.size)))
+  annotation.genes.append(transcripts.genes_of(outside_genes(@products, annotation.genes), circles))
+  for contig, count in @unplaced_products {
     if not annotation.unplaced.has(contig) { annotation.unplaced[contig] = count }
   }
 
@@ -152,17 +168,17 @@ pub fn Reader.finish(take self) -> Annotation {
 }
 
 // The products that have a piece that isn't inside any gene, other than one on the opposite strand.
-fn outside_genes(products: [Gene], genes: [Gene]) -> List<Gene> {
+fn outside_genes(products: [Product], genes: [Gene]) -> List<Product> {
   in_order = pieces_in_order(genes)
   var started = 0, furthest_ends = Map<Strand?, Place>(), outside = Set<Size>()
-  for (piece, product) in pieces_in_order(products) {
+  for (piece, product) in pieces_in_order(products.map(product => product.gene)) {
     while in_order.get(started) is some((around, gene)) and around.start <= piece.start {
       edit end = furthest_ends.get_or_insert(genes[gene].strand, around.end())
       end = max(end, around.end())
       started += 1
     }
 
-    own_strand = products[product].strand
+    own_strand = products[product].gene.strand
     is_inside = furthest_ends.any((strand, end) => {
       end >= piece.end() and (strand == own_strand or strand is none or own_strand is none)
     })
@@ -184,7 +200,7 @@ pub fn pieces_in_order(genes: [Gene]) -> List<(Piece, Size)> {
   pieces
 }
 
-type Kind = gene | product
+type Kind = gene | cds | transcript
 
 // The start counts from 0, and the end is just past the last base.
 data Feature { kind: Kind, name: Text, start: Size, end: Size, strand: Strand? }
@@ -228,7 +244,8 @@ fn looks_like_gff(fields: [Str]) -> Bool {
 
 fn kind_of(gff_type: Str) -> Kind? {
   if gff_type is "gene" | "pseudogene" or gff_type.ends_with("_gene") { return :gene }
-  if gff_type is "CDS" | "transcript" or gff_type.ends_with("RNA") { :product } else { none }
+  if gff_type == "CDS" { return :cds }
+  if gff_type == "transcript" or gff_type.ends_with("RNA") { :transcript } else { none }
 }
 
 // None for a feature with no length, such as the site of an insertion.

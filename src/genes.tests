@@ -239,7 +239,7 @@ test "no line is lost, and each end of a gene is an end of one of its lines" (
 test "a transcript on a circle has the lowest start of those that make it shortest" {
   (ranges, start, length) = each(
     (["61|70", "11|20"], 10, 60),
-    (["62|70", "11|19"], 10, 60),
+    (["60|70", "11|20"], 10, 60),
     (["62|70", "11|20"], 61, 59),
     (["161|170", "96|105"], 60, 45),
     (["91|140", "41|90"], 40, 100),
