@@ -58,6 +58,36 @@ test "the minimum suppresses a run, and --top only leaves it unprinted" with sce
   })
 }
 
+test "a satellite's runs are listed if they reach the minimum, even exactly" with scenarios {
+  satellite = """
+    >chr
+    AACAACTTTAGCAAATTTTACGGTTAGGGACATTGCTGTTGCGCACTAAGCGCCTACAGCCGCGTAAATGACACAGTTGTACTTCTGTCA
+    CACTCAAATCCATCAAAAGAACATAGTCTCACACATTCACAAATAATGTCTGTGCAATTTTCAGAGAAGAGAAGAGAAGAGAAGAGAAGA
+    GAAGAGAAGAGAAGAGAAGAGAAGAGAAGAGAAGAGAAGAGAAGAGAAGAGAAGAGAAGAGAAGAGAAGAGAAGAGAAGAGAAGAGAAGA
+    GAAGAGAAGAGAAGAGAAGAGAAGCGAAGAGAAGAGAAGAGAAGAGAAGAGAAGAGAAGAGAAGAGAAGAGAAGAGAAGAGAAGAGAAGA
+    GAAGAGAAGAGAAGAGAAGAGAAGAGAAGAGAAGAGAAGAGAAGAGAAGAGAAGAGAAGAGAAGAGAAGAGAAGAGAAGAGAAGAGAAGA
+    GACGAGAAGAGAAGAGAAGAGAAGAGAAGAGAAGAGAAGAGAAGAGAAGAGAAGAGAAGAGAAGAGAAGAGAAGAGAAGAGAAGAGAAGA
+    GAAGAGAAGAGAAGAGAAGAGAAGAGAAGAGAAGAGAAGAGAAGAGAAGAGAAGAGAAGAGAACAGAAGAGAAGAGAAGAGAAGAGAAGA
+    GAAGAGAAGAGAAGAGAAGAGAAGAGAAGAGAAGAGAAGAGAAGAGAAGAGAAGAGAAGAGAAGAGAAGAGAAGAGAAGAGAAGAGAAGA
+    GAAGAGAAGAGAAGAGAAGAGAAGAGAAGACAAAATTGCACAGACATTATTTGTGAATGTGTGAGACTATGTTCTTTTGATGGATTTGAG
+    TGTGACAGAAGTACAACTGTGTCATTTACGCGGCTGTAGGCGCTTAGTGCGCAACAGCAATGTCCCTAACCGTAAAATTTGCTAAAGTTG
+    TTG
+    """
+  with_tool(() => {
+    write_file("x.fa", satellite)
+    expect dotplot("x.fa -m 150 -n 4") == CommandResult {
+      stdout: """
+        # 3 runs: 2 forward, 1 reverse complement
+        length  strand  x_contig  x_start  x_end  y_contig  y_start  y_end  diagonal
+           152  +       chr           296    447  chr           301    452        -5
+           151  -       chr             1    151  chr           752    902      -751
+           150  +       chr           299    448  chr           454    603      -155
+
+        """,
+    }
+  })
+}
+
 // The letters that a row's contig, start and end name.
 fn letters_at(sequences: [Text], fields: [Str]) -> Text {
   [contig, start, end] = fields.map(number_in) else panic("a stretch has three fields")

@@ -1,28 +1,8 @@
 #!/usr/bin/env python3
 # Runs the built program, $PROGRAM, on inputs of a real size, whose answers are known.
 import os
-import random
-import subprocess
 
-rng = random.Random(1)
-
-
-def letters(count):
-    return "".join(rng.choices("ACGT", k=count))
-
-
-def reverse_complement(bases):
-    return bases[::-1].translate(str.maketrans("ACGT", "TGCA"))
-
-
-def dotplot(contigs, *arguments):
-    with open("in.fa", "w") as file:
-        for name, bases in contigs.items():
-            file.write(f">{name}\n{bases}\n")
-    command = [os.environ["PROGRAM"], "in.fa", "-o", "out.ppm", *arguments]
-    output = subprocess.run(command, check=True, stdout=subprocess.PIPE, text=True).stdout
-    lines = [" ".join(line.split()) for line in output.splitlines()]
-    return [line for line in lines if not line.startswith("length ")]
+from helpers import dotplot, expect, letters, reverse_complement, rng
 
 
 def pixel(x, y):
@@ -30,10 +10,6 @@ def pixel(x, y):
         _, size, _ = file.readline(), file.readline(), file.readline()
         file.seek(3 * (y * int(size.split()[0]) + x), os.SEEK_CUR)
         return tuple(file.read(3))
-
-
-def expect(found, expected):
-    assert found == expected, f"expected {expected}, but got {found}"
 
 
 # A bacterial genome with an inversion and a repeat, at the largest k and the largest picture.
