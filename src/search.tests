@@ -70,3 +70,28 @@ test "raising the minimum only removes runs" (
   expect all_runs(sequences, k, minimum)
     == all_runs(sequences, k, 0).filter(run => run.length >= minimum)
 }
+
+type Unit = Int where 1 <= it <= 4
+type LongMinimum = Int where 65 <= it <= 500
+
+// The model is too slow for these. But a minimum of k leaves the search nothing to skip.
+test "raising the minimum only removes runs of a satellite" (
+  unit: Unit,
+  minimum: LongMinimum,
+  seed: u8,
+) {
+  var rng = random.new(seed), satellite = ""
+  letters = model.random_letters(edit rng, unit).repeat(2400 / unit)
+  for letter in letters.bytes {
+    satellite.push(if rng.below(150) == 0 { "ACGTN"[rng.below(5)] } else { letter })
+  }
+
+  contigs = assembly([satellite, model.reverse_complement(satellite[rng.below(2400)..])])
+  var long = List<Run>(), expected = Set<Run>()
+  each_run(contigs, Criteria { k: 64, minimum }, run => long.push(run))
+  each_run(contigs, Criteria { k: 64, minimum: 64 }, run => {
+    if run.length >= minimum { expected.add(run) }
+  })
+
+  expect long.size == expected.size and Set.of(long) == expected
+}
