@@ -2,6 +2,7 @@
 part proofs/search
 
 import ./contigs { Base, Contig, Place, Strand, unknown }
+import ./fingerprints { Fingerprints }
 import ./kmer
 import ./runs { Run }
 import ./seeds { Orientation, Seed }
@@ -76,17 +77,27 @@ fn Search.each_shared_run(self, visit: fn(Run)) {
   sorted = seeds.sorted(@contigs, @length)
   groups = seeds.shared_groups(sorted)
   var readings = Readings()
+
+  // If the k-mers are as long as the shortest run, every pair that's followed is worth it.
+  prints: Fingerprints? = if @shortest > @length { Fingerprints(@contigs, @shortest) } else { none }
   proof each_run_begins_in_one_group(self, sorted, groups)
   for index, group in groups {
     invariant every run: Run {
       @is_passed_if(run, any done in 0..index { @begins_in(run, groups[done]) })
     }
 
-    @each_run_in(group, edit readings, visit)
+    @each_run_in(group, prints, edit readings, visit)
   }
 }
 
-fn Search.each_run_in(self, group: [Seed], edit readings: Readings, visit: fn(Run)) {
+fn Search.each_run_in(
+  self,
+  group: [Seed],
+  prints: Fingerprints?,
+  edit readings: Readings,
+  visit: fn(Run),
+) {
+  proved require @can_use(prints)
   proved require seeds.are_true(group, @contigs, @length)
   claim every run: Run { @is_passed_if(run, @begins_in(run, group)) }
 
@@ -98,12 +109,12 @@ fn Search.each_run_in(self, group: [Seed], edit readings: Readings, visit: fn(Ru
     if not group.any(seed => seed.orientation == orientation) { continue }
     readings.collect(@contigs, group, orientation, @length)
     proof runs_begin_among_their_readings(self, group, orientation, readings.by_previous_base)
-    @each_run_among(readings.by_previous_base, visit)
+    @each_run_among(readings.by_previous_base, prints, visit)
   }
 }
 
-fn Search.each_run_among(self, lists: [List<Reading>], visit: fn(Run)) {
-  proved require are_filed(lists, @contigs, @length)
+fn Search.each_run_among(self, lists: [List<Reading>], prints: Fingerprints?, visit: fn(Run)) {
+  proved require are_filed(lists, @contigs, @length), @can_use(prints)
   claim every run: Run { @is_passed_if(run, @begins_among(run, lists)) }
 
   for x_previous, xs in lists {
@@ -122,9 +133,61 @@ fn Search.each_run_among(self, lists: [List<Reading>], visit: fn(Run)) {
       }
 
       if x_previous == y_previous and x_previous != unknown { continue }
-      @each_run_between(xs, ys, visit)
+      if prints is some(known) and xs.size * ys.size > many_pairs {
+        @each_run_between_alike(xs, ys, known, visit)
+      } else {
+        @each_run_between(xs, ys, visit)
+      }
     }
   }
+}
+
+// Up to about this many, following every pair costs less than working out their fingerprints.
+const many_pairs = 5000
+
+// In a satellite, nearly all of the pairs part ways before they're long enough. So this follows
+// only those whose next `shortest` bases have the same fingerprint.
+fn Search.each_run_between_alike(
+  self,
+  xs: [Reading],
+  ys: [Reading],
+  prints: Fingerprints,
+  visit: fn(Run),
+) {
+  proved require has_no_repeats(xs), has_no_repeats(ys), prints.are_for(@contigs, @shortest)
+  claim every run: Run { @is_passed_if(run, @begins_between(run, xs, ys)) }
+
+  // One list is often far longer, and that one is only read through.
+  if xs.size <= ys.size {
+    by_print = xs.group_by(x => @fingerprint(x, prints))
+    for j, y in ys {
+      invariant every run: Run { @is_passed_if(run, @begins_between(run, xs, ys[..j])) }
+
+      if @fingerprint(y, prints) is some(print) and by_print.get(print) is some(alike) {
+        @each_run_between(alike, [y], visit)
+      }
+    }
+  } else {
+    by_print = ys.group_by(y => @fingerprint(y, prints))
+    for i, x in xs {
+      invariant every run: Run { @is_passed_if(run, @begins_between(run, xs[..i], ys)) }
+
+      if @fingerprint(x, prints) is some(print) and by_print.get(print) is some(alike) {
+        @each_run_between([x], alike, visit)
+      }
+    }
+  }
+}
+
+// It's none if the contig ends too soon for a run to start with this reading.
+fn Search.fingerprint(self, reading: Reading, prints: Fingerprints) -> u64? {
+  Reading { place, strand } = reading
+  size = @contigs[place.contig].bases.size
+  prints.of(
+    place.contig,
+    strand,
+    if strand == :forward { place.offset } else { size - place.offset - @length },
+  )
 }
 
 fn Search.each_run_between(self, xs: [Reading], ys: [Reading], visit: fn(Run)) {

@@ -8,6 +8,10 @@ spec fn Search.is_passed_if(self, run: Run, is_reached: Bool) -> Bool {
   pass_run(run).calls.size == Int(is_reached and is_due(run, @contigs, @shortest))
 }
 
+spec fn Search.can_use(self, prints: Fingerprints?) -> Bool {
+  if prints is some(known) { known.are_for(@contigs, @shortest) }
+}
+
 spec fn Search.seed_at(self, place: Place) -> Seed { seeds.seed_at(@contigs, place, @length) }
 
 // The place of the k-mer that's opposite the run's first.
