@@ -133,11 +133,7 @@ fn Search.each_run_among(self, lists: [List<Reading>], prints: Fingerprints?, vi
       }
 
       if x_previous == y_previous and x_previous != unknown { continue }
-      if prints is some(known) and xs.size * ys.size > many_pairs {
-        @each_run_between_alike(xs, ys, known, visit)
-      } else {
-        @each_run_between(xs, ys, visit)
-      }
+      @each_run_between(xs, ys, prints, visit)
     }
   }
 }
@@ -145,42 +141,95 @@ fn Search.each_run_among(self, lists: [List<Reading>], prints: Fingerprints?, vi
 // Up to about this many, following every pair costs less than working out their fingerprints.
 const many_pairs = 5000
 
-// In a satellite, nearly all of the pairs part ways before they're long enough. So this follows
-// only those whose next `shortest` bases have the same fingerprint.
-fn Search.each_run_between_alike(
+// In a satellite, nearly all of the pairs part ways before they're long enough. So if there are
+// many, this follows only those whose next `shortest` bases have the same fingerprint.
+fn Search.each_run_between(
   self,
   xs: [Reading],
   ys: [Reading],
-  prints: Fingerprints,
+  prints: Fingerprints?,
   visit: fn(Run),
 ) {
-  proved require has_no_repeats(xs), has_no_repeats(ys), prints.are_for(@contigs, @shortest)
+  proved require has_no_repeats(xs), has_no_repeats(ys), @can_use(prints)
   claim every run: Run { @is_passed_if(run, @begins_between(run, xs, ys)) }
 
-  // One list is often far longer, and that one is only read through.
-  if xs.size <= ys.size {
-    by_print = xs.group_by(x => @fingerprint(x, prints))
-    for j, y in ys {
-      invariant every run: Run { @is_passed_if(run, @begins_between(run, xs, ys[..j])) }
-
-      if @fingerprint(y, prints) is some(print) and by_print.get(print) is some(alike) {
-        @each_run_between(alike, [y], visit)
-      }
-    }
+  by_print: Map<u64, List<Reading>>? = if prints is some(known) and xs.size * ys.size > many_pairs {
+    @by_shared_print(xs, ys, known)
   } else {
-    by_print = ys.group_by(y => @fingerprint(y, prints))
-    for i, x in xs {
-      invariant every run: Run { @is_passed_if(run, @begins_between(run, xs[..i], ys)) }
+    none
+  }
 
-      if @fingerprint(x, prints) is some(print) and by_print.get(print) is some(alike) {
-        @each_run_between([x], alike, visit)
+  for i, x in xs {
+    invariant every run: Run { @is_passed_if(run, @begins_between(run, xs[..i], ys)) }
+
+    if x.strand == :reverse { continue }
+    partners: [Reading] = if prints is some(known) and by_print is some(filed) {
+      filed.get(@fingerprint(x, known) else continue) else continue
+    } else {
+      ys
+    }
+
+    @each_run_from(x, partners, visit)
+  }
+}
+
+fn Search.each_run_from(self, x: Reading, ys: [Reading], visit: fn(Run)) {
+  proved require x.strand == :forward, has_no_repeats(ys)
+  claim every run: Run { @is_passed_if(run, @begins_between(run, [x], ys)) }
+
+  for j, y in ys {
+    invariant every run: Run { @is_passed_if(run, @begins_between(run, [x], ys[..j])) }
+
+    match y.strand {
+      :forward => if x.place < y.place { @follow(x.place, y.place, :forward, visit) }
+      :reverse => if x.place <= y.place {
+        @follow(x.place, Place { ..y.place, offset: y.place.offset + @length - 1 }, :reverse, visit)
       }
     }
   }
 }
 
+// The ys by their fingerprints. It may leave out those that no x has.
+fn Search.by_shared_print(
+  self,
+  xs: [Reading],
+  ys: [Reading],
+  prints: Fingerprints,
+) -> Map<u64, List<Reading>> {
+  proved require has_no_repeats(ys), prints.are_for(@contigs, @shortest)
+  claim @has_partners(result, xs, ys)
+
+  // One list is often far longer, and so the other chooses which fingerprints are kept.
+  fewer = if xs.size < ys.size { xs } else { ys }
+  var by_print = Map<u64, List<Reading>>()
+  for index, reading in fewer {
+    invariant @has_prints_of(by_print, fewer[..index]) and @are_by_print(by_print, [])
+
+    if @fingerprint(reading, prints) is some(print) { by_print[print] = [] }
+  }
+
+  for index, y in ys {
+    invariant @has_prints_of(by_print, fewer) and @are_by_print(by_print, ys[..index])
+
+    if @fingerprint(y, prints) is some(print) {
+      if edit by_print.get(print) is some(alike) { alike.push(y) }
+    }
+  }
+
+  prove every run: Run {
+    if is_due(run, @contigs, @shortest) { @begins_alike(run) }
+  } by {
+    first_readings_are_alike(self, run)
+  }
+
+  by_print
+}
+
 // It's none if the contig ends too soon for a run to start with this reading.
 fn Search.fingerprint(self, reading: Reading, prints: Fingerprints) -> u64? {
+  proved require prints.are_for(@contigs, @shortest)
+  claim result == @print_of(reading)
+
   Reading { place, strand } = reading
   size = @contigs[place.contig].bases.size
   prints.of(
@@ -188,34 +237,6 @@ fn Search.fingerprint(self, reading: Reading, prints: Fingerprints) -> u64? {
     strand,
     if strand == :forward { place.offset } else { size - place.offset - @length },
   )
-}
-
-fn Search.each_run_between(self, xs: [Reading], ys: [Reading], visit: fn(Run)) {
-  proved require has_no_repeats(xs), has_no_repeats(ys)
-  claim every run: Run { @is_passed_if(run, @begins_between(run, xs, ys)) }
-
-  for i, x in xs {
-    invariant every run: Run { @is_passed_if(run, @begins_between(run, xs[..i], ys)) }
-
-    if x.strand == :reverse { continue }
-    for j, y in ys {
-      invariant every run: Run {
-        @is_passed_if(run, @begins_between(run, xs[..i], ys) or @begins_between(run, [x], ys[..j]))
-      }
-
-      match y.strand {
-        :forward => if x.place < y.place { @follow(x.place, y.place, :forward, visit) }
-        :reverse => if x.place <= y.place {
-          @follow(
-            x.place,
-            Place { ..y.place, offset: y.place.offset + @length - 1 },
-            :reverse,
-            visit,
-          )
-        }
-      }
-    }
-  }
 }
 
 // A place where a k-mer can be read, on one strand.

@@ -183,3 +183,81 @@ proof fn x_is_not_after_y(contigs: [Contig], run: Run, first_y: Place) {
 
   claim run.length == 0 or not run.y.is_before(run.x)
 }
+
+// How far along its strand a reading starts.
+spec fn distance_along(reading: Reading, size: Int, length: Int) -> Int {
+  if reading.strand == :forward {
+    reading.place.offset
+  } else {
+    size - reading.place.offset - length
+  }
+}
+
+spec fn Search.print_of(self, reading: Reading) -> u64? {
+  if reading.place.contig >= @contigs.size { return none }
+  bases = @contigs[reading.place.contig].bases
+  fingerprints.expected(
+    bases,
+    reading.strand,
+    distance_along(reading, bases.size, @length),
+    @shortest,
+  )
+}
+
+spec fn Search.has_prints_of(self, by_print: Map<u64, List<Reading>>, readings: [Reading]) -> Bool {
+  every reading in readings {
+    if @print_of(reading) is some(print) { by_print.has(print) }
+  }
+}
+
+// Whether each list has just the readings that have its fingerprint, once each.
+spec fn Search.are_by_print(self, by_print: Map<u64, List<Reading>>, readings: [Reading]) -> Bool {
+  every print: u64 {
+    if by_print.get(print) is some(alike) {
+      has_no_repeats(alike)
+        and (every reading in alike { readings.has(reading) })
+        and every reading in readings {
+          if @print_of(reading) == print { alike.has(reading) }
+        }
+    }
+  }
+}
+
+// Whether looking up an x's fingerprint gives only ys, and each that begins a run with it.
+spec fn Search.has_partners(
+  self,
+  by_print: Map<u64, List<Reading>>,
+  xs: [Reading],
+  ys: [Reading],
+) -> Bool {
+  @are_by_print(by_print, ys) and every run: Run {
+    if is_due(run, @contigs, @shortest) and @begins_between(run, xs, ys) {
+      @print_of(x_reading(run)) is some(print)
+        and by_print.get(print) is some(alike)
+        and alike.has(y_reading(run, @length))
+    }
+  }
+}
+
+spec fn Search.begins_alike(self, run: Run) -> Bool {
+  @print_of(x_reading(run)) is some(print) and @print_of(y_reading(run, @length)) == print
+}
+
+// So no run that's long enough is lost by pairing only the readings that have one fingerprint.
+proof fn first_readings_are_alike(search: Search, run: Run) {
+  claim if is_due(run, search.contigs, search.shortest) { search.begins_alike(run) }
+
+  if is_due(run, search.contigs, search.shortest) {
+    xs = search.contigs[run.x.contig].bases
+    ys = search.contigs[run.y.contig].bases
+    y = distance_along(y_reading(run, search.length), ys.size, search.length)
+    prove every i in 0..search.shortest {
+      fingerprints.known_at(xs, :forward, run.x.offset + i) is some(base)
+        and fingerprints.known_at(ys, run.strand, y + i) == base
+    } by {
+      prove run.matches_at(search.contigs, run.x.offset + i)
+    }
+
+    fingerprints.matches_hash_alike(xs, run.x.offset, ys, run.strand, y, search.shortest)
+  }
+}
