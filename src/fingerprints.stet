@@ -74,12 +74,7 @@ fn hash_before(bases: [Base], strand: Strand, kept: [u64], end: Size) -> u64 {
   claim result == hash_of(bases, strand, 0, end)
 
   var hash = kept[end / stride]
-  for at in end / stride * stride..end {
-    invariant hash == hash_of(bases, strand, 0, at)
-
-    hash = hash *% multiplier +% letter(bases, strand, at)
-  }
-
+  for at in end / stride * stride..end { hash = hash *% multiplier +% letter(bases, strand, at) }
   hash
 }
 

@@ -41,10 +41,6 @@ proof fn regroup(a: u64, b: u64) {
 proof fn wrapping_twice(a: u64, b: u64, c: u64) {
   spec modulus = 1 << 64
   claim Int(a *% (b *% c)) == Int(a) * Int(b) * Int(c) % modulus
-
-  carried = Int(b) * Int(c) / modulus
-  prove Int(b *% c) == Int(b) * Int(c) - carried * modulus
-  prove Int(a) * Int(b *% c) == Int(a) * Int(b) * Int(c) - Int(a) * carried * modulus
 }
 
 proof fn exponents_add(a: Int, b: Int) {

@@ -251,6 +251,8 @@ proof fn first_readings_are_alike(search: Search, run: Run) {
     xs = search.contigs[run.x.contig].bases
     ys = search.contigs[run.y.contig].bases
     y = distance_along(y_reading(run, search.length), ys.size, search.length)
+
+    // Each read along its own strand, the run's two stretches have the same known bases.
     prove every i in 0..search.shortest {
       fingerprints.known_at(xs, :forward, run.x.offset + i) is some(base)
         and fingerprints.known_at(ys, run.strand, y + i) == base
