@@ -78,8 +78,9 @@ fn Search.each_shared_run(self, visit: fn(Run)) {
   groups = seeds.shared_groups(sorted)
   var readings = Readings()
 
-  // If the k-mers are as long as the shortest run, every pair that's followed is worth it.
-  prints: Fingerprints? = if @shortest > @length { Fingerprints(@contigs, @shortest) } else { none }
+  // Fingerprints can't rule a pair out if its k-mers are already as long as the shortest run.
+  needs_prints = @shortest > @length and groups.any(group => group.size * group.size > many_pairs)
+  prints: Fingerprints? = if needs_prints { Fingerprints(@contigs, @shortest) } else { none }
   proof each_run_begins_in_one_group(self, sorted, groups)
   for index, group in groups {
     invariant every run: Run {
