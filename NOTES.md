@@ -93,8 +93,6 @@
 - Genes on contigs that the assembly doesn't have are left out with a warning. A gene that goes past
   the end of its contig is an error, unless a line anywhere in the file marks the contig
   `Is_circular=true`, and then it wraps around. So any other mistake in the file is reported first.
-- On a circular contig, a line that starts past the end has the contig's length taken off both of
-  its positions. It's an error if it starts past the end even then, or is longer than its contig.
 - Genes that overlap on one strand share a lane. A gene with no strand lies across both lanes, and
   it and its marks are under the other genes, so they may show only between the lanes.
 - A gene that's at least six pixels long is marked in the pixels of its first base and its last,

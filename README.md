@@ -49,7 +49,9 @@ image.
 A bacterial genome takes a second or two. 100 million bases with few repeats take 20 to 30 seconds
 and 0.5 GB. Each million bases that are in repeats add about 80 MB, as do those of an assembly that
 has both haplotypes. Time grows with the number of matches, so for a large or repetitive genome,
-raise `-k` or `--min-run`.
+raise `-k` or `--min-run`. A satellite that has no runs as long as `--min-run` takes time in
+proportion to its length: 3 million bases of `AAGAG` with 3,000 changes take about a second at
+`-m 20000`.
 
 ## How genes are read
 **BED or GFF.** A line is BED if it has fewer than eight columns, or a number in its third. One
@@ -60,6 +62,10 @@ valid GFF range, score, strand and phase. Any other line is GFF3 or GTF.
 `gene`, `gene_name`, `locus_tag`, `gene_id` and `ID` that isn't empty. If the attributes are one
 bare word other than `.`, as AUGUSTUS writes, that's the ID. A line may have spaces for its tabs,
 and then everything after the eighth column is the attributes.
+
+**Circular contigs.** If any line gives a contig `Is_circular=true`, its genes may wrap around the
+origin. A line that starts past the end is read with the contig's length taken off both positions.
+It's refused if it starts past the end even then, or is longer than its contig.
 
 **Files with no `gene` lines.** The `CDS`, `transcript` and `*RNA` lines that aren't inside a gene
 are put together into genes, on each contig and strand:
@@ -198,6 +204,10 @@ These are only tested:
   a room that several need, the contigs' names, the ticks and their numbers, and the legend.
 - On generated files and dots: which genes are read, skipped or refused, their names and contigs,
   line endings, and that one dot shows among any number of the other strand's.
+- Against a slow model on generated transcripts and CDSs: which genes they make, with their
+  stretches and names. Also that no line is lost, and that a gene ends where one of its lines does.
+- That a damaged BED gene is refused, for each of several kinds of damage, names and widths.
+- In the built program: that several kinds of 3 Mb satellite are quick at a high minimum.
 - By examples: the rest of reading the files, the options, what a REGION means, the table's layout
   and the shading.
 - By simulated crashes: that a half-written picture is never left.
