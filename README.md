@@ -54,6 +54,10 @@ proportion to its length: 3 million bases of `AAGAG` with 3,000 changes take abo
 `-m 20000`.
 
 ## How genes are read
+Every line of BED is a gene. In GFF3 and GTF, the genes are the features of type `gene`,
+`pseudogene` or `*_gene`. Genes on contigs that the assembly doesn't have are left out with a
+warning, and one that goes past the end of its contig is refused, unless the contig is circular.
+
 **BED or GFF.** A line is BED if it has fewer than eight columns, or a number in its third. One
 whose second column starts with a digit could be either, and is BED unless columns 4 to 8 are a
 valid GFF range, score, strand and phase. Any other line is GFF3 or GTF.
