@@ -1,4 +1,5 @@
 import random
+import ./model
 import ./regions { Region }
 import ./samples { assembly, at, genes_in }
 import ./viewer
@@ -116,13 +117,8 @@ fn Scene.new(size: ContigBases, side: SmallSide, seed: u16, is_zoomed: Bool) -> 
     })
   }
 
-  start = rng.below(1 + rng.below(size))
-  region = Region {
-    contig: rng.below(2),
-    start,
-    end: size - rng.below(1 + rng.below(size - start)),
-  }
-
+  contig = rng.below(2)
+  region = model.some_region_of(edit rng, contig, size)
   Scene { size, side, rows, region: if is_zoomed { region } else { none } }
 }
 

@@ -1,4 +1,4 @@
-// Blocks as their ticket words them, worked out slowly, and runs to compare them on.
+// Blocks as README.md and NOTES.md word them, worked out slowly, and runs to compare them on.
 import random
 import ./contigs { Place, Strand }
 import ./runs { Run }

@@ -104,8 +104,7 @@ test "each printed row names two stretches of the file that match" (
   sequences = model.grown(steps, seed)
   with_tool(() => {
     write_file("x.fa", List.filled_by(sequences.size, n => ">{n}\n{sequences[n]}\n").join(""))
-    repeats =
-      model.expected_runs(sequences, k, 8).count(run => run.x != run.y or run.strand == :reverse)
+    repeats = model.expected_repeats(sequences, k, 8).size
     lines = run_command("x.fa -k {k} -m 8 -s 16 -o out.ppm").stdout.lines()
     expect lines[0].starts_with("# {repeats.with_commas()} run")
     rows = lines.last_items(max(lines.size - 2, 0))
@@ -326,8 +325,7 @@ test "--join lists the model's blocks, and changes neither the picture nor the c
   top: SmallTop,
 ) with scenarios {
   sequences = model.grown(steps, seed)
-  counted =
-    model.expected_runs(sequences, 4, 5).filter(run => run.x != run.y or run.strand == :reverse)
+  counted = model.expected_repeats(sequences, 4, 5)
   expected = block_model.expected_rows(counted, gap)
   forward = expected.count(row => row.strand == :forward)
   with_tool(() => {
@@ -545,8 +543,7 @@ test "--join lists the model's blocks of just the runs that a region shows" (
 ) with scenarios {
   sequences = model.grown(steps, seed)
   region = model.some_region(sequences, seed)
-  counted = model.expected_runs(sequences, 4, 6, region)
-    .filter(run => run.x != run.y or run.strand == :reverse)
+  counted = model.expected_repeats(sequences, 4, 6, region)
   with_tool(() => {
     write_file("x.fa", List.filled_by(sequences.size, n => ">{n}\n{sequences[n]}\n").join(""))
     range = "{region.contig}:{region.start + 1}-{region.end}"

@@ -90,10 +90,31 @@ pub fn expected_runs(
   })
 }
 
-// Which of `cells` equal parts of the assembly has this place.
-pub fn cell_of(sequences: [Text], place: Place, cells: Size) -> Size {
-  position = sequences[..place.contig].sum(letters => letters.size) + place.offset
-  position * cells / sequences.sum(letters => letters.size)
+// Whether the run is counted and may be listed, as all are but those on the main diagonal.
+pub fn is_repeat(run: Run) -> Bool { run.x != run.y or run.strand == :reverse }
+
+pub fn expected_repeats(
+  sequences: [Text],
+  k: Size,
+  minimum: Size,
+  region: Region? = none,
+) -> List<Run> {
+  expected_runs(sequences, k, minimum, region).filter(is_repeat)
+}
+
+// How many bases a picture has along each axis.
+pub fn bases_shown(sequences: [Text], region: Region?) -> Size {
+  if region is some(shown) { shown.end - shown.start } else { sequences.sum(one => one.size) }
+}
+
+// Which of `cells` equal parts of the region, or else of the assembly, has this place.
+pub fn cell_of(sequences: [Text], place: Place, cells: Size, region: Region? = none) -> Size {
+  position = match region {
+    some(shown) => place.offset - shown.start
+    none => sequences[..place.contig].sum(letters => letters.size) + place.offset
+  }
+
+  position * cells / bases_shown(sequences, region)
 }
 
 pub type Span = Int where 1 <= it <= 90
@@ -132,12 +153,15 @@ pub fn grown(steps: [Step; 6], seed: u8) -> List<Text> {
   sequences
 }
 
-// Most of these are wide enough to have both copies of a repeat, and to cut some.
 pub fn some_region(sequences: [Text], seed: u8) -> Region {
   var rng = random.new(1000 + u64(seed))
   contigs = List.filled_by(sequences.size, n => n).filter(n => not sequences[n].is_empty())
   contig = contigs[rng.below(contigs.size)]
-  size = sequences[contig].size
+  some_region_of(edit rng, contig, sequences[contig].size)
+}
+
+// Most of these are wide enough to have both copies of a repeat, and to cut some.
+pub fn some_region_of(edit rng: random.Rng, contig: Size, size: Size) -> Region {
   start = rng.below(1 + rng.below(size))
   Region { contig, start, end: size - rng.below(1 + rng.below(size - start)) }
 }

@@ -117,7 +117,7 @@ test "the main diagonal is gray where it has a dot, and changes no pixel that a 
   cells = min(side, sequences.join("").size)
   var repeats = Dots(Axis(contigs, side)), on_diagonal = Set<Int>()
   for run in model.expected_runs(sequences, k, minimum / 4) {
-    if run.x != run.y or run.strand == :reverse {
+    if model.is_repeat(run) {
       repeats.add_run(run, k)
       continue
     }

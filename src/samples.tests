@@ -1,6 +1,7 @@
-// Helpers that several modules' tests use to build their input.
+// Helpers that several modules' tests use to build their input and to compare results.
 import ./contigs { Base, Contig, Place }
 import ./genes { Gene }
+import ./runs { Run }
 
 // Names the contigs c1, c2 and so on.
 pub fn assembly(sequences: [Text]) -> List<Contig> {
@@ -14,6 +15,11 @@ pub fn assembly(sequences: [Text]) -> List<Contig> {
 }
 
 pub fn at(contig: Size, offset: Size) -> Place { Place { contig, offset } }
+
+// The search passes its runs in no particular order.
+pub fn in_order(found: [Run]) -> List<Run> {
+  found.sorted_by(run => (run.x, run.y, Int(run.strand), run.length))
+}
 
 // The genes in a file with these lines, where a | stands for a tab.
 pub fn genes_in(contigs: [Contig], lines: [Text]) -> List<Gene> {

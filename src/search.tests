@@ -1,10 +1,6 @@
 import random
 import ./model
-import ./samples { assembly, at }
-
-fn in_order(found: [Run]) -> List<Run> {
-  found.sorted_by(run => (run.x, run.y, Int(run.strand), run.length))
-}
+import ./samples { assembly, at, in_order }
 
 fn all_runs(sequences: [Text], k: kmer.Length, minimum: Size) -> List<Run> {
   var found = List<Run>()

@@ -39,11 +39,40 @@ type Top = Int where 0 <= it <= 12
 test "the list is the top of the model's ranking" (steps: [model.Step; 6], seed: u8, top: Top) {
   sequences = model.grown(steps, seed)
   found = of(assembly(sequences), Criteria { k: 4, minimum: 5 }, top, 16)
-  expected =
-    model.expected_runs(sequences, 4, 5).filter(run => run.x != run.y or run.strand == :reverse)
+  expected = model.expected_repeats(sequences, 4, 5)
   expect found.longest == ranked(expected).first_items(top)
   expect found.forward_runs == expected.count(run => run.strand == :forward)
   expect found.reverse_runs == expected.count(run => run.strand == :reverse)
+}
+
+fn expect_the_models_dots(
+  found: Dots,
+  sequences: [Text],
+  criteria: Criteria,
+  side: Side,
+  region: Region?,
+) {
+  cells = min(side, model.bases_shown(sequences, region))
+  var expected = List.filled(cells, List.filled(cells, Counts {}))
+  var on_diagonal = List.filled(cells, 0)
+  for line in model.lines_of_dots(sequences, criteria.k, criteria.minimum) {
+    for dot in line.filter(dot => dot.is_shown(region)) {
+      column = model.cell_of(sequences, dot.x, cells, region)
+      row = model.cell_of(sequences, dot.y, cells, region)
+      if dot.is_self() {
+        on_diagonal[column] += 1
+      } else if dot.strand == :forward {
+        expected[row][column].forward += 1
+      } else {
+        expected[row][column].reverse += 1
+      }
+    }
+  }
+
+  for row in 0..cells {
+    expect List.filled_by(cells, column => found.in_cell(column, row)) == expected[row]
+    expect found.on_diagonal(row) == on_diagonal[row]
+  }
 }
 
 type Minimum = Int where 0 <= it <= 80
@@ -57,27 +86,9 @@ test "each cell has just the model's dots" (
   side: SmallSide,
 ) {
   sequences = model.grown(steps, seed)
-  cells = min(side, sequences.join("").size)
-  var expected = List.filled(cells, List.filled(cells, Counts {}))
-  var on_diagonal = List.filled(cells, 0)
-  for line in model.lines_of_dots(sequences, k, minimum) {
-    for dot in line {
-      if dot.is_self() {
-        on_diagonal[model.cell_of(sequences, dot.x, cells)] += 1
-        continue
-      }
-
-      edit counts =
-        expected[model.cell_of(sequences, dot.y, cells)][model.cell_of(sequences, dot.x, cells)]
-      if dot.strand == :forward { counts.forward += 1 } else { counts.reverse += 1 }
-    }
-  }
-
-  found = of(assembly(sequences), Criteria { k, minimum }, 0, side)
-  for row in 0..cells {
-    expect List.filled_by(cells, column => found.dots.in_cell(column, row)) == expected[row]
-    expect found.dots.on_diagonal(row) == on_diagonal[row]
-  }
+  criteria = Criteria { k, minimum }
+  found = of(assembly(sequences), criteria, 0, side)
+  expect_the_models_dots(found.dots, sequences, criteria, side, region: none)
 }
 
 type ShortKmer = Int where 2 <= it <= 16
@@ -92,32 +103,11 @@ test "a region's cells have just the model's dots, and its list is the top of th
 ) {
   sequences = model.grown(steps, seed)
   region = model.some_region(sequences, seed)
-  size = region.end - region.start
-  cells = min(side, size)
-  var expected = List.filled(cells, List.filled(cells, Counts {}))
-  var on_diagonal = List.filled(cells, 0)
-  for line in model.lines_of_dots(sequences, k, minimum / 3) {
-    for dot in line.filter(dot => dot.is_shown(region)) {
-      column = (dot.x.offset - region.start) * cells / size
-      row = (dot.y.offset - region.start) * cells / size
-      if dot.is_self() {
-        on_diagonal[column] += 1
-      } else if dot.strand == :forward {
-        expected[row][column].forward += 1
-      } else {
-        expected[row][column].reverse += 1
-      }
-    }
-  }
+  criteria = Criteria { k, minimum: minimum / 3 }
+  found = of(assembly(sequences), criteria, top, side, region)
+  expect_the_models_dots(found.dots, sequences, criteria, side, region)
 
-  found = of(assembly(sequences), Criteria { k, minimum: minimum / 3 }, top, side, region)
-  for row in 0..cells {
-    expect List.filled_by(cells, column => found.dots.in_cell(column, row)) == expected[row]
-    expect found.dots.on_diagonal(row) == on_diagonal[row]
-  }
-
-  repeats = model.expected_runs(sequences, k, minimum / 3, region)
-    .filter(run => run.x != run.y or run.strand == :reverse)
+  repeats = model.expected_repeats(sequences, k, criteria.minimum, region)
   expect found.longest == ranked(repeats).first_items(top)
   expect found.forward_runs == repeats.count(run => run.strand == :forward)
   expect found.reverse_runs == repeats.count(run => run.strand == :reverse)

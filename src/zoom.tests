@@ -2,11 +2,7 @@ import random
 import ./contigs { Strand }
 import ./kmer
 import ./model
-import ./samples { assembly, at }
-
-fn in_order(found: [Run]) -> List<Run> {
-  found.sorted_by(run => (run.x, run.y, Int(run.strand), run.length))
-}
+import ./samples { assembly, at, in_order }
 
 fn shown(sequences: [Text], region: Region, k: kmer.Length, minimum: Size) -> List<Run> {
   var found = List<Run>()
