@@ -1,13 +1,10 @@
 import random
 import ./gene_model { Stretch, contig_size }
-import ./samples { assembly, at, genes_in }
+import ./samples { annotation_in, assembly, at, genes_in }
 
-// c1 has 100 bases and c2 has 50. A | stands for a tab.
-fn parse(lines: [Str]) -> Annotation {
-  contigs = assembly(["A".repeat(100), "A".repeat(50)])
-  var reader = Reader(contigs)
-  for index, line in lines { reader.add_line(line.replace("|", "\t"), index + 1) }
-  reader.finish()
+// c1 has 100 bases and c2 has 50.
+fn parse(lines: [Text]) -> Annotation {
+  annotation_in(assembly(["A".repeat(100), "A".repeat(50)]), lines)
 }
 
 test "each format's way of counting gives the same gene" {
@@ -100,9 +97,11 @@ test "skips comments, headers and the sequences at the end" {
 }
 
 test "the genes that follow a file's sequences are read too" {
-  first = ["##gff-version 3", "c1|.|CDS|1|30|.|+|0|gene=dnaA", "##FASTA", ">c1", "ACGT"]
-  second = ["##gff-version 3", "c2|.|CDS|1|30|.|+|0|gene=repA", "##FASTA", ">c2", "ACGT"]
-  expect parse(first[..] + second).genes.map(gene => gene.name) == ["dnaA", "repA"]
+  first: List<Text> = ["##gff-version 3", "c1|.|CDS|1|30|.|+|0|gene=dnaA", "##FASTA", ">c1", "ACGT"]
+  second: List<Text> = [
+    "##gff-version 3", "c2|.|CDS|1|30|.|+|0|gene=repA", "##FASTA", ">c2", "ACGT",
+  ]
+  expect parse(first + second).genes.map(gene => gene.name) == ["dnaA", "repA"]
 }
 
 type Offset = Int where 0 <= it <= 24
@@ -111,25 +110,27 @@ type Length = Int where 1 <= it <= 25
 type Line = gff(Offset, Length) | bed(Offset, Length) | comment | blank | sequences(Bool)
 
 test "every gene is read, whatever comes before it" (lines: List<Line>) {
-  var text = "", expected = List<(Size, Size)>()
+  var written = List<Text>(), expected = List<(Size, Size)>()
   for line in lines {
-    text.add(match line {
-      :gff(offset, length) => "c1|.|gene|{offset + 1}|{offset + length}|.|+|.|ID=a\n"
-      :bed(offset, length) => "c1 {offset} {offset + length}\n"
-      :comment => "##gff-version 3\n"
-      :blank => "\n"
-      :sequences(is_announced) =>
-        "{if is_announced { "##FASTA\n" } else { "" }}>c1 1 20\nACGT acgn\n>protein\nMKL*\n"
-    })
+    match line {
+      :gff(offset, length) => written.push("c1|.|gene|{offset + 1}|{offset + length}|.|+|.|ID=a")
+      :bed(offset, length) => written.push("c1 {offset} {offset + length}")
+      :comment => written.push("##gff-version 3")
+      :blank => written.push("")
+      :sequences(is_announced) => {
+        if is_announced { written.push("##FASTA") }
+        written.extend([">c1 1 20", "ACGT acgn", ">protein", "MKL*"])
+      }
+    }
 
     if line is :gff(offset, length) | :bed(offset, length) { expected.push((offset, length)) }
   }
 
-  expect parse(text.lines()).genes.map(gene => (gene.start.offset, gene.length)) == expected
+  expect parse(written).genes.map(gene => (gene.start.offset, gene.length)) == expected
 }
 
 test "a product stands in for a gene, unless it's inside one" {
-  lines = [
+  lines: List<Text> = [
     "c1|.|region|1|100|.|+|.|ID=all",
     "c1|.|CDS|1|30|.|+|0|gene=lacZ",
     "c1|.|tRNA|41|50|.|+|.|locus_tag=t1",
@@ -170,9 +171,9 @@ fn Row.is_part_of(self, other: Row) -> Bool {
 test "each gene or product is drawn or warned of, unless it's a product that's part of a gene" (
   rows: [Row; 12],
 ) {
-  var text = "", expected = List<Gene>()
+  var lines = List<Text>(), expected = List<Gene>()
   for index, row in rows {
-    text.add("{row.line(index)}\n")
+    lines.push(row.line(index))
     is_shown = row.is_gene or not rows.any(other => other.is_gene and row.is_part_of(other))
     if is_shown and row.contig != 3 {
       start = at(row.contig - 1, row.offset)
@@ -180,7 +181,7 @@ test "each gene or product is drawn or warned of, unless it's a product that's p
     }
   }
 
-  found = parse(text.lines())
+  found = parse(lines)
   expect found.genes.sorted_by(gene => gene.name[..]) == expected.sorted_by(gene => gene.name[..])
   expect found.unplaced.has("c3") == rows.any(row => row.contig == 3)
 }
@@ -247,8 +248,7 @@ test "a transcript on a circle has the lowest start of those that make it shorte
     (["91|150", "41|95"], 40, 100),
   )
   lines = ranges.map(range => "c1|.|CDS|{range}|.|+|0|ID=a;Is_circular=true")
-  expect parse(lines.map(line => line[..])).genes.map(gene => (gene.start.offset, gene.length))
-    == [(start, length)]
+  expect parse(lines).genes.map(gene => (gene.start.offset, gene.length)) == [(start, length)]
 }
 
 test "a line's transcript is read as each annotator writes it" {
@@ -286,7 +286,7 @@ test "genes on other contigs are counted" {
 }
 
 test "a gene on another contig isn't counted again for its products" {
-  lines = [
+  lines: List<Text> = [
     "c8|.|CDS|1|9|.|+|.|", "c9|.|gene|1|9|.|+|.|", "c9|.|mRNA|1|9|.|+|.|", "c9|.|CDS|1|9|.|+|.|",
   ]
   expect parse(lines).unplaced == Map.of_pairs([("c8", 1), ("c9", 1)])
@@ -304,9 +304,7 @@ test "a contig's name is looked up as written, and then unescaped, and is warned
     (`.|gene|8|10|.|+|.|Is_circular "true";`, false),
     ("7|9", true),
   )
-  var reader = Reader(contigs)
-  reader.add_line("{written}|{rest}".replace("|", "\t"), 1)
-  found = reader.finish()
+  found = annotation_in(contigs, ["{written}|{rest}"])
   expected = names.find(written)
     else if is_bed or index >= 2 { none } else { names.find(spellings[index + 1]) }
   if expected is some(contig) {
@@ -363,7 +361,7 @@ test "a gene has just its own bases, or is refused if it fits neither its contig
     }
   }
 
-  found = parse(lines.map(line => line[..])) catch PastTheEnd(e) {
+  found = parse(lines) catch PastTheEnd(e) {
     expect refusals.first() == e
     return
   }
@@ -388,8 +386,8 @@ test "a line after the origin is read as if it had been written from the origin"
 
 test "a product that crosses the origin is kept whole, unless all of it is inside a gene" {
   (range, lengths) = each(("81|110", [30][..]), ("81|100", [20, 15][..]), ("1|9", [9, 15][..]))
-  lines = ["c1|.|gene|{range}|.|+|.|Is_circular=true", "c1|.|CDS|91|105|.|+|0|"]
-  expect parse(lines.map(line => line[..])).genes.map(gene => gene.length) == lengths
+  lines: List<Text> = ["c1|.|gene|{range}|.|+|.|Is_circular=true", "c1|.|CDS|91|105|.|+|0|"]
+  expect parse(lines).genes.map(gene => gene.length) == lengths
 }
 
 test "a BED line is a gene if it has a length, nothing if it has none, and wrong if it's backward" {
@@ -474,9 +472,8 @@ test "a damaged gene is refused in each format, even just after a sequence" {
     "p . gene NA NA . + . ID=a",
     "p my tool gene 1 30 . . . ID=a",
   )
-  var reader = Reader(contigs)
-  if each(false, true) { reader.add_line(">p", 1) }
-  expect reader.add_line(line.replace("|", "\t"), 2) fails :not_a_feature
+  expect annotation_in(contigs, [line]) fails :not_a_feature
+  expect annotation_in(contigs, [">p", line]) fails :not_a_feature
 }
 
 test "a sound line is read in its own format, even if it has columns like the other's" {

@@ -1,6 +1,6 @@
 // Helpers that several modules' tests use to build their input and to compare results.
 import ./contigs { Base, Contig, Place }
-import ./genes { Gene }
+import ./genes { Annotation, Gene }
 import ./runs { Run }
 
 // Names the contigs c1, c2 and so on.
@@ -21,9 +21,16 @@ pub fn in_order(found: [Run]) -> List<Run> {
   found.sorted_by(run => (run.x, run.y, Int(run.strand), run.length))
 }
 
-// The genes in a file with these lines, where a | stands for a tab.
-pub fn genes_in(contigs: [Contig], lines: [Text]) -> List<Gene> {
+// A test writes a | for each tab in a file of genes, so that the columns can be seen.
+pub fn with_tabs(line: Str) -> Text { line.replace("|", "\t") }
+
+// Reads a file of genes that has these lines.
+pub fn annotation_in(contigs: [Contig], lines: [Text]) -> Annotation {
   var reader = genes.Reader(contigs)
-  for index, line in lines { reader.add_line(line.replace("|", "\t"), index + 1) }
-  reader.finish().genes
+  for index, line in lines { reader.add_line(with_tabs(line), index + 1) }
+  reader.finish()
+}
+
+pub fn genes_in(contigs: [Contig], lines: [Text]) -> List<Gene> {
+  annotation_in(contigs, lines).genes
 }
