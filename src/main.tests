@@ -8,6 +8,7 @@ import ./canvas { Canvas }
 import ./kmer
 import ./model
 import ./palette
+import ./samples { with_tabs }
 import ./viewer
 
 // The plasmid has the chromosome's GATTACAGG, and the reverse complement of its CCTGAGTC.
@@ -27,6 +28,18 @@ fn with_tool(scene: fn()) {
 
 // A small picture keeps the tests quick.
 fn dotplot(arguments: Str) -> CommandResult { run_command("{arguments} -o out.ppm --size 48") }
+
+// Saves the assembly as x.fa and the lines as a file named genes, and runs the command on the two.
+fn with_genes(fasta: Str, options: Str, lines: [Str]) -> CommandResult {
+  write_file("x.fa", fasta)
+  write_file("genes", with_tabs(lines.join("\n")) + "\n")
+  dotplot("x.fa genes {options}")
+}
+
+// Each contig's name is its index, as it is in the models.
+fn as_fasta(sequences: [Text]) -> Text {
+  List.filled_by(sequences.size, n => ">{n}\n{sequences[n]}\n").join("")
+}
 
 fn refusal(exit_code: u8, message: Str) -> CommandResult {
   CommandResult { exit_code, stderr: "dotplot: {message}\n" }
@@ -103,7 +116,7 @@ test "each printed row names two stretches of the file that match" (
 ) with scenarios {
   sequences = model.grown(steps, seed)
   with_tool(() => {
-    write_file("x.fa", List.filled_by(sequences.size, n => ">{n}\n{sequences[n]}\n").join(""))
+    write_file("x.fa", as_fasta(sequences))
     repeats = model.expected_repeats(sequences, k, 8).size
     lines = run_command("x.fa -k {k} -m 8 -s 16 -o out.ppm").stdout.lines()
     expect lines[0].starts_with("# {repeats.with_commas()} run")
@@ -232,9 +245,7 @@ test "a block names the genes that the picture draws in each of its stretches" w
     pl|.|CDS|30|41|.|+|0|Name=hidden
     """
   with_tool(() => {
-    write_file("x.fa", sequences)
-    write_file("genes", features.replace("|", "\t"))
-    expect dotplot("x.fa genes -k 15 --join 4") == CommandResult {
+    expect with_genes(sequences, "-k 15 --join 4", features.lines()) == CommandResult {
       stdout: """
         # 3 runs: 0 forward, 3 reverse complement
         # 1 block: 0 forward, 1 reverse complement
@@ -260,9 +271,7 @@ test "no block crosses from one contig to the next, and one may have no genes" w
     c|20|31|after|0|-
     """
   with_tool(() => {
-    write_file("x.fa", sequences)
-    write_file("genes", features.replace("|", "\t"))
-    expect dotplot("x.fa genes -k 11 --join 1000") == CommandResult {
+    expect with_genes(sequences, "-k 11 --join 1000", features.lines()) == CommandResult {
       stdout: """
         # 3 runs: 2 forward, 1 reverse complement
         # 3 blocks: 2 forward, 1 reverse complement
@@ -329,7 +338,7 @@ test "--join lists the model's blocks, and changes neither the picture nor the c
   expected = block_model.expected_rows(counted, gap)
   forward = expected.count(row => row.strand == :forward)
   with_tool(() => {
-    write_file("x.fa", List.filled_by(sequences.size, n => ">{n}\n{sequences[n]}\n").join(""))
+    write_file("x.fa", as_fasta(sequences))
     command = "x.fa -k 4 -m 5 -n {top} -s 16"
     plain = run_command("{command} -o plain.ppm").stdout
     printed = run_command("{command} -o out.ppm --join {gap}").stdout
@@ -413,17 +422,16 @@ test "--join joins a region's runs, and genes elsewhere cause no warning" with s
     tig2|.|gene|3|30|.|+|.|Name=other
     """
   with_tool(() => {
-    write_file("x.fa", sequences)
-    write_file("genes", features.replace("|", "\t"))
-    expect dotplot("x.fa genes --region chr:1,001-1,350 --join 5") == CommandResult {
-      stdout: """
-        # 3 runs: 0 forward, 3 reverse complement
-        # 1 block: 0 forward, 1 reverse complement
-        length  strand  x_contig  x_start  x_end  y_contig  y_start  y_end  runs  matched  x_genes  y_genes
-            90  -       chr          1051   1140  chr          1201   1290     3      97%  tnpA     insB,insA
+    expect with_genes(sequences, "--region chr:1,001-1,350 --join 5", features.lines())
+      == CommandResult {
+        stdout: """
+          # 3 runs: 0 forward, 3 reverse complement
+          # 1 block: 0 forward, 1 reverse complement
+          length  strand  x_contig  x_start  x_end  y_contig  y_start  y_end  runs  matched  x_genes  y_genes
+              90  -       chr          1051   1140  chr          1201   1290     3      97%  tnpA     insB,insA
 
-        """,
-    }
+          """,
+      }
   })
 }
 
@@ -545,7 +553,7 @@ test "--join lists the model's blocks of just the runs that a region shows" (
   region = model.some_region(sequences, seed)
   counted = model.expected_repeats(sequences, 4, 6, region)
   with_tool(() => {
-    write_file("x.fa", List.filled_by(sequences.size, n => ">{n}\n{sequences[n]}\n").join(""))
+    write_file("x.fa", as_fasta(sequences))
     range = "{region.contig}:{region.start + 1}-{region.end}"
     printed = run_command("x.fa -k 4 -m 6 -n {top} -s 16 -j {gap} -r {range} -o out.ppm").stdout
     lines = printed.lines()
@@ -606,34 +614,34 @@ const their_inversion = CommandResult {
     """,
 }
 
-// Plots those with a file of genes, in which a | stands for a tab.
-fn with_genes(lines: [Str]) -> CommandResult {
-  write_file("x.fa", two_contigs)
-  write_file("genes", lines.join("\n").replace("|", "\t") + "\n")
-  dotplot("x.fa genes")
-}
-
 test "a gene may wrap if a later line marks its contig circular, but not another contig"
     with scenarios {
   with_tool(() => {
     (version, gene) = ("##gff-version 3", "p|.|gene|91|110|.|+|.|Name=repA")
-    expect with_genes([version, gene, "p|.|region|1|100|.|+|.|ID=p;Is_circular=true"])
-      == their_inversion
-    expect with_genes([version, gene, "c|.|region|1|200|.|+|.|ID=c;Is_circular=true"])
-      == refusal(1, "genes:2: the gene goes past the end of p, which has 100 bases")
+    expect with_genes(two_contigs, "", [
+      version,
+      gene,
+      "p|.|region|1|100|.|+|.|ID=p;Is_circular=true",
+    ]) == their_inversion
+    expect with_genes(two_contigs, "", [
+      version,
+      gene,
+      "c|.|region|1|200|.|+|.|ID=c;Is_circular=true",
+    ]) == refusal(1, "genes:2: the gene goes past the end of p, which has 100 bases")
   })
 }
 
 test "in BED, a strand may be empty and a feature may have no length" with scenarios {
   with_tool(() => {
-    expect with_genes(["c|10|50|a|0|", "c|80|80|site|0|+", "p|20|60|b|0|-"]) == their_inversion
+    expect with_genes(two_contigs, "", ["c|10|50|a|0|", "c|80|80|site|0|+", "p|20|60|b|0|-"])
+      == their_inversion
   })
 }
 
 test "a feature that's never drawn may have any range and strand, and still makes a circle"
     with scenarios {
   with_tool(() => {
-    expect with_genes([
+    expect with_genes(two_contigs, "", [
       "##gff-version 3",
       "p|.|region|0|100|.|*|.|ID=p;Is_circular=true",
       "c|.|misc_feature|90|60|.|+|.|ID=m",
@@ -662,13 +670,6 @@ const one_repeat = """
   GAAAGTAAGCTTTGCATCCGTGTTACTTTAGTGGTAATGATCACACTCTA
   """
 
-// Lists that repeat as a block, with a file of genes in which a | stands for a tab.
-fn joined_with_genes(lines: [Str]) -> CommandResult {
-  write_file("x.fa", one_repeat)
-  write_file("genes", lines.join("\n").replace("|", "\t") + "\n")
-  dotplot("x.fa genes -j 0")
-}
-
 // The listing that has these genes in the repeat's two stretches.
 fn naming(x_genes: Str, y_genes: Str) -> CommandResult {
   width = max(x_genes.size, "x_genes".size)
@@ -685,7 +686,7 @@ fn naming(x_genes: Str, y_genes: Str) -> CommandResult {
 
 test "on a circular contig, a line may lie wholly after the origin" with scenarios {
   with_tool(() => {
-    expect joined_with_genes([
+    expect with_genes(one_repeat, "-j 0", [
       "c|.|region|1|500|.|+|.|Is_circular=true",
       "c|.|gene|481|620|.|+|.|ID=g;Name=A",
       "c|.|CDS|481|495|.|+|0|Parent=g",
@@ -697,7 +698,7 @@ test "on a circular contig, a line may lie wholly after the origin" with scenari
 
 test "a BED gene with a damaged end is refused, even if its name is a number" with scenarios {
   with_tool(() => {
-    expect joined_with_genes([
+    expect with_genes(one_repeat, "-j 0", [
       "c|300|350|672|0|+|300|350|0|1|50,|0,",
       "c|100|2e+02|{each("TP53", "7157")}|0|+|100|150|0|1|100,|0,",
     ]) == refusal(1, "genes:2: expected a line of GFF3, GTF or BED")
@@ -707,7 +708,7 @@ test "a BED gene with a damaged end is refused, even if its name is a number" wi
 test "a gene keeps its name, however its annotator spaces it, and falls back on its ID"
     with scenarios {
   with_tool(() => {
-    expect joined_with_genes([
+    expect with_genes(one_repeat, "-j 0", [
       `c . gene 101 150 . + . gene_id "x"; gene_name "abc 1";`,
       `c|.|gene|151|180|.|+|.|gene_id  "A";`,
       `c|.|gene|181|200|.|+|.|gene_id "B"; gene_name "";`,
@@ -731,7 +732,7 @@ const spliced_genes = [
 
 test "with no gene lines, a gene's parts are listed and drawn as that one gene" with scenarios {
   with_tool(() => {
-    expect joined_with_genes(spliced_genes) == naming("A,B", "C,D")
+    expect with_genes(one_repeat, "-j 0", spliced_genes) == naming("A,B", "C,D")
     write_file("x.bed", "c 100 190 A 0 +\nc 192 199 B 0 +\nc 300 350 C 0 -\nc 340 380 D 0 -\n")
     for file in ["genes", "x.bed"] {
       expect run_command("x.fa {file} -s 250 -o {file}.ppm").exit_code == 0
@@ -743,7 +744,7 @@ test "with no gene lines, a gene's parts are listed and drawn as that one gene" 
 
 test "in GFF3, a gene's parts go by their ID and Parent, and not by their name" with scenarios {
   with_tool(() => {
-    expect joined_with_genes([
+    expect with_genes(one_repeat, "-j 0", [
       "##gff-version 3",
       "c|.|CDS|111|120|.|+|0|Parent=t1",
       "c|.|mRNA|101|160|.|+|.|ID=t1;Parent=g",
@@ -760,7 +761,7 @@ test "in GFF3, a gene's parts go by their ID and Parent, and not by their name" 
 test "a gene has its introns, and copies that share no base or no strand stay apart"
     with scenarios {
   with_tool(() => {
-    expect joined_with_genes([
+    expect with_genes(one_repeat, "-j 0", [
       `c|.|CDS|51|80|.|+|0|gene_id "long"; transcript_id "L";`,
       `c|.|CDS|221|250|.|+|0|gene_id "long"; transcript_id "L";`,
       `c|.|CDS|301|320|.|+|0|gene_id "dup"; transcript_id "d1";`,
@@ -772,7 +773,7 @@ test "a gene has its introns, and copies that share no base or no strand stay ap
 
 test "on a circular contig, a transcript goes the shorter way around" with scenarios {
   with_tool(() => {
-    expect joined_with_genes([
+    expect with_genes(one_repeat, "-j 0", [
       "c|.|region|1|500|.|+|.|Is_circular=true",
       "c|.|CDS|451|500|.|+|0|ID=rep",
       "c|.|CDS|21|130|.|+|0|ID=rep",
@@ -861,7 +862,7 @@ test "the same genes make the same picture, as each annotator writes them" with 
     write_file("plain.bed", "chr 1 19 ab 0 +\nplasmid 3 21 t1 0 -\n")
     printed = dotplot("in.fa plain.bed")
     saved = read_file_bytes("out.ppm")
-    write_file("genes", each(prokka, refseq, ucsc).replace("|", "\t"))
+    write_file("genes", with_tabs(each(prokka, refseq, ucsc)))
     expect dotplot("in.fa genes") == printed
     expect read_file_bytes("out.ppm") == saved
   })
