@@ -5,6 +5,10 @@ import server/scenarios {
 }
 import ./block_model
 import ./canvas { Canvas }
+import ./command/assemblies {
+  after_the_copy, before_the_copy, chr_and_plasmid, diverged, diverged_inversion, far_inversion,
+  hairpin_and_tandem, name_with_a_colon, one_repeat, short_satellite, three_contigs, two_contigs,
+}
 import ./kmer
 import ./model
 import ./palette
@@ -72,22 +76,8 @@ test "the minimum suppresses a run, and --top only leaves it unprinted" with sce
 }
 
 test "a satellite's runs are listed if they reach the minimum, even exactly" with scenarios {
-  satellite = """
-    >chr
-    AACAACTTTAGCAAATTTTACGGTTAGGGACATTGCTGTTGCGCACTAAGCGCCTACAGCCGCGTAAATGACACAGTTGTACTTCTGTCA
-    CACTCAAATCCATCAAAAGAACATAGTCTCACACATTCACAAATAATGTCTGTGCAATTTTCAGAGAAGAGAAGAGAAGAGAAGAGAAGA
-    GAAGAGAAGAGAAGAGAAGAGAAGAGAAGAGAAGAGAAGAGAAGAGAAGAGAAGAGAAGAGAAGAGAAGAGAAGAGAAGAGAAGAGAAGA
-    GAAGAGAAGAGAAGAGAAGAGAAGCGAAGAGAAGAGAAGAGAAGAGAAGAGAAGAGAAGAGAAGAGAAGAGAAGAGAAGAGAAGAGAAGA
-    GAAGAGAAGAGAAGAGAAGAGAAGAGAAGAGAAGAGAAGAGAAGAGAAGAGAAGAGAAGAGAAGAGAAGAGAAGAGAAGAGAAGAGAAGA
-    GACGAGAAGAGAAGAGAAGAGAAGAGAAGAGAAGAGAAGAGAAGAGAAGAGAAGAGAAGAGAAGAGAAGAGAAGAGAAGAGAAGAGAAGA
-    GAAGAGAAGAGAAGAGAAGAGAAGAGAAGAGAAGAGAAGAGAAGAGAAGAGAAGAGAAGAGAACAGAAGAGAAGAGAAGAGAAGAGAAGA
-    GAAGAGAAGAGAAGAGAAGAGAAGAGAAGAGAAGAGAAGAGAAGAGAAGAGAAGAGAAGAGAAGAGAAGAGAAGAGAAGAGAAGAGAAGA
-    GAAGAGAAGAGAAGAGAAGAGAAGAGAAGACAAAATTGCACAGACATTATTTGTGAATGTGTGAGACTATGTTCTTTTGATGGATTTGAG
-    TGTGACAGAAGTACAACTGTGTCATTTACGCGGCTGTAGGCGCTTAGTGCGCAACAGCAATGTCCCTAACCGTAAAATTTGCTAAAGTTG
-    TTG
-    """
   with_tool(() => {
-    write_file("x.fa", satellite)
+    write_file("x.fa", short_satellite)
     expect dotplot("x.fa -m 150 -n 4") == CommandResult {
       stdout: """
         # 3 runs: 2 forward, 1 reverse complement
@@ -132,14 +122,6 @@ test "each printed row names two stretches of the file that match" (
     }
   })
 }
-
-// Bases 6 to 66 have a copy with one changed and six added, and 77 to 106 have an exact one.
-const diverged = """
-  >c
-  TTGAACAATGGGCGGTGTCAAGAGGATATTAAGGAGATGTACGGAATTCAGCGCCAACGCGGTGCAAAAAGAAGAGAATTTAGATGGGCT
-  TACGGCCTCAGCTCTCGCAGATGGGCCCAATGGGCGGTGTCAAGAGGATATTCAGGAGATGTACGGACTTGAGCTTCAGCGCCAACGCGG
-  TGCACTTTAGTGGGAGTAGGCGTTCATGTTCGCTGTAATTTAGATGGGCTTACGGCCTCAGCTCTCTAGG
-  """
 
 test "runs are one block if the gap reaches from each to the next" with scenarios {
   with_tool(() => {
@@ -203,11 +185,6 @@ test "at --join 0 each run is a block, and --top only leaves some unprinted" wit
 }
 
 test "neither a mirror image nor the main diagonal joins a block" with scenarios {
-  hairpin_and_tandem = """
-    >c
-    AGTTGATCTACTGACGACAAGCCCCCTAACCCTTTCATTCAAAGGGTTAGGGGGCTTGGCGTCAGTAGATCAACAGGAACCATACACCTA
-    CACCACTGTGGGGTTACACCACTGTGGGGTGTTCGT
-    """
   with_tool(() => {
     write_file("x.fa", hairpin_and_tandem)
     expect dotplot("x.fa -k 11 --join 50") == CommandResult {
@@ -224,13 +201,6 @@ test "neither a mirror image nor the main diagonal joins a block" with scenarios
 }
 
 test "a block names the genes that the picture draws in each of its stretches" with scenarios {
-  sequences = """
-    >chr
-    TAACACTTATGGATATCCATAGTGAGGATCATGCAGGGCAAAAAACCGGAACTTTCGACATTGTCTACTCTAAATCTCTATTTGTTTCTT
-    CATCGTCCGGCGTATTGAG
-    >pl
-    CCTCATTCCCGTAGACAATGTCGAAAGTTCCGGTTTTGCCCTGCATGATCCTCANTATGGATATCCATAAGTGTTCGTAGATCTCG
-    """
   features = """
     ##gff-version 3
     chr|.|region|1|109|.|+|.|Is_circular=true
@@ -245,7 +215,7 @@ test "a block names the genes that the picture draws in each of its stretches" w
     pl|.|CDS|30|41|.|+|0|Name=hidden
     """
   with_tool(() => {
-    expect with_genes(sequences, "-k 15 --join 4", features.lines()) == CommandResult {
+    expect with_genes(diverged_inversion, "-k 15 --join 4", features.lines()) == CommandResult {
       stdout: """
         # 3 runs: 0 forward, 3 reverse complement
         # 1 block: 0 forward, 1 reverse complement
@@ -258,20 +228,12 @@ test "a block names the genes that the picture draws in each of its stretches" w
 }
 
 test "no block crosses from one contig to the next, and one may have no genes" with scenarios {
-  sequences = """
-    >a
-    AAACCACAGTTGTGGCATTTGATTTTATGCCCAGGATTTGCCACTTTGGGCATCCCAGATATCA
-    >b
-    CAACCACAGTTGTGGCATTTGCGGCAAATCCTGGGCATAAAA
-    >c
-    CTTTGGGCATCCCAGATATCCTTTATACACA
-    """
   features = """
     a|22|42|v|0|+
     c|20|31|after|0|-
     """
   with_tool(() => {
-    expect with_genes(sequences, "-k 11 --join 1000", features.lines()) == CommandResult {
+    expect with_genes(three_contigs, "-k 11 --join 1000", features.lines()) == CommandResult {
       stdout: """
         # 3 runs: 2 forward, 1 reverse complement
         # 3 blocks: 2 forward, 1 reverse complement
@@ -352,20 +314,6 @@ test "--join lists the model's blocks, and changes neither the picture nor the c
   })
 }
 
-const chr_and_plasmid = """
-  >chr
-  AAGCGGTTGACAACGACCGGCGTCGGAGGTACATGATTGGAAGAAAACCTGGCGCCTTTGCACATCTCTTAATCTCAGTCGTCTTATGAC
-  GTCGTCGTCGGAGGTACATGATTGGAAGAAAACCTGGCGCCTTTGCACATCTCTTAATCTCAGTCTTCGAGTGGATTAGAAGTGCTAACC
-  AACGACTTGGGAAATGTAGCGCTAGGTGGTTCTGTCTTCACGTCATATACTAAGGTGTCTAAGCGGGTGCACTTAAAATAGCAGAGACAC
-  TTCTACTGATACTCCAAGAGCTTATTGGAGGGATGCTGCGCCTCGTAATTAAGTATTGCAATAGCTGCAGCTTCCACTTCCAAGAAGTGC
-  TAACCAACGACTTGGGAAATGTAGCGCTAGGTGGTTCGTATAAAGCCGAGAGCACTTAAAATAGCAGAGACACTTCTACTGATACTCCAA
-  GAGAGCCCGAAGGGTGCAGCTATTGCAATACTTAATTACGAGGGTAGTTCCTATTAAGGTTCTTGGCGGAGTTGCGGCTATAGCAGCGTC
-  ACGAATGCTCGACTTTCGCATCTACGAAGTTAGTGGAAAAGGGAAATTTAATCTCCGCGAGTACGCAAGATTGTGCGG
-  >plasmid
-  TTCTGTTCTTGTTCGGTTCTTGGCGGAGTTGCGGCTATAGCAGCGTCACGAATGCTCGACTTTCGACCACGGATGCACTTGTCACCACGC
-  CTTCAATAGGCTAACATACGGGCTGGTTAGGCCAACACTGTATGTTAGCCTATTGAAGGCGTGGTGACAAGTGGTGTGTAGTATACACGA
-  """
-
 test "a region lists just the runs that have both copies in it, at its contig's positions"
     with scenarios {
   with_tool(() => {
@@ -392,27 +340,6 @@ test "a region lists just the runs that have both copies in it, at its contig's 
 }
 
 test "--join joins a region's runs, and genes elsewhere cause no warning" with scenarios {
-  sequences = """
-    >chr
-    TGTAGTAAGTAGAGGAATGTCCTGCGGGTCTGTTTTTGGGTCCAGTCAACTGTACCTCGTCGGTCCATAAGCGCTAAGACGGCACGCAGG
-    TTTCTCCCTTACCCCCAGTGTGATTCAGGGCTACAGTAACGTAAAAAGGAACATCGTCCTTCGTCAATTCGGCTGAACCTGGAACCTGGT
-    CGATATTTACGACCTGTCTCTATAGGATCCACCGCGACCTTGTACCTCGTCGGTCCATAAGCGCTAAGACGGCACGCAGGTTTCTCCCTT
-    ACCCCCAGTGTGATTCAGGGTGACGAGCATTAGCCGCCCGCAGCTGGCTAAAGGACTGAAAACATCGGTTCCCACGTTGGACCGACGTTG
-    ATTGCGAGTGGTATGAAAGGCTCCATATGGGCTTTGATCTAGTAGAAATTGCGGCGTAACACGAGCGCGAGATGCCGGTTCTTTCCGTGG
-    CTCAGTGGTCGAACGCAGGACCAATTGTCTAGGTATAGTAACCATTCCGAATCCTTCACTTATCCATTAGATAAGCTTGAGTCAACGAAA
-    GTCGTGACTGCGATCGGAGCCTACTACGATTACTCTCAGGCGTGGTGGTATAGACTTTACAGCAGGGTAAACCCCTATGGTAACACGGCG
-    ATACAGTTACCATACTTACGAATACCCAATTGACGACTCCTGACGACGTGTCCTCTACAGAAACCCTGTACAGCCAACCTGCCATCTGTA
-    CCATCTGACAAAGACCGAGCGGAACGCCTACCAAAGGTTCGTAGGTTAGACCACCCCACCAGAACCAGGGGACCACACGCCCACTGCGAC
-    GTCGTTGGCCCTTCTAAGCCTAAAGAAGCACGGGGTTCCTCGGGTTAGCGCCGGAACAGAAAAGACTCATTACGTCGCGCCTTTGCGGTT
-    ACGAAAGTTAGCGCTTAGAACGTACAGCCCTTCCGTTCGGTAAATCCACAGAGCACCCAATCAACTATCCTCAGGGCTTTCTGAAAAACT
-    CGAATAGTTGCTTTTATCGCTAGACCGTCGCCTCACGAGGGAAACCAGCCGTATCTATCTTCGGCCGGCGCAAAATCTGATTATCCTAGT
-    GCTTGAGCAAGACGCCGCTGTTGAATTGCCGGGGTAATTTAACCGAGAAGGGCCACGTAAACGACGTCACTAGCGAGTTGGGATGCGCCA
-    GGGAGCGGTACTGCGTCTATCATGTTTGTATTACGTGGCCCTTCTCGGTTAAATTACCACGGCAATTCAACAGCGGCGTCTTGCTCAAGC
-    TCTAGGATAATCAGATTTTGCGCCGGCCGATGCTCGTACGAGTCATTTGTTACAACTTAACTGTATAGTGAGCACCGCGGAAGCAATGCA
-    TGGCCCAGCTCCGTCGAGCTCTGCTCGGCACCCTCGGACATCCCTTGGAT
-    >tig2
-    ACCGGCTTAGCCCCGGTTTCTGGTACCGATACACGAAGGG
-    """
   features = """
     ##gff-version 3
     chr|.|gene|51|120|.|+|.|Name=far
@@ -422,7 +349,7 @@ test "--join joins a region's runs, and genes elsewhere cause no warning" with s
     tig2|.|gene|3|30|.|+|.|Name=other
     """
   with_tool(() => {
-    expect with_genes(sequences, "--region chr:1,001-1,350 --join 5", features.lines())
+    expect with_genes(far_inversion, "--region chr:1,001-1,350 --join 5", features.lines())
       == CommandResult {
         stdout: """
           # 3 runs: 0 forward, 3 reverse complement
@@ -434,14 +361,6 @@ test "--join joins a region's runs, and genes elsewhere cause no warning" with s
       }
   })
 }
-
-const name_with_a_colon = """
-  >c
-  CCCCCCTGTACATTTACGGATCGAGAAGCCATAGGCAACTGTACATTTACGGATCGAGAAGCCCCAGCACTAGTCGCCGGCCGTAACCTC
-  >c:1-90
-  TCCGATTCTACAACGCTATATGCGTTCACTTGATATACAACGCTATATGCGTTCAGGTGATTGAGCGTTAATGGAGAACTGTACACATCC
-  GTTGGTCCGCTCTCCCACGGCGGACCAACGGATGTGTACAGTTCTCCATAATGGAACTGT
-  """
 
 test "a contig whose name looks like a region may be shown whole or in part" with scenarios {
   with_tool(() => {
@@ -593,18 +512,6 @@ test "refuses a gene that's outside its contig, and saves nothing" with scenario
   })
 }
 
-// c has 200 bases and p has 100.
-const two_contigs = """
-  >c
-  GTCGGTCCATAAGCGCTAAGACGGCACGCAGGTTTCTCCCTTACCCCCAG
-  TGTGATTCAGGGTGTAGTAAGTAGAGGAATGTCCTGCGGGTCTGTTTTTG
-  GGTCCAGTCAACCTACAGTAACGTAAAAAGGAACATCGTCCTTCGTCAAT
-  TCGGCTGAACCTGGAACCTGGTCGATATTTACGACCTGTCTCTATAGGAT
-  >p
-  CCACCGCGACCTTGACGAGCATTAGCCGCCCGCAGCTGGCCTGGGGGTAA
-  GGGAGAAACCTGCGTGCCGTTAAAGGACTGAAAACATCGGTTCCCACGTT
-  """
-
 const their_inversion = CommandResult {
   stdout: """
     # 1 run: 0 forward, 1 reverse complement
@@ -658,17 +565,6 @@ test "a gene is found on a contig whose name looks like an escape" with scenario
       == refusal(1, "x.gtf:1: the gene goes past the end of c%41, which has 100 bases")
   })
 }
-
-// Bases 101 to 200 of these 500 are repeated at 301 to 400.
-const one_repeat = """
-  >c
-  ATTCGAGCATCCTCGATCATATTGAAACGTCAGAAGGACGTCTAGTTCAAGAGATAAACGCACTGTATTGGGTAGGCGGAGCCGAGCTAT
-  GGTAGGGCAACCATAGTAGGACGCGAAAGTGTCGACGGCACACTATTACCACTAGAGTAAAGAACTCCGAGAGTAGGACTTAGTAGACGG
-  TACTGCCTGATCCACCAGATAAGAACCGATCTATGTTTACATAAAATTCGCGCGACGACTAATACTGAACCTTTTTTTTACAGCCTCACC
-  GGCACCAGAGGAGCCGTTGAGCAGCTCTGCCCATAGTAGGACGCGAAAGTGTCGACGGCACACTATTACCACTAGAGTAAAGAACTCCGA
-  GAGTAGGACTTAGTAGACGGTACTGCCTGATCCACCAGATCAGCGAATAAAATTGCTGAGCCCCAGTGAGACTGTTCACGACGCGGTAAT
-  GAAAGTAAGCTTTGCATCCGTGTTACTTTAGTGGTAATGATCACACTCTA
-  """
 
 // The listing that has these genes in the repeat's two stretches.
 fn naming(x_genes: Str, y_genes: Str) -> CommandResult {
@@ -888,20 +784,6 @@ test "saves the plot as a PPM" with scenarios {
 fn saved_picture() -> Canvas {
   viewer.opened(read_file_bytes("out.ppm") else panic("nothing was saved"))
 }
-
-// A contig of 640 bases, without the 18 where it has a copy of the bases just before.
-const before_the_copy = """
-  CGTCGGAGGTACATGATTGGAAGAAAACCTGGCGCCTTTGCACATCTCTTAATCTCAGTCACTTAAAATAGCAGAGACACTTCTACTGAT
-  ACTCCAAGAGCCTCGTAATTAAGTATTGCAATAGCTGCAGAAGTGCTAA
-  """
-const after_the_copy = """
-  TAGCGCTAGGTGGTTCGTTCTTGGCGGAGTTGCGGCTATAGCAGCGTCACGAATGCTCGACTTTCGCACTTGTCACCACGCCTTCAATAG
-  GCTAACATAAAGCGGTTGACAACGACCGGGTCTTATGACGTCGTTTCGAGTGGATTTGTCTTCACGTCATATACTAAGGTGTCTAAGCGG
-  GTGCCTTATTGGAGGGATGCTGCGAGCTTCCACTTCCAGTATAAAGCCGAGAGCAGCCCGAAGGGTGTAGTTCCTATTAAGCATCTACGA
-  AGTTAGTGGAAAAGGGAAATTTAATCTCCGCGAGTACGCAAGATTGTGCGGTTCTGTTCTTGTTCGACCACGGATGCGGGCTGGTTAGGC
-  CAACACTGGTGTGTAGTATACACGATCGGCCGGCGCAAAATCTGATTATCCTAGTGCTTGAGCAAGACGCCGCTGTTGAATTGCCGGGGT
-  AATTTAACCGAGAAGGGCCACGTAATGTACCTC
-  """
 
 test "on the gray main diagonal, a tandem duplication is blue and an inversion is orange"
     with scenarios {
