@@ -97,6 +97,7 @@ pub fn expected_rows(runs: [Run], gap: Int) -> List<Row> {
 pub type RunCount = Int where 0 <= it <= 120
 pub type Room = Int where 1 <= it <= 150
 pub type SmallGap = Int where 0 <= it <= 25
+pub type SmallTop = Int where 0 <= it <= 12
 
 // Runs that start anywhere in the first `room` bases of two contigs, in no order. They tie, overlap
 // and branch far more often than an assembly's do.
