@@ -134,3 +134,50 @@ pub const one_repeat = """
   GAGTAGGACTTAGTAGACGGTACTGCCTGATCCACCAGATCAGCGAATAAAATTGCTGAGCCCCAGTGAGACTGTTCACGACGCGGTAAT
   GAAAGTAAGCTTTGCATCCGTGTTACTTTAGTGGTAATGATCACACTCTA
   """
+
+// Bases 101 to 202 of these 500 are repeated at 301 to 402.
+pub const longer_repeat = """
+  >c
+  CGCGGGGACGTCTGAGACCGCCTACGTAAGACGGACGGCGACAAAATGCTCTAAGGTCGGGCTTCCCGTTTAGGTCGTTAAACCCGAATG
+  GCTGATCGCGAACCGCTGTAAATTGCCCTTGGTAATAGAACACCGTGTTGCTGCTAAACGGTGGCTAGCCTTAACAAATGCCCAATTCCC
+  ACCAAATAGGGGACAGGATTTCAGGGGGCGTAAGAAGGTCACCGGGGGTAGACCCCGCTATTACTATGGTTATGGTTCGAACTAATTCGA
+  TTTCACGAACCCTTTGGGCATCCGCTTTCAAACCGCTGTAAATTGCCCTTGGTAATAGAACACCGTGTTGCTGCTAAACGGTGGCTAGCC
+  TTAACAAATGCCCAATTCCCACCAAATAGGGGACAGGATTTCCGTAATACTCTATTTTAAAGAGTATGATGGGTGCAGCGTCCACCGACA
+  GTAAGCTGTCGGTTATACGCTGTGTCCTTAGGAGCCAACTGTACGCTACA
+  """
+
+// b has bases 21 to 171 of a inverted, as RNA in lower case, with an ambiguous r among them.
+pub const inverted_as_rna = """
+  >a
+  CGAGACGGTTCAGGGATATTGGTAATCCTATCATGATTGGTATGCGCGGGACCGTTGAGCTATATCGCCCTCCTACGGATCACACACGGC
+  CGGTATGTGAATCGAGCCATTGGAATCCTCTATCACTAGTACCCTCCATAGTGTAGGACCACATAGGATTGGTGATAGGTGCGAGTTGGT
+  CCTACGTTAT
+  >empty
+  >b
+  AGGTACCCACaccuaucaccaauccuaugugguccuacacuauggaggguacuagugauagaggauuccaauggcucgauucacauaccg
+  rccgugugugauccguaggagggcgauauagcucaacggucccgcgcauaccaaucaugauaggauuaccCCTACAATTT
+  """
+
+// Bases 101 to 201 are inverted at 300 to 400.
+pub const one_inversion = """
+  >c
+  GGCCTGAGTTTAGATAGTATTCCATAGGCTTGCCCGTACGGGTTCCGTAACGGCCGTAGATCTGTCTCAGCGTGGGCTGGTGCATTCGGG
+  GGTCGTGTTAATCTGCGCGTGTTATTGCGATGAGCGCAACAAGTAGCGTCGCACTGACACCACTCGTCCCAAAGTTACTGCGCATTCCTG
+  TAGCGTAGTCACGGGCCAGACTTAAATATGCACTACTACGCGTAGCAGGTGACTAGCGGCATCTAGTGGTAGTTGGTACACAAGAAGCAA
+  TGAACTTCCTCCCCTGTCTGTCATAGCTGGTCTGGCCCGTGACTACGCTACAGGAATGCGCAGTAACTTTGGGACGAGTGGTGTCAGTGC
+  GACGCTACTTGTTGCGCTCATCGCAATAACACGCGCAGATACGTTTTGTAGATGCTATGTTGAGTAAACTTACGTAACACATATCACTTG
+  GGGTGTCGCGATGTGCATGAGCAAGAGAATACACTGTGAATTATGTCTCG
+  """
+
+// Bases 51 to 152 of c are the last 60 of p and then its first 42.
+pub const repeat_across_an_origin = """
+  >p
+  TCATAGCGGTTTATAGATTTTATGGATGCACATCGGATAATCGGTAATATCTGAAATCAACTTGTTACTGGTGTATGGAGTGCATTATTA
+  AGGCCTGTCTGTGTCTGCCGCACCATTCGTCCTCTCCTACACCGAGGCAGATGAGTAAGGCTCAACTCTGTGCCTGTCGTGAACTAACAG
+  TGACTCCTTTTTACTTTCAAGTAAACAGTCTGCGAAATCGTATACTACGTTCAATTACAGGGGACAACACTAATTTGGCAGGGCTTGGCG
+  TACTACTCATGGTCCTACCGCAGTAAATAC
+  >c
+  ACGTTTCGCTCCCCTCACATGTTATGGTCTATTACGTTACCAAAGGTGAAGGGACAACACTAATTTGGCAGGGCTTGGCGTACTACTCAT
+  GGTCCTACCGCAGTAAATACTCATAGCGGTTTATAGATTTTATGGATGCACATCGGATAATCTTTGCGTCGGCCATCTACATTTGCCGAG
+  CCGTCCGGCCGGTCCACTTG
+  """

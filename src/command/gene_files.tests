@@ -3,7 +3,7 @@
 import server/scenarios { CommandResult, read_file, read_file_bytes, run_command, write_file }
 import ../main { dotplot, refusal, with_genes, with_tool }
 import ../samples { with_tabs }
-import ./assemblies { one_repeat, two_contigs }
+import ./assemblies { longer_repeat, one_repeat, repeat_across_an_origin, two_contigs }
 
 // The listing of `two_contigs`, which no genes change.
 const their_inversion = CommandResult {
@@ -15,15 +15,15 @@ const their_inversion = CommandResult {
     """,
 }
 
-// The listing of `one_repeat` at -j 0, with these genes in its two stretches.
-fn naming(x_genes: Str, y_genes: Str) -> CommandResult {
+// The listing at -j 0 of a repeat of bases 101 on at 301, with these genes in its two stretches.
+fn naming(x_genes: Str, y_genes: Str, length: Int = 100) -> CommandResult {
   width = max(x_genes.size, "x_genes".size)
   CommandResult {
     stdout: """
       # 1 run: 1 forward, 0 reverse complement
       # 1 block: 1 forward, 0 reverse complement
       length  strand  x_contig  x_start  x_end  y_contig  y_start  y_end  runs  matched  {"x_genes".pad_end(width)}  y_genes
-         100  +       c             101    200  c             301    400     1     100%  {x_genes.pad_end(width)}  {y_genes}
+         {length}  +       c             101    {100 + length}  c             301    {300 + length}     1     100%  {x_genes.pad_end(width)}  {y_genes}
 
       """,
   }
@@ -88,6 +88,20 @@ test "a gene keeps its name, however its annotator spaces it, and falls back on 
   })
 }
 
+test "GFF with a number for its source is told from BED in the same file" with scenarios {
+  with_tool(() => {
+    expect with_genes(longer_repeat, "-j 0", [
+      "c|454|gene|101|160|0.5|+|.|ID=7",
+      "c|454|exon|161|200|.|+|.|ID=e",
+      "c|454|CDS|111|150|.|-|0|ID=anti",
+      "##FASTA",
+      ">c",
+      "ACGTACGT",
+      "c|300|350|672|1000|.|+|0",
+    ]) == naming("7,anti", "672", length: 102)
+  })
+}
+
 test "a gene is found on a contig whose name looks like an escape" with scenarios {
   with_tool(() => {
     write_file("x.fa", ">c%41\n{two_contigs.lines()[1..3].join("")}\n")
@@ -140,6 +154,31 @@ test "on a circular contig, a line may lie wholly after the origin" with scenari
   })
 }
 
+test "a repeat across an origin is two blocks, and a gene that wraps is in both" with scenarios {
+  with_tool(() => {
+    expect with_genes(repeat_across_an_origin, "-j 10", [
+      "p|.|gene|261|330|.|+|.|Name=rep",
+      "m|.|gene|1|90|.|+|.|ID=g",
+      "m|.|CDS|1|30|.|+|0|Parent=g",
+      "m|.|CDS|61|90|.|+|0|Parent=g",
+      "n|.|CDS|1|30|.|+|0|ID=x",
+      "n|.|CDS|61|90|.|+|0|ID=x",
+      "p|.|region|1|300|.|+|.|Is_circular=true",
+    ])
+      == CommandResult {
+        stdout: """
+          # 2 runs: 2 forward, 0 reverse complement
+          # 2 blocks: 2 forward, 0 reverse complement
+          length  strand  x_contig  x_start  x_end  y_contig  y_start  y_end  runs  matched  x_genes  y_genes
+              60  +       p             241    300  c              51    110     1     100%  rep      .
+              42  +       p               1     42  c             111    152     1     100%  rep      .
+
+          """,
+        stderr: "dotplot: warning: genes: left out 3 genes on contigs that the assembly doesn't have, such as m\n",
+      }
+  })
+}
+
 // Files with no gene lines.
 
 const spliced_genes = [
@@ -178,6 +217,21 @@ test "in GFF3, a gene's parts go by their ID and Parent, and not by their name" 
       "c|.|CDS|301|340|.|+|0|ID=p1;gene=tnp",
       "c|.|CDS|337|370|.|+|0|ID=p2;gene=tnp",
     ]) == naming("t1,e", "tnp,tnp")
+  })
+}
+
+test "in RefSeq's GFF3, an mRNA and its CDS are two genes if their gene line is gone"
+    with scenarios {
+  with_tool(() => {
+    expect with_genes(longer_repeat, "-j 0", [
+      "c|RefSeq|gene|101|190|.|+|.|ID=gene-1;Name=abc",
+      "c|RefSeq|mRNA|101|190|.|+|.|ID=rna-NM_1;Parent=gene-1;Name=NM_1;transcript_id=NM_1",
+      "c|RefSeq|CDS|111|130|.|+|0|ID=cds-NP_1;Parent=rna-NM_1;Name=NP_1",
+      "c|RefSeq|CDS|151|180|.|+|0|ID=cds-NP_1;Parent=rna-NM_1;Name=NP_1",
+      "c|RefSeq|mRNA|301|390|.|+|.|ID=rna-NM_2;Parent=gene-2;Name=NM_2;transcript_id=NM_2",
+      "c|RefSeq|CDS|311|330|.|+|0|ID=cds-NP_2;Parent=rna-NM_2;Name=NP_2",
+      "c|RefSeq|CDS|351|380|.|+|0|ID=cds-NP_2;Parent=rna-NM_2;Name=NP_2",
+    ]) == naming("abc", "NM_2,NP_2", length: 102)
   })
 }
 
@@ -220,6 +274,15 @@ test "a BED gene with a damaged end is refused, even if its name is a number" wi
     expect with_genes(one_repeat, "-j 0", [
       "c|300|350|672|0|+|300|350|0|1|50,|0,",
       "c|100|2e+02|{each("TP53", "7157")}|0|+|100|150|0|1|100,|0,",
+    ]) == refusal(1, "genes:2: expected a line of GFF3, GTF or BED")
+  })
+}
+
+test "with spaces for tabs, a gene whose source is two words is refused" with scenarios {
+  with_tool(() => {
+    expect with_genes(longer_repeat, "-j 0", [
+      "c tool gene 101 160 . + . ID=a",
+      "c my tool gene 301 360 . . . ID=b",
     ]) == refusal(1, "genes:2: expected a line of GFF3, GTF or BED")
   })
 }

@@ -4,7 +4,7 @@ import ../block_model { SmallGap, SmallTop }
 import ../main { as_fasta, dotplot, refusal, saved_picture, with_genes, with_tool }
 import ../model
 import ../viewer
-import ./assemblies { chr_and_plasmid, far_inversion, name_with_a_colon }
+import ./assemblies { chr_and_plasmid, far_inversion, name_with_a_colon, one_inversion }
 
 test "a region lists just the runs that have both copies in it, at its contig's positions"
     with scenarios {
@@ -65,6 +65,26 @@ test "a run that a region cuts is listed whole, and its block has the genes of a
     expect dotplot("x.fa x.bed -k 15 -j 0 -r chr:270-440").stdout.lines()[3..] == [
       "    42  +       chr           249    290  chr           412    453     1     100%  before   after",
     ]
+  })
+}
+
+test "an inversion that both of a region's edges cut is listed whole, with genes outside it"
+    with scenarios {
+  with_tool(() => {
+    expect with_genes(one_inversion, "-m 100 -j 0 -r c:171-330", [
+      "c|100|130|left",
+      "c|370|420|right",
+      "c|220|280|between",
+    ])
+      == CommandResult {
+        stdout: """
+          # 1 run: 0 forward, 1 reverse complement
+          # 1 block: 0 forward, 1 reverse complement
+          length  strand  x_contig  x_start  x_end  y_contig  y_start  y_end  runs  matched  x_genes  y_genes
+             101  -       c             101    201  c             300    400     1     100%  left     right
+
+          """,
+      }
   })
 }
 

@@ -5,7 +5,7 @@ import ../main { as_fasta, dotplot, saved_picture, with_tool }
 import ../model
 import ../palette
 import ../viewer
-import ./assemblies { after_the_copy, before_the_copy, short_satellite }
+import ./assemblies { after_the_copy, before_the_copy, inverted_as_rna, short_satellite }
 
 test "prints the longest runs with their positions" with scenarios {
   with_tool(() => {
@@ -43,6 +43,69 @@ test "a satellite's runs are listed if they reach the minimum, even exactly" wit
            152  +       chr           296    447  chr           301    452        -5
            151  -       chr             1    151  chr           752    902      -751
            150  +       chr           299    448  chr           454    603      -155
+
+        """,
+    }
+  })
+}
+
+test "a satellite's runs are found on both strands, and in another contig" with scenarios {
+  changed = [
+    96, 303, 386, 653, 673, 819, 979, 1227, 1572, 1587, 1701, 1861, 1955, 2005, 2028, 2035, 2133,
+    2269, 2295, 2382, 2424, 2685, 2807, 2915,
+  ]
+  var satellite = ""
+  for at in 0..3000 {
+    satellite.push(if changed.has(at) { 'C' } else { "AAGAG"[at % 5] })
+  }
+
+  back = model.reverse_complement(satellite[1000..2200])
+  with_tool(() => {
+    write_file("x.fa", ">sat\n{satellite}\n>back\n{back}\n")
+    expect dotplot("x.fa -m 250 -n 4") == CommandResult {
+      stdout: """
+        # 178 runs: 95 forward, 83 reverse complement
+        length  strand  x_contig  x_start  x_end  y_contig  y_start  y_end  diagonal
+          1200  -       sat          1001   2200  back            1   1200      1000
+           339  +       sat          1229   1567  sat          1234   1572        -5
+           339  -       sat          1229   1567  back          629    967       600
+           339  -       sat          1234   1572  back          634    972       600
+
+        """,
+    }
+  })
+}
+
+test "at the longest k, u matches T and an ambiguous letter splits a run" with scenarios {
+  with_tool(() => {
+    write_file("x.fa", inverted_as_rna.replace("\n", "\r") + "\r")
+    expect dotplot("x.fa -k 64") == CommandResult {
+      stdout: """
+        # 2 runs: 0 forward, 2 reverse complement
+        length  strand  x_contig  x_start  x_end  y_contig  y_start  y_end  diagonal
+            81  -       a              91    171  b              10     90        81
+            69  -       a              21     89  b              92    160       -71
+
+        """,
+    }
+  })
+}
+
+test "a palindrome is listed with itself, and ties go by x, then by y, and then forward first"
+    with scenarios {
+  with_tool(() => {
+    write_file("x.fa", ">a\nTTGAATTCTTNGGGAATTCGG\n>b\nCCCGAATTCAC\n")
+    expect dotplot("x.fa -k 6 -n 7") == CommandResult {
+      stdout: """
+        # 9 runs: 3 forward, 6 reverse complement
+        length  strand  x_contig  x_start  x_end  y_contig  y_start  y_end  diagonal
+             8  -       a              14     21  b               2      9        12
+             7  -       a               2      8  b               4     10        -2
+             6  -       a               3      8  a               3      8         0
+             6  +       a               3      8  a              14     19       -11
+             6  -       a               3      8  a              14     19       -11
+             6  +       a               3      8  b               4      9        -1
+             6  -       a              14     19  a              14     19         0
 
         """,
     }
