@@ -1,5 +1,5 @@
 // Both axes of the plot are the contigs laid end to end, or else one region of a contig.
-import ./contigs { Contig, Place }
+import ./contigs { Contig, Place, Stretch }
 import ./regions { Region }
 
 // The number of pixels along one side of the plot.
@@ -37,7 +37,9 @@ pub fn Axis.new(contigs: [Contig], pixels: Side, region: Region? = none) -> Axis
 pub fn Axis.position(self, place: Place) -> Int { @contig_starts[place.contig] + place.offset }
 
 // Whether any of these bases are on the axis.
-pub fn Axis.shows(self, start: Place, length: Size) -> Bool { -length < @position(start) < @bases }
+pub fn Axis.shows(self, stretch: Stretch) -> Bool {
+  -stretch.length < @position(stretch.start) < @bases
+}
 
 pub fn Axis.cell_of(self, position: Int) -> Int { (position * @cells).floor_div(@bases) }
 
@@ -59,20 +61,20 @@ pub fn Span.size(self) -> Int { @end - @start }
 pub fn Span.covers(self, other: Span) -> Bool { @start <= other.start and other.end <= @end }
 
 // The pixels of these bases, including any that are past the ends of the axis.
-pub fn Axis.span_of(self, start: Place, length: Size) -> Span {
-  require length > 0
+pub fn Axis.span_of(self, stretch: Stretch) -> Span {
+  require stretch.length > 0
 
   // A pixel is in the span just if its cell is one of those from the first base's to the last's.
   claim every pixel in 0..@pixels {
     (result.start <= pixel < result.end)
-      == (@cell_of(@position(start))
+      == (@cell_of(@position(stretch.start))
         <= @cell_at_pixel(pixel)
-        <= @cell_of(@position(start) + length - 1))
+        <= @cell_of(@position(stretch.start) + stretch.length - 1))
   }
 
-  claim @cell_at_pixel(result.start) == @cell_of(@position(start))
-  claim @cell_at_pixel(result.end - 1) == @cell_of(@position(start) + length - 1)
+  claim @cell_at_pixel(result.start) == @cell_of(@position(stretch.start))
+  claim @cell_at_pixel(result.end - 1) == @cell_of(@position(stretch.start) + stretch.length - 1)
 
-  first = @position(start)
-  Span { start: @pixel_of(first), end: @first_pixel(@cell_of(first + length - 1) + 1) }
+  first = @position(stretch.start)
+  Span { start: @pixel_of(first), end: @first_pixel(@cell_of(first + stretch.length - 1) + 1) }
 }

@@ -58,7 +58,7 @@ pub fn draw(edit canvas: Canvas, axis: Axis, genes: [Gene]) {
 fn covered_bases(axis: Axis, genes: [Gene]) -> List<Int> {
   var covered = List.filled(axis.cells, 0)
   for piece in genes.flat_map(gene => gene.pieces()) {
-    if not axis.shows(piece.start, piece.length) { continue }
+    if not axis.shows(piece) { continue }
     start = max(axis.position(piece.start), 0)
     end = min(axis.position(piece.start) + piece.length, axis.bases)
     for cell in axis.cell_of(start)..=axis.cell_of(end - 1) {
@@ -78,7 +78,7 @@ fn is_marked(axis: Axis, gene: Gene) -> Bool {
 }
 
 fn spans_of(axis: Axis, gene: Gene) -> List<Span> {
-  gene.pieces().map(piece => axis.span_of(piece.start, piece.length))
+  gene.pieces().map(piece => axis.span_of(piece))
 }
 
 // The pixels of its first base and its last. Where a gene wraps, the origin is neither.

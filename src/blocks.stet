@@ -1,12 +1,7 @@
 // A block is a group of linked runs, such as those of a repeat whose copies differ here and there.
-import ./contigs { Contig, Place, Strand }
+import ./contigs { Contig, Strand, Stretch }
 import ./links { Gap }
 import ./runs { Run }
-
-pub data Stretch { start: Place, length: Size }
-
-// The offset just past its last base.
-pub fn Stretch.end(self) -> Int { @start.offset + @length }
 
 // `matched` is the percentage of the two stretches' bases that are in its runs, rounded down.
 pub data Block { x: Stretch, y: Stretch, strand: Strand, runs: Size, matched: Int }
@@ -14,7 +9,8 @@ pub data Block { x: Stretch, y: Stretch, strand: Strand, runs: Size, matched: In
 pub fn Block.length(self) -> Size { max(@x.length, @y.length) }
 
 // Whether the block has the runs' strand and their count, and on each axis goes from their lowest
-// start to their highest end.
+// start to their highest end. It reads the runs' own fields, so that it checks `Run.x_stretch` and
+// `Run.y_stretch` too.
 spec fn Block.is_made_of(self, group: [Run]) -> Bool {
   @runs == group.size
     and (every run in group {
@@ -24,16 +20,6 @@ spec fn Block.is_made_of(self, group: [Run]) -> Bool {
     and (any run in group { run.y == @y.start })
     and (any run in group { run.x.offset + run.length == @x.start.offset + @x.length })
     and any run in group { run.y.offset + run.length == @y.start.offset + @y.length }
-}
-
-spec fn Stretch.covers(self, start: Place, length: Int) -> Bool {
-  start.contig == @start.contig
-    and @start.offset <= start.offset
-    and start.offset + length <= @start.offset + @length
-}
-
-spec fn Stretch.is_inside(self, contigs: [Contig]) -> Bool {
-  @start.contig < contigs.size and @start.offset + @length <= contigs[@start.contig].bases.size
 }
 
 // The blocks that these runs make, in the order of the list.
@@ -64,8 +50,8 @@ pub fn of(runs: [Run], gap: Gap) -> List<Block> {
       x.start,
       y.start,
       Int(block.strand),
-      x.end(),
-      y.end(),
+      x.end().offset,
+      y.end().offset,
       block.runs,
       block.matched,
     )
@@ -78,19 +64,19 @@ fn block_of(group: [Run]) -> Block {
   proved require group.size > 0, every run in group { links.are_alike(run, group[0]) }
   claim result.is_made_of(group) and 0 <= result.matched <= 100
 
-  (x, x_matched) = span(group.map(run => Stretch { start: run.x, length: run.length }))
-  (y, y_matched) = span(group.map(run => Stretch { start: run.y, length: run.length }))
+  (x, x_matched) = covering(group.map(run => run.x_stretch()))
+  (y, y_matched) = covering(group.map(run => run.y_stretch()))
   matched = 100 * (x_matched + y_matched) / (x.length + y.length)
   Block { x, y, strand: group[0].strand, runs: group.size, matched }
 }
 
 // The stretch from these parts' lowest start to their highest end, and how many of its bases are in
 // any of them. They're all on one contig.
-fn span(take parts: List<Stretch>) -> (Stretch, Int) {
+fn covering(take parts: List<Stretch>) -> (Stretch, Int) {
   claim any part in old parts { part.start == result.0.start }
-  claim any part in old parts { part.end() == result.0.end() }
+  claim any part in old parts { part.end().offset == result.0.end().offset }
   claim every part in old parts {
-    result.0.start.offset <= part.start.offset and part.end() <= result.0.end()
+    result.0.start.offset <= part.start.offset and part.end().offset <= result.0.end().offset
   }
 
   claim 0 <= result.1 <= result.0.length
@@ -99,16 +85,17 @@ fn span(take parts: List<Stretch>) -> (Stretch, Int) {
   start = parts[0].start
   var end = start.offset, covered = 0
   for done, part in parts {
-    invariant every other in parts[..done] { other.end() <= end }
+    invariant every other in parts[..done] { other.end().offset <= end }
     invariant if done == 0 {
       end == start.offset
     } else {
-      any other in parts { other.end() == end }
+      any other in parts { other.end().offset == end }
     }
 
-    if part.end() <= end { continue }
-    covered += part.end() - max(end, part.start.offset)
-    end = part.end()
+    part_end = part.end().offset
+    if part_end <= end { continue }
+    covered += part_end - max(end, part.start.offset)
+    end = part_end
   }
 
   (Stretch { start, length: end - start.offset }, covered)

@@ -20,7 +20,8 @@ test "a base that's in two runs is matched once, and one between them isn't" {
 
 test "a run that's inside another doesn't shorten their block" {
   found = of([run_at(0, 100, 50), run_at(45, 144, 3)], 6)
-  expect found.map(block => (block.x.end(), block.y.end(), block.matched)) == [(50, 150, 100)]
+  expect found.map(block => (block.x.end().offset, block.y.end().offset, block.matched))
+    == [(50, 150, 100)]
 }
 
 // Two runs side by side from the contigs' starts, and one that follows both from about `fork`.
@@ -35,13 +36,14 @@ test "blocks that tie on length, starts and strand go by x_end, y_end, runs and 
     + forked(30, 31, 30, 69)
     + forked(40, 39, 40, 60)
   found = of(if each(false, true) { runs.reversed() } else { runs }, 2)
-  expect found.map(block => (block.x.end(), block.y.end(), block.runs, block.matched)) == [
-    (99, 100, 3, 100),
-    (100, 99, 3, 99),
-    (100, 100, 1, 100),
-    (100, 100, 3, 99),
-    (100, 100, 3, 100),
-  ]
+  expect found.map(block => (block.x.end().offset, block.y.end().offset, block.runs, block.matched))
+    == [
+      (99, 100, 3, 100),
+      (100, 99, 3, 99),
+      (100, 100, 1, 100),
+      (100, 100, 3, 99),
+      (100, 100, 3, 100),
+    ]
 }
 
 fn Block.row(self) -> Row {
@@ -50,10 +52,10 @@ fn Block.row(self) -> Row {
     strand: @strand,
     x_contig: @x.start.contig,
     x_start: @x.start.offset + 1,
-    x_end: @x.end(),
+    x_end: @x.end().offset,
     y_contig: @y.start.contig,
     y_start: @y.start.offset + 1,
-    y_end: @y.end(),
+    y_end: @y.end().offset,
     runs: @runs,
     matched: @matched,
   }

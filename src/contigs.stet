@@ -21,3 +21,25 @@ pub Place is Ordered
 pub spec fn Place.is_before(self, other: Place) -> Bool {
   @contig < other.contig or (@contig == other.contig and @offset < other.offset)
 }
+
+// Some bases in a row, on one contig.
+pub data Stretch { start: Place, length: Size }
+
+// The place just past its last base.
+pub fn Stretch.end(self) -> Place { Place { ..@start, offset: @start.offset + @length } }
+
+// How many bases are in both.
+pub fn Stretch.shared_bases(self, other: Stretch) -> Size {
+  if @start.contig != other.start.contig { return 0 }
+  max(min(@end().offset, other.end().offset) - max(@start.offset, other.start.offset), 0)
+}
+
+pub spec fn Stretch.covers(self, start: Place, length: Int) -> Bool {
+  start.contig == @start.contig
+    and @start.offset <= start.offset
+    and start.offset + length <= @start.offset + @length
+}
+
+pub spec fn Stretch.is_inside(self, contigs: [Contig]) -> Bool {
+  @start.contig < contigs.size and @start.offset + @length <= contigs[@start.contig].bases.size
+}

@@ -1,13 +1,12 @@
 // Names the genes that share a base with a stretch.
 import sorted
 import unicode
-import ./blocks { Stretch }
-import ./contigs { Place }
-import ./genes { Gene, Piece }
+import ./contigs { Place, Stretch }
+import ./genes { Gene }
 
 // The pieces are in order of their starts, and are searched as a tree. The middle of each range is
 // its root, and `reach` has there the furthest end of any piece in that range.
-pub type GeneIndex { genes: [Gene], pieces: List<(Piece, Size)>, reach: List<Place> }
+pub type GeneIndex { genes: [Gene], pieces: List<(Stretch, Size)>, reach: List<Place> }
 
 pub fn GeneIndex.new(all: [Gene]) -> GeneIndex {
   pieces = genes.pieces_in_order(all)
@@ -38,12 +37,8 @@ fn GeneIndex.add_shared(
   if @reach[root] <= stretch.start { return }
   @add_shared(stretch, low, root, edit shared)
   (piece, gene) = @pieces[root]
-  if piece.start >= Place { ..stretch.start, offset: stretch.end() } { return }
-  if piece.end() > stretch.start {
-    shared.get_or_insert(gene, 0) += min(piece.end().offset, stretch.end())
-      - max(piece.start.offset, stretch.start.offset)
-  }
-
+  if piece.start >= stretch.end() { return }
+  if piece.end() > stretch.start { shared.get_or_insert(gene, 0) += piece.shared_bases(stretch) }
   @add_shared(stretch, root + 1, high, edit shared)
 }
 

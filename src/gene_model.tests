@@ -6,26 +6,27 @@ import ./samples { at }
 
 pub const contig_size = 24
 
-// `start` counts from 0. Only the first contig is circular, so only its stretches may wrap.
-pub data Stretch { contig: Size, strand: Strand?, start: Size, length: Size }
+// The bases of a line or a gene. `start` counts from 0. Only the first contig is circular, so only
+// its extents may wrap.
+pub data Extent { contig: Size, strand: Strand?, start: Size, length: Size }
 
-pub fn Stretch.bases(self) -> List<Int> { List.filled_by(@length, n => (@start + n) % contig_size) }
+pub fn Extent.bases(self) -> List<Int> { List.filled_by(@length, n => (@start + n) % contig_size) }
 
-pub fn Stretch.is_whole_circle(self) -> Bool { @contig == 0 and @length == contig_size }
+pub fn Extent.is_whole_circle(self) -> Bool { @contig == 0 and @length == contig_size }
 
-pub fn Stretch.is_beside(self, other: Stretch) -> Bool {
+pub fn Extent.is_beside(self, other: Extent) -> Bool {
   @contig == other.contig and @strand == other.strand
 }
 
 // Whether it has all of the other's bases, unbroken.
-pub fn Stretch.holds(self, other: Stretch) -> Bool {
+pub fn Extent.holds(self, other: Extent) -> Bool {
   @is_beside(other)
     and @bases().find(other.start) is some(from)
     and @bases()[from..].first_items(other.length) == other.bases()
 }
 
-pub fn stretch_of(gene: Gene) -> Stretch {
-  Stretch {
+pub fn extent_of(gene: Gene) -> Extent {
+  Extent {
     contig: gene.start.contig,
     strand: gene.strand,
     start: gene.start.offset,
@@ -35,7 +36,7 @@ pub fn stretch_of(gene: Gene) -> Stretch {
 
 // An attribute is left out if it's empty.
 pub data Line {
-  stretch: Stretch,
+  extent: Extent,
   is_cds: Bool,
   name: Text,
   id: Text,
@@ -54,7 +55,7 @@ pub fn some_lines(count: Size, seed: u16) -> List<Line> {
     length = 1 + rng.below(min(room, [3, 8, contig_size][rng.below(3)]))
     strand: Strand? = if rng.below(3) > 0 { :forward } else { Strand.all.get(1 + rng.below(2)) }
     lines.push(Line {
-      stretch: Stretch { contig, strand, start, length },
+      extent: Extent { contig, strand, start, length },
       is_cds: rng.below(2) == 0,
       name: if rng.below(2) == 0 { "n{index}" } else { "" },
       id: some_value(edit rng),
@@ -71,7 +72,7 @@ fn some_value(edit rng: random.Rng) -> Text { ["a", "b", "c"].get(rng.below(6)) 
 
 // Every line has the same second Parent, which relates none of them.
 pub fn Line.written(self, is_gtf: Bool) -> Text {
-  Stretch { contig, strand, start, length } = @stretch
+  Extent { contig, strand, start, length } = @extent
   attributes: List<(Str, Text)> = [
     ("Name", @name),
     ("ID", @id),
@@ -97,16 +98,16 @@ fn Line.transcript(self) -> Text {
 fn are_same(a: Str, b: Str) -> Bool { not a.is_empty() and a == b }
 
 // Tries every length, and every start for it. Parts that overlap all around a circle fit in none.
-fn shortest_around(parts: [Stretch]) -> Stretch {
+fn shortest_around(parts: [Extent]) -> Extent {
   for length in 1..=contig_size {
     last_start = if parts[0].contig == 0 { contig_size - 1 } else { contig_size - length }
     for start in 0..=last_start {
-      around = Stretch { ..parts[0], start, length }
+      around = Extent { ..parts[0], start, length }
       if parts.all(part => around.holds(part)) { return around }
     }
   }
 
-  Stretch { ..parts[0], start: parts.map(part => part.start).sorted()[0], length: contig_size }
+  Extent { ..parts[0], start: parts.map(part => part.start).sorted()[0], length: contig_size }
 }
 
 // The numbers below `count`, in groups that are linked directly or through others.
@@ -126,21 +127,21 @@ fn linked(count: Size, is_link: fn(Size, Size) -> Bool) -> List<List<Size>> {
 
 pub fn expected_genes(lines: [Line]) -> List<Gene> {
   transcripts = linked(lines.size, (a, b) => {
-    lines[a].stretch.is_beside(lines[b].stretch)
+    lines[a].extent.is_beside(lines[b].extent)
       and are_same(lines[a].transcript(), lines[b].transcript())
   })
 
-  stretches = transcripts.map(members => shortest_around(members.map(n => lines[n].stretch)))
+  extents = transcripts.map(members => shortest_around(members.map(n => lines[n].extent)))
   groups = linked(transcripts.size, (a, b) => {
-    stretches[a].is_beside(stretches[b])
-      and stretches[a].bases().any(base => stretches[b].bases().has(base))
+    extents[a].is_beside(extents[b])
+      and extents[a].bases().any(base => extents[b].bases().has(base))
       and transcripts[a].any(m => transcripts[b].any(n => {
         are_same(lines[m].gene_id, lines[n].gene_id) or are_same(lines[m].parent, lines[n].parent)
       }))
   })
 
   groups.map(group => {
-    Stretch { contig, strand, start, length } = shortest_around(group.map(n => stretches[n]))
+    Extent { contig, strand, start, length } = shortest_around(group.map(n => extents[n]))
     own = group.flat_map(n => transcripts[n]).sorted().map(n => lines[n])
     name = first_given(own.flat_map(line => [line.name, line.gene_id, line.id]))
     past_origin = max(start + length - contig_size, 0)

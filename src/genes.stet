@@ -1,23 +1,18 @@
 // Reads genes from a GFF3, GTF or BED file, a line at a time.
 import ./attributes { Attributes, unescaped }
-import ./contigs { Contig, Place, Strand }
+import ./contigs { Contig, Place, Strand, Stretch }
 import ./transcripts { Lineage, Product }
 
 // The name may be empty. On a circular contig, the last `past_origin` of a gene's bases wrap around
 // to the contig's start.
 pub data Gene { name: Text, start: Place, length: Size, strand: Strand?, past_origin: Size = 0 }
 
-// As much of a gene as lies on one side of the origin.
-pub data Piece { start: Place, length: Size }
-
-// The place just past its last base.
-pub fn Piece.end(self) -> Place { Place { ..@start, offset: @start.offset + @length } }
-
-// From the gene's start to its end. There are two if it wraps.
-pub fn Gene.pieces(self) -> List<Piece> {
-  first = Piece { start: @start, length: @length - @past_origin }
+// A piece is as much of a gene as lies on one side of the origin, so there are two if it wraps.
+// They go from the gene's start to its end.
+pub fn Gene.pieces(self) -> List<Stretch> {
+  first = Stretch { start: @start, length: @length - @past_origin }
   if @past_origin == 0 { return [first] }
-  [first, Piece { start: Place { ..@start, offset: 0 }, length: @past_origin }]
+  [first, Stretch { start: Place { ..@start, offset: 0 }, length: @past_origin }]
 }
 
 // `unplaced` counts the genes whose contigs aren't in the assembly, by contig.
@@ -55,7 +50,7 @@ pub type Reader {
 }
 
 // A line that goes past the end of its contig, at the place where it's written.
-data Overhang { line_number: Size, start: Place, length: Size }
+data Overhang { line_number: Size, written: Stretch }
 
 pub fn Reader.new(contigs: [Contig]) -> Reader {
   var contig_by_name = Map<Text, Size>()
@@ -87,7 +82,10 @@ pub fn Reader.add_line(edit self, bytes: [u8], line_number: Size) {
   size = @contigs[index].bases.size
   if feature.end > size {
     start = Place { contig: index, offset: feature.start }
-    @overhanging.push(Overhang { line_number, start, length: feature.end - feature.start })
+    @overhanging.push(Overhang {
+      line_number,
+      written: Stretch { start, length: feature.end - feature.start },
+    })
   }
 
   gene = feature.placed(index, size)
@@ -149,7 +147,8 @@ fn has_score_and_phase(fields: [Str]) -> Bool {
 }
 
 pub fn Reader.finish(take self) -> Annotation {
-  for Overhang { line_number, start, length } in @overhanging {
+  for Overhang { line_number, written } in @overhanging {
+    Stretch { start, length } = written
     contig = @contigs[start.contig]
     size = contig.bases.size
     if not (@circular.has(start.contig) and start.offset < 2 * size and length <= size) {
@@ -190,8 +189,8 @@ fn outside_genes(products: [Product], genes: [Gene]) -> List<Product> {
 }
 
 // Each piece comes with its gene's index.
-pub fn pieces_in_order(genes: [Gene]) -> List<(Piece, Size)> {
-  var pieces = List<(Piece, Size)>()
+pub fn pieces_in_order(genes: [Gene]) -> List<(Stretch, Size)> {
+  var pieces = List<(Stretch, Size)>()
   for index, gene in genes {
     for piece in gene.pieces() { pieces.push((piece, index)) }
   }

@@ -1,5 +1,5 @@
 import random
-import ./gene_model { Stretch, contig_size }
+import ./gene_model { Extent, contig_size }
 import ./samples { annotation_in, assembly, at, genes_in }
 
 // c1 has 100 bases and c2 has 50.
@@ -206,11 +206,11 @@ test "a gene line hides the lines inside it, and only the rest are put together"
   count: LineCount,
   seed: u16,
 ) {
-  hiding = Stretch { contig: 0, strand: :forward, start: 4, length: 10 }
+  hiding = Extent { contig: 0, strand: :forward, start: 4, length: 10 }
   gene_lines = List<Text>.filled(2, "c1|.|gene|5|14|.|+|.|ID=a;gene_id=a")
   lines = gene_model.some_lines(count, seed)
   drawn = lines.filter(line => {
-    not hiding.holds(Stretch { ..line.stretch, strand: line.stretch.strand else :forward })
+    not hiding.holds(Extent { ..line.extent, strand: line.extent.strand else :forward })
   })
 
   own = Gene { name: "a", start: at(0, 4), length: 10, strand: :forward }
@@ -224,8 +224,8 @@ test "no line is lost, and each end of a gene is an end of one of its lines" (
   seed: u16,
 ) {
   lines = gene_model.some_lines(count, seed)
-  found = parse_small(lines.map(line => line.written(false))).map(gene_model.stretch_of)
-  parts = lines.map(line => line.stretch)
+  found = parse_small(lines.map(line => line.written(false))).map(gene_model.extent_of)
+  parts = lines.map(line => line.extent)
   for part in parts {
     expect found.any(gene => gene.holds(part) or (gene.is_beside(part) and gene.is_whole_circle()))
   }
@@ -319,7 +319,7 @@ test "a gene may cross the origin, if its contig is circular" {
   [rep] = parse([circular, "c1|.|gene|91|105|.|+|.|Name=rep"]).genes else panic("it's one gene")
   expect rep == Gene { name: "rep", start: at(0, 90), length: 15, strand: :forward, past_origin: 5 }
   expect rep.pieces()
-    == [Piece { start: at(0, 90), length: 10 }, Piece { start: at(0, 0), length: 5 }]
+    == [Stretch { start: at(0, 90), length: 10 }, Stretch { start: at(0, 0), length: 5 }]
 
   whole = parse([circular, "c1|.|gene|91|190|.|+|.|"]).genes
   expect whole.flat_map(gene => gene.pieces()).map(piece => piece.length) == [10, 90]

@@ -16,7 +16,7 @@ const legend_gap = 14
 
 pub fn draw(contigs: [Contig], genes: [Gene], criteria: Criteria, dots: Dots) -> Canvas {
   axis = dots.axis
-  shown = genes.filter(gene => gene.pieces().any(piece => axis.shows(piece.start, piece.length)))
+  shown = genes.filter(gene => gene.pieces().any(piece => axis.shows(piece)))
   range = axis.region.map(region => region.text_in(contigs))
   legend = Legend(criteria, axis.bases, shown, axis.pixels, range)
   legend_top = margin + axis.pixels + legend_gap

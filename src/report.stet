@@ -1,7 +1,7 @@
 // The text that the command prints.
 import unicode { Align }
 import ./blocks { Block }
-import ./contigs { Contig, Place }
+import ./contigs { Contig, Stretch }
 import ./gene_index { GeneIndex }
 import ./runs { Run }
 import ./survey { Survey }
@@ -58,16 +58,16 @@ fn laid_out(columns: [Column], take rows: List<List<Text>>) -> Text {
 
 fn run_row(contigs: [Contig], run: Run) -> List<Text> {
   var cells: List<Text> = ["{run.length}", run.strand.sign]
-  cells.append(stretch(contigs, run.x, run.length))
-  cells.append(stretch(contigs, run.y, run.length))
+  cells.append(stretch_cells(contigs, run.x_stretch()))
+  cells.append(stretch_cells(contigs, run.y_stretch()))
   cells.push("{run.diagonal()}")
   cells
 }
 
 fn block_row(contigs: [Contig], block: Block, genes: GeneIndex?) -> List<Text> {
   var cells: List<Text> = ["{block.length()}", block.strand.sign]
-  cells.append(stretch(contigs, block.x.start, block.x.length))
-  cells.append(stretch(contigs, block.y.start, block.y.length))
+  cells.append(stretch_cells(contigs, block.x))
+  cells.append(stretch_cells(contigs, block.y))
   cells.append(["{block.runs}", "{block.matched}%"])
   if genes is some(index) {
     cells.append([index.names_in(block.x), index.names_in(block.y)])
@@ -77,6 +77,6 @@ fn block_row(contigs: [Contig], block: Block, genes: GeneIndex?) -> List<Text> {
 }
 
 // Positions count from 1 and include both ends, as they do in GFF and BLAST.
-fn stretch(contigs: [Contig], start: Place, length: Size) -> List<Text> {
-  [contigs[start.contig].name, "{start.offset + 1}", "{start.offset + length}"]
+fn stretch_cells(contigs: [Contig], stretch: Stretch) -> List<Text> {
+  [contigs[stretch.start.contig].name, "{stretch.start.offset + 1}", "{stretch.end().offset}"]
 }

@@ -1,9 +1,13 @@
 // A run is an unbroken line of dots: two stretches that match base for base, as far as they can.
-import ./contigs { Base, Contig, Place, Strand, unknown }
+import ./contigs { Base, Contig, Place, Strand, Stretch, unknown }
 
 // x and y are the lowest places of the two stretches, and the length is in bases. On the reverse
 // strand, x's first base pairs with y's last.
 pub data Run { x: Place, y: Place, length: Size, strand: Strand }
+
+pub fn Run.x_stretch(self) -> Stretch { Stretch { start: @x, length: @length } }
+
+pub fn Run.y_stretch(self) -> Stretch { Stretch { start: @y, length: @length } }
 
 pub fn Run.diagonal(self) -> Int { @x.offset - @y.offset }
 
