@@ -6,6 +6,7 @@ import ./axis { Side }
 import ./blocks
 import ./contigs { Contig }
 import ./fasta
+import ./gene_file
 import ./gene_index { GeneIndex }
 import ./genes { Gene }
 import ./kmer
@@ -78,7 +79,7 @@ fn read_contigs(file: cli.File) -> List<Contig> {
 }
 
 fn read_genes(file: cli.File, contigs: [Contig]) -> List<Gene> {
-  var reader = genes.Reader(contigs)
+  var reader = gene_file.Reader(contigs)
   read_lines(file, (line, number) => {
     reader.add_line(line, number) catch e { fail BadLine { message: e.message() } }
   })

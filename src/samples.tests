@@ -1,6 +1,7 @@
 // Helpers that several modules' tests use to build their input and to compare results.
 import ./contigs { Base, Contig, Place }
-import ./genes { Annotation, Gene }
+import ./gene_file { Annotation }
+import ./genes { Gene }
 import ./runs { Run }
 
 // Names the contigs c1, c2 and so on.
@@ -26,7 +27,7 @@ pub fn with_tabs(line: Str) -> Text { line.replace("|", "\t") }
 
 // Reads a file of genes that has these lines.
 pub fn annotation_in(contigs: [Contig], lines: [Text]) -> Annotation {
-  var reader = genes.Reader(contigs)
+  var reader = gene_file.Reader(contigs)
   for index, line in lines { reader.add_line(with_tabs(line), index + 1) }
   reader.finish()
 }

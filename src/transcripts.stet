@@ -1,13 +1,35 @@
 // Puts transcripts and coding sequences together into the genes that they stand for.
 import graph { UnionFind }
 import ./contigs { Place, Strand }
-import ./genes { Gene }
+import ./genes { Gene, pieces_in_order }
 
 // What a line says that it's a part of.
 pub data Lineage { transcript: Text?, gene_id: Text?, parent: Text? }
 
 // A CDS, transcript or RNA line, with the gene that it would be by itself.
 pub data Product { gene: Gene, lineage: Lineage, line_number: Size }
+
+// The products that have a piece that isn't inside any gene, other than one on the opposite strand.
+pub fn outside_genes(products: [Product], genes: [Gene]) -> List<Product> {
+  in_order = pieces_in_order(genes)
+  var started = 0, furthest_ends = Map<Strand?, Place>(), outside = Set<Size>()
+  for (piece, product) in pieces_in_order(products.map(product => product.gene)) {
+    while in_order.get(started) is some((outer, gene)) and outer.start <= piece.start {
+      edit end = furthest_ends.get_or_insert(genes[gene].strand, outer.end())
+      end = max(end, outer.end())
+      started += 1
+    }
+
+    own_strand = products[product].gene.strand
+    is_inside = furthest_ends.any((strand, end) => {
+      end >= piece.end() and (strand == own_strand or strand is none or own_strand is none)
+    })
+
+    if not is_inside { outside.add(product) }
+  }
+
+  outside.map(product => products[product])
+}
 
 // `circles` has the size of each circular contig. The genes are in the order of their first lines
 // in `lines`.
@@ -64,7 +86,7 @@ fn relatives(lines: [Product], transcripts: [List<Size>]) -> List<List<Size>> {
 // Links those of the `chosen` stretches that share a base.
 fn link_overlapping(chosen: [Size], stretches: [Gene], edit sets: UnionFind) {
   var furthest: (Place, Size)? = none
-  for (piece, index) in genes.pieces_in_order(chosen.map(index => stretches[index])) {
+  for (piece, index) in pieces_in_order(chosen.map(index => stretches[index])) {
     if furthest is some((end, other)) and piece.start < end {
       _ = sets.union(chosen[other], chosen[index])
       if piece.end() <= end { continue }
@@ -103,8 +125,7 @@ fn around(take parts: List<Gene>, circles: Map<Size, Size>) -> Gene {
     reach = max(reach, end_of(part))
   }
 
-  length = size - max(widest_gap, 0)
-  Gene { ..straight, start, length, past_origin: max(start.offset + length - size, 0) }
+  Gene { ..straight, start, length: size - max(widest_gap, 0) }.wrapped(size)
 }
 
 // This is past its contig's end if it wraps.
