@@ -1,4 +1,6 @@
 import random
+import ./contigs { Strand }
+import ./features { Problem }
 import ./gene_model { Extent, contig_size }
 import ./samples { annotation_in, assembly, at, genes_in }
 
@@ -474,6 +476,11 @@ test "a damaged gene is refused in each format, even just after a sequence" {
   )
   expect annotation_in(contigs, [line]) fails :not_a_feature
   expect annotation_in(contigs, [">p", line]) fails :not_a_feature
+}
+
+// README.md gives this as a limit.
+test "a damaged BED line that's also sound GFF is skipped, as a type that's never drawn" {
+  expect parse(["c1|10|NA|67|100|.|.|.".replace("|", each("|", " "))]) == Annotation {}
 }
 
 test "a sound line is read in its own format, even if it has columns like the other's" {
