@@ -25,9 +25,9 @@ pub type Reader {
   circular: Set<Size> = Set(),
   // These are judged at the end, since any line may say that their contig is circular.
   overhanging: List<Overhang> = [],
-  genes: Annotation = Annotation {},
+  genes: List<Gene> = [],
   products: List<Product> = [],
-  unplaced_products: Map<Text, Int> = Map(),
+  unplaced: Unplaced = Unplaced {},
   is_in_sequence: Bool = false,
 }
 
@@ -58,9 +58,9 @@ pub fn Reader.add_line(edit self, bytes: [u8], line_number: Size) {
 
 fn Reader.add_bed(edit self, fields: [Str], line_number: Size) {
   feature = bed.feature(fields) else return
-  contig = @contig_by_name.get(fields[0]) else return @count_unplaced(fields[0], feature.kind)
+  contig = @contig_by_name.get(fields[0]) else return @unplaced.add(fields[0], feature.kind)
   gene = @place(feature, contig, line_number)
-  @genes.genes.push(gene)
+  @genes.push(gene)
 }
 
 fn Reader.add_gff(edit self, line: gff.Line, line_number: Size) {
@@ -68,18 +68,13 @@ fn Reader.add_gff(edit self, line: gff.Line, line_number: Size) {
   if found is some(index) and line.marks_circular() { @circular.add(index) }
 
   feature = line.feature() else return
-  contig = found else return @count_unplaced(line.contig, feature.kind)
+  contig = found else return @unplaced.add(line.contig, feature.kind)
   gene = @place(feature, contig, line_number)
   if feature.kind == :gene {
-    @genes.genes.push(gene)
+    @genes.push(gene)
   } else {
     @products.push(Product { gene, lineage: line.lineage(feature.kind), line_number })
   }
-}
-
-fn Reader.count_unplaced(edit self, contig: Str, kind: Kind) {
-  edit unplaced = if kind == :gene { @genes.unplaced } else { @unplaced_products }
-  unplaced.increment(contig)
 }
 
 // The gene that the feature is on this contig. If it goes past the end, that's noted for `finish`.
@@ -121,22 +116,38 @@ fn Reader.may_be_sequence(self, line: [u8]) -> Bool {
 }
 
 pub fn Reader.finish(take self) -> Annotation {
-  for Overhang { line_number, written } in @overhanging {
-    Stretch { start, length } = written
-    contig = @contigs[start.contig]
-    size = contig.bases.size
-    if not (@circular.has(start.contig) and start.offset < 2 * size and length <= size) {
-      fail PastTheEnd { line_number, contig: contig.name, size }
-    }
-  }
+  for overhang in @overhanging { @refuse_unless_it_wraps(overhang) }
 
-  var annotation = take @genes
   circles = Map.of(@circular.keys(), index => (index, Size(@contigs[index].bases.size)))
-  without_genes = transcripts.outside_genes(@products, annotation.genes)
-  annotation.genes.append(transcripts.genes_of(without_genes, circles))
-  for contig, count in @unplaced_products {
-    if not annotation.unplaced.has(contig) { annotation.unplaced[contig] = count }
+  stand_ins = transcripts.genes_of(transcripts.outside_genes(@products, @genes), circles)
+  @genes.append(stand_ins)
+  Annotation { genes: take @genes, unplaced: (take @unplaced).genes_by_contig() }
+}
+
+fn Reader.refuse_unless_it_wraps(self, overhang: Overhang) {
+  Stretch { start, length } = overhang.written
+  contig = @contigs[start.contig]
+  size = contig.bases.size
+  if not (@circular.has(start.contig) and start.offset < 2 * size and length <= size) {
+    fail PastTheEnd { line_number: overhang.line_number, contig: contig.name, size }
+  }
+}
+
+// How many lines of each kind name each contig that the assembly doesn't have.
+type Unplaced { genes: Map<Text, Int> = Map(), products: Map<Text, Int> = Map() }
+
+fn Unplaced.add(edit self, contig: Str, kind: Kind) {
+  edit counts = if kind == :gene { @genes } else { @products }
+  counts.increment(contig)
+}
+
+// If a contig has gene lines, its products are taken to be their parts, which would count each gene
+// again. So products count only on the other contigs, and those come last.
+fn Unplaced.genes_by_contig(take self) -> Map<Text, Int> {
+  var counts = take @genes
+  for contig, count in @products {
+    if not counts.has(contig) { counts[contig] = count }
   }
 
-  annotation
+  counts
 }

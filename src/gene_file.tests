@@ -292,6 +292,9 @@ test "a gene on another contig isn't counted again for its products" {
     "c8|.|CDS|1|9|.|+|.|", "c9|.|gene|1|9|.|+|.|", "c9|.|mRNA|1|9|.|+|.|", "c9|.|CDS|1|9|.|+|.|",
   ]
   expect parse(lines).unplaced == Map.of_pairs([("c8", 1), ("c9", 1)])
+
+  // The warning names the first.
+  expect parse(lines).unplaced.keys() == ["c9", "c8"]
 }
 
 test "a contig's name is looked up as written, and then unescaped, and is warned of as written" {
