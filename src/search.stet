@@ -26,9 +26,14 @@ pub fn each_run(contigs: [Contig], criteria: Criteria, visit: fn(Run)) {
   }
 
   shortest = criteria.shortest()
-  search = Search { contigs, shortest, length: min(shortest, kmer.max_length) }
+  length = min(shortest, kmer.max_length)
+  sorted = seeds.sorted(contigs, length)
+  groups = seeds.shared_groups(sorted)
+  prints = fingerprints_if_needed(contigs, groups, shortest, length)
+  search = Search { contigs, shortest, length, prints }
   search.each_trivial_run(visit)
-  search.each_shared_run(visit)
+  proof each_run_begins_in_one_group(search, sorted, groups)
+  search.each_shared_run(groups, visit)
 }
 
 // A claim can't name the calls of a closure, so it names these.
@@ -36,7 +41,33 @@ pub fn pass_run(run: Run, visit: fn(Run)) { visit(run) }
 
 // Runs are found by their first `length` bases. That may be more than k, which finds the same long
 // runs without meeting all of the short ones.
-data Search { contigs: [Contig], shortest: Size, length: kmer.Length } where length <= shortest
+type Search { contigs: [Contig], shortest: Size, length: kmer.Length, prints: Fingerprints? }
+  where length <= shortest
+  claim if @prints is some(known) { known.are_for(@contigs, @shortest) }
+
+// A place where a k-mer can be read, on one strand. A run begins with two readings of one k-mer:
+// its x, which is always forward, and its y, which is on the run's strand. The place is the k-mer's
+// lowest base, even in reverse.
+data Reading { place: Place, strand: Strand }
+
+// Fingerprints take a pass over the whole assembly. That's only worth it if some k-mer has more
+// than this many copies, and so may have `many_pairs`.
+const many_copies = many_pairs.isqrt()
+
+// In a satellite, nearly all pairs of readings part ways before they're long enough. The
+// fingerprints of their next `shortest` bases tell which those are, unless the k-mers are already
+// that long.
+fn fingerprints_if_needed(
+  contigs: [Contig],
+  groups: [[Seed]],
+  shortest: Size,
+  length: kmer.Length,
+) -> Fingerprints? {
+  claim if result is some(prints) { prints.are_for(contigs, shortest) }
+
+  is_needed = shortest > length and groups.any(group => group.size > many_copies)
+  if is_needed { Fingerprints(contigs, shortest) } else { none }
+}
 
 // Follows a run from its first pair of bases, and passes it on if it's long enough.
 fn Search.follow(self, x: Place, y: Place, strand: Strand, visit: fn(Run)) {
@@ -71,34 +102,21 @@ fn Search.each_trivial_run(self, visit: fn(Run)) {
 }
 
 // Any other run begins with a k-mer that's shared.
-fn Search.each_shared_run(self, visit: fn(Run)) {
+fn Search.each_shared_run(self, groups: [[Seed]], visit: fn(Run)) {
+  proved require @has_one_group_for_each_run(groups)
   claim every run: Run { @is_passed_if(run, not run.is_trivial()) }
 
-  sorted = seeds.sorted(@contigs, @length)
-  groups = seeds.shared_groups(sorted)
   var readings = Readings()
-
-  // Fingerprints can't rule a pair out if its k-mers are already as long as the shortest run.
-  needs_prints = @shortest > @length and groups.any(group => group.size * group.size > many_pairs)
-  prints: Fingerprints? = if needs_prints { Fingerprints(@contigs, @shortest) } else { none }
-  proof each_run_begins_in_one_group(self, sorted, groups)
   for index, group in groups {
     invariant every run: Run {
       @is_passed_if(run, any done in 0..index { @begins_in(run, groups[done]) })
     }
 
-    @each_run_in(group, prints, edit readings, visit)
+    @each_run_in(group, edit readings, visit)
   }
 }
 
-fn Search.each_run_in(
-  self,
-  group: [Seed],
-  prints: Fingerprints?,
-  edit readings: Readings,
-  visit: fn(Run),
-) {
-  proved require @can_use(prints)
+fn Search.each_run_in(self, group: [Seed], edit readings: Readings, visit: fn(Run)) {
   proved require seeds.are_true(group, @contigs, @length)
   claim every run: Run { @is_passed_if(run, @begins_in(run, group)) }
 
@@ -110,12 +128,12 @@ fn Search.each_run_in(
     if not group.any(seed => seed.orientation == orientation) { continue }
     readings.collect(@contigs, group, orientation, @length)
     proof runs_begin_among_their_readings(self, group, orientation, readings.by_previous_base)
-    @each_run_among(readings.by_previous_base, prints, visit)
+    @each_run_among(readings.by_previous_base, visit)
   }
 }
 
-fn Search.each_run_among(self, lists: [List<Reading>], prints: Fingerprints?, visit: fn(Run)) {
-  proved require are_filed(lists, @contigs, @length), @can_use(prints)
+fn Search.each_run_among(self, lists: [List<Reading>], visit: fn(Run)) {
+  proved require are_filed(lists, @contigs, @length)
   claim every run: Run { @is_passed_if(run, @begins_among(run, lists)) }
 
   for x_previous, xs in lists {
@@ -134,7 +152,7 @@ fn Search.each_run_among(self, lists: [List<Reading>], prints: Fingerprints?, vi
       }
 
       if x_previous == y_previous and x_previous != unknown { continue }
-      @each_run_between(xs, ys, prints, visit)
+      @each_run_between(xs, ys, visit)
     }
   }
 }
@@ -142,35 +160,46 @@ fn Search.each_run_among(self, lists: [List<Reading>], prints: Fingerprints?, vi
 // Up to about this many, following every pair costs less than working out their fingerprints.
 const many_pairs = 5000
 
-// In a satellite, nearly all of the pairs part ways before they're long enough. So if there are
-// many, this follows only those whose next `shortest` bases have the same fingerprint.
-fn Search.each_run_between(
-  self,
-  xs: [Reading],
-  ys: [Reading],
-  prints: Fingerprints?,
-  visit: fn(Run),
-) {
-  proved require has_no_repeats(xs), has_no_repeats(ys), @can_use(prints)
+fn Search.each_run_between(self, xs: [Reading], ys: [Reading], visit: fn(Run)) {
+  proved require has_no_repeats(xs), has_no_repeats(ys)
   claim every run: Run { @is_passed_if(run, @begins_between(run, xs, ys)) }
 
-  by_print: Map<u64, List<Reading>>? = if prints is some(known) and xs.size * ys.size > many_pairs {
-    @by_shared_print(xs, ys, known)
+  if @prints is some(prints) and xs.size * ys.size > many_pairs {
+    @follow_alike_pairs(xs, ys, prints, visit)
   } else {
-    none
+    @follow_every_pair(xs, ys, visit)
   }
+}
+
+fn Search.follow_every_pair(self, xs: [Reading], ys: [Reading], visit: fn(Run)) {
+  proved require has_no_repeats(xs), has_no_repeats(ys)
+  claim every run: Run { @is_passed_if(run, @begins_between(run, xs, ys)) }
 
   for i, x in xs {
     invariant every run: Run { @is_passed_if(run, @begins_between(run, xs[..i], ys)) }
 
-    if x.strand == :reverse { continue }
-    partners: [Reading] = if prints is some(known) and by_print is some(filed) {
-      filed.get(@fingerprint(x, known) else continue) else continue
-    } else {
-      ys
-    }
+    if x.strand == :forward { @each_run_from(x, ys, visit) }
+  }
+}
 
-    @each_run_from(x, partners, visit)
+// Finds the same runs, but follows only the pairs that have one fingerprint.
+fn Search.follow_alike_pairs(
+  self,
+  xs: [Reading],
+  ys: [Reading],
+  prints: Fingerprints,
+  visit: fn(Run),
+) {
+  proved require has_no_repeats(xs), has_no_repeats(ys), prints.are_for(@contigs, @shortest)
+  claim every run: Run { @is_passed_if(run, @begins_between(run, xs, ys)) }
+
+  by_print = @by_shared_print(xs, ys, prints)
+  for i, x in xs {
+    invariant every run: Run { @is_passed_if(run, @begins_between(run, xs[..i], ys)) }
+
+    if x.strand == :reverse { continue }
+    print = @fingerprint(x, prints) else continue
+    if by_print.get(print) is some(alike) { @each_run_from(x, alike, visit) }
   }
 }
 
@@ -239,9 +268,6 @@ fn Search.fingerprint(self, reading: Reading, prints: Fingerprints) -> u64? {
     if strand == :forward { place.offset } else { size - place.offset - @length },
   )
 }
-
-// A place where a k-mer can be read, on one strand.
-data Reading { place: Place, strand: Strand }
 
 // The readings of one k-mer, by the base that comes before each on its strand. Two that follow the
 // same base are partway along a run, and are never compared. So a tandem repeat costs a step for

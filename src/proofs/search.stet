@@ -8,10 +8,6 @@ spec fn Search.is_passed_if(self, run: Run, is_reached: Bool) -> Bool {
   pass_run(run).calls.size == Int(is_reached and is_due(run, @contigs, @shortest))
 }
 
-spec fn Search.can_use(self, prints: Fingerprints?) -> Bool {
-  if prints is some(known) { known.are_for(@contigs, @shortest) }
-}
-
 spec fn Search.seed_at(self, place: Place) -> Seed { seeds.seed_at(@contigs, place, @length) }
 
 // The place of the k-mer that's opposite the run's first.
@@ -29,6 +25,21 @@ spec fn y_reading(run: Run, length: Int) -> Reading {
 // Whether the group has the run's first k-mer on both axes.
 spec fn Search.begins_in(self, run: Run, group: [Seed]) -> Bool {
   not run.is_trivial() and group.has(@seed_at(run.x)) and group.has(@seed_at(y_seed(run, @length)))
+}
+
+// Whether the groups' seeds are true, and each run that's due and isn't trivial begins in just one.
+spec fn Search.has_one_group_for_each_run(self, groups: [[Seed]]) -> Bool {
+  (every group in groups { seeds.are_true(group, @contigs, @length) })
+    and (every run: Run {
+      if is_due(run, @contigs, @shortest) and not run.is_trivial() {
+        any i in 0..groups.size { @begins_in(run, groups[i]) }
+      }
+    })
+    and every j in 0..groups.size {
+      every i in 0..j {
+        every seed in groups[i] { not groups[j].has(seed) }
+      }
+    }
 }
 
 spec fn Search.begins_between(self, run: Run, xs: [Reading], ys: [Reading]) -> Bool {
@@ -140,20 +151,15 @@ proof fn each_run_begins_in_one_group(search: Search, sorted: [Seed], groups: [[
   require seeds.has_each_shared(sorted, contigs, length)
   require seeds.are_groups_of(groups, sorted)
 
-  claim every group in groups { seeds.are_true(group, contigs, length) }
-  claim every run: Run {
+  claim search.has_one_group_for_each_run(groups)
+
+  prove every run: Run {
     if is_due(run, contigs, search.shortest) and not run.is_trivial() {
       any i in 0..groups.size { search.begins_in(run, groups[i]) }
     }
   } by {
     first_kmers_match(contigs, run, length)
     prove seeds.share_a_kmer(contigs, y_seed(run, length), run.x, length)
-  }
-
-  claim every j in 0..groups.size {
-    every i in 0..j {
-      every seed in groups[i] { not groups[j].has(seed) }
-    }
   }
 }
 
