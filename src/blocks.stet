@@ -70,13 +70,15 @@ fn block_of(group: [Run]) -> Block {
   Block { x, y, strand: group[0].strand, runs: group.size, matched }
 }
 
+spec fn end_offset(stretch: Stretch) -> Int { stretch.start.offset + stretch.length }
+
 // The stretch from these parts' lowest start to their highest end, and how many of its bases are in
 // any of them. They're all on one contig.
 fn covering(take parts: List<Stretch>) -> (Stretch, Int) {
   claim any part in old parts { part.start == result.0.start }
-  claim any part in old parts { part.end().offset == result.0.end().offset }
+  claim any part in old parts { end_offset(part) == end_offset(result.0) }
   claim every part in old parts {
-    result.0.start.offset <= part.start.offset and part.end().offset <= result.0.end().offset
+    result.0.start.offset <= part.start.offset and end_offset(part) <= end_offset(result.0)
   }
 
   claim 0 <= result.1 <= result.0.length
@@ -85,11 +87,11 @@ fn covering(take parts: List<Stretch>) -> (Stretch, Int) {
   start = parts[0].start
   var end = start.offset, covered = 0
   for done, part in parts {
-    invariant every other in parts[..done] { other.end().offset <= end }
+    invariant every other in parts[..done] { end_offset(other) <= end }
     invariant if done == 0 {
       end == start.offset
     } else {
-      any other in parts { other.end().offset == end }
+      any other in parts { end_offset(other) == end }
     }
 
     part_end = part.end().offset
