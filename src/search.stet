@@ -203,7 +203,8 @@ fn Search.follow_alike_pairs(
   }
 }
 
-fn Search.each_run_from(self, x: Reading, ys: [Reading], visit: fn(Run)) {
+// A satellite has millions of these calls, each with few ys.
+inline fn Search.each_run_from(self, x: Reading, ys: [Reading], visit: fn(Run)) {
   proved require x.strand == :forward, has_no_repeats(ys)
   claim every run: Run { @is_passed_if(run, @begins_between(run, [x], ys)) }
 
