@@ -118,7 +118,6 @@ proof fn first_kmers_match(contigs: [Contig], run: Run, length: kmer.Length) {
 
   x_kmer = seeds.kmer_at(contigs, run.x, length)
   y_kmer = seeds.kmer_at(contigs, y, length)
-  prove seeds.has_seed(contigs, run.x, length)
   prove every at in y.offset..y.offset + length { contigs[y.contig].bases[at] != unknown } by {
     prove run.matches_at(
       contigs,
@@ -262,8 +261,6 @@ proof fn first_readings_are_alike(search: Search, run: Run) {
     prove every i in 0..search.shortest {
       fingerprints.known_at(xs, :forward, run.x.offset + i) is some(base)
         and fingerprints.known_at(ys, run.strand, y + i) == base
-    } by {
-      prove run.matches_at(search.contigs, run.x.offset + i)
     }
 
     fingerprints.matches_hash_alike(xs, run.x.offset, ys, run.strand, y, search.shortest)
